@@ -1,0 +1,175 @@
+// Reads a program from text such as this. Declarations may come in any order.
+//
+//   # A field's size is in bytes.
+//   record Point { x: 8, y: 8 }
+//   record Body { x: 8, y: 8, spin: 16 align 16 } waste 50%
+//   function norm { x, y } from { Point, Body } calls 1000
+import scan { Scanner }
+import unicode
+import ./program { Access, Allowance, Field, Number, Positive, Program, Record, Target }
+
+// A name may have letters from outside ASCII too.
+const word_bytes = ascii_set_where(c => c is 'a'..='z' | 'A'..='Z' | '0'..='9' | '_' | '.' | '\'')
+
+// What the command line chooses. `waste` is for records that don't give their own.
+pub data Settings { header: Number, waste: Allowance }
+
+// A word, and its position in the text for messages.
+type Word { text: Str, at: Size }
+
+// A function whose names haven't been looked up yet.
+type Function { name: Str, fields: List<Word>, types: List<Word>, calls: Positive }
+
+pub fn parse(text: Str, settings: Settings) -> Program fails scan.ParseError {
+  var scanner = scan.new(text.trim_prefix("\u{feff}"), scan.Comments { line: "#" })
+  var records = List<Record>(), record_names = Set<Str>()
+  var functions = List<Function>(), function_names = Set<Str>()
+  while scanner.skip_to_token() is not none {
+    keyword = read_word(edit scanner)
+    if keyword.text == "record" {
+      name = read_new_name(edit scanner, edit record_names, "record")
+      records.push(read_record(edit scanner, name.text, settings.waste))
+    } else if keyword.text == "function" {
+      name = read_new_name(edit scanner, edit function_names, "function")
+      functions.push(read_function(edit scanner, name.text))
+    } else {
+      fail scanner.error_at(keyword.at, "expected record or function")
+    }
+  }
+
+  accesses = resolve(scanner, records, functions)
+  Program { header: settings.header, records, accesses }
+}
+
+fn read_record(edit scanner: Scanner, name: Str, default_waste: Allowance) -> Record {
+  var record = Record { name, fields: [], allowed_waste: 0 }, field_names = Set<Str>()
+  scanner.expect_token("\{")
+  while not scanner.eat_token("}") {
+    field_name = read_new_name(edit scanner, edit field_names, "field")
+    record.fields.push(read_field(edit scanner, field_name.text))
+    end_item(edit scanner)
+  }
+
+  waste = if eat_keyword(edit scanner, "waste") { read_waste(edit scanner) } else { default_waste }
+  record.allowed_waste = waste.in_bytes(record.field_bytes())
+  record
+}
+
+fn read_field(edit scanner: Scanner, name: Str) -> Field {
+  scanner.expect_token(":")
+  size = read_number(edit scanner, "a size in bytes", least: 1)
+  if not eat_keyword(edit scanner, "align") {
+    return Field { name, size, align: program.natural_alignment(size) }
+  }
+
+  _ = scanner.skip_to_token()
+  at = scanner.offset()
+  align = read_number(edit scanner, "an alignment", least: 1)
+  if not align.is_power_of_two() or size % align != 0 {
+    fail scanner.error_at(at, "an alignment has to be a power of two that divides the size")
+  }
+
+  Field { name, size, align }
+}
+
+fn read_waste(edit scanner: Scanner) -> Allowance {
+  amount = read_number(edit scanner, "an allowed waste", least: 0)
+  if scanner.eat_token("%") { :percent(amount) } else { :bytes(amount) }
+}
+
+fn read_function(edit scanner: Scanner, name: Str) -> Function {
+  fields = read_names(edit scanner, "field")
+  if not eat_keyword(edit scanner, "from") {
+    fail scanner.error("expected from, and then the records that reach {name}")
+  }
+
+  types = read_names(edit scanner, "record")
+  has_calls = eat_keyword(edit scanner, "calls")
+  calls = if has_calls { read_number(edit scanner, "a number of calls", least: 1) } else { 1 }
+  Function { name, fields, types, calls }
+}
+
+fn read_names(edit scanner: Scanner, kind: Str) -> List<Word> {
+  var names = List<Word>(), seen = Set<Str>()
+  scanner.expect_token("\{")
+  while not scanner.eat_token("}") {
+    names.push(read_new_name(edit scanner, edit seen, kind))
+    end_item(edit scanner)
+  }
+
+  names
+}
+
+// Reads the comma after an item in braces, which the last item needn't have.
+fn end_item(edit scanner: Scanner) {
+  if not scanner.eat_token(",") and scanner.skip_to_token() != '}' {
+    fail scanner.error("expected a comma or }")
+  }
+}
+
+fn read_new_name(edit scanner: Scanner, edit seen: Set<Str>, kind: Str) -> Word {
+  name = read_word(edit scanner)
+  if name.text.is_empty() { fail scanner.error("expected a {kind} name") }
+  if not seen.add(name.text) {
+    fail scanner.error_at(name.at, "{kind} {name.text} appears twice")
+  }
+
+  name
+}
+
+fn read_number(edit scanner: Scanner, what: Str, least: Number) -> Number {
+  word = read_word(edit scanner)
+  if program.parse_number(word.text) is some(number) and number >= least { return number }
+  fail scanner.error_at(word.at, "expected {what}, from {least} to {program.max_number}")
+}
+
+// The word is empty if something else comes next.
+fn read_word(edit scanner: Scanner) -> Word {
+  _ = scanner.skip_to_token()
+  at = scanner.offset()
+  text = scanner.eat_chars_while(c => {
+    if Int(c) < 128 { word_bytes.has(u8(Int(c))) } else { unicode.is_letter(c) }
+  })
+
+  Word { text, at }
+}
+
+fn eat_keyword(edit scanner: Scanner, keyword: Str) -> Bool {
+  scanner.eat_keyword(keyword, word_bytes)
+}
+
+// Returns an access for each field of each function.
+fn resolve(scanner: Scanner, records: [Record], functions: [Function]) -> List<Access> {
+  var record_indexes = Map<Str, Size>(), field_indexes = List<Map<Str, Size>>()
+  for index, record in records {
+    record_indexes[record.name] = index
+    var indexes = Map<Str, Size>()
+    for at, field in record.fields { indexes[field.name] = at }
+    field_indexes.push(indexes)
+  }
+
+  var accesses = List<Access>()
+  for function in functions {
+    var own = function.fields.map(field => {
+      Access { function: function.name, field: field.text, calls: function.calls, targets: [] }
+    })
+
+    for name in function.types {
+      record = record_indexes.get(name.text)
+        else fail scanner.error_at(name.at, "there's no record named {name.text}")
+
+      for edit access in own {
+        field = field_indexes[record].get(access.field) else fail scanner.error_at(
+          name.at,
+          "{name.text} has no field {access.field}, which {function.name} needs",
+        )
+
+        access.targets.push(Target { record, field })
+      }
+    }
+
+    accesses.append(own)
+  }
+
+  accesses
+}

@@ -1,0 +1,62 @@
+// What the input describes: record types, and the field accesses that they reach.
+
+// Every number in the input fits in 32 bits, so that sums of them fit in an Int.
+pub const max_number = 4_294_967_295
+
+pub type Number = Int where 0 <= it <= max_number
+pub type Positive = Int where 1 <= it <= max_number
+
+// The alignment is a power of two that divides the size.
+pub data Field { name: Str, size: Positive, align: Positive }
+pub data Record { name: Str, fields: List<Field>, allowed_waste: Size }
+
+// One field of one record type, as indexes into the program's records and that record's fields.
+pub data Target { record: Size, field: Size }
+
+// One function's use of one field. It has a target for each record type that reaches the function.
+pub data Access { function: Str, field: Str, calls: Positive, targets: List<Target> }
+
+// Every record has a header of `header` bytes at offset 0.
+pub data Program { header: Number, records: List<Record>, accesses: List<Access> }
+
+pub fn Record.field_bytes(self) -> Int { @fields.sum(field => Int(field.size)) }
+
+// Returns the largest of 1, 2, 4 and 8 that divides the size.
+pub fn natural_alignment(size: Positive) -> Positive { 1 << min(size.trailing_zeros(), 3) }
+
+// How much a record may waste.
+pub type Allowance = bytes(Number) | percent(Number)
+
+Allowance is Shown {
+  fn text(self) -> Text {
+    match self {
+      :bytes(count) => "{count}"
+      :percent(share) => "{share}%"
+    }
+  }
+}
+
+pub Allowance is FromText {
+  misfit = "must be a number of bytes or a percentage, such as 8 or 25%"
+
+  fn read(text: Str) -> Allowance? {
+    if text.strip_suffix("%") is some(digits) { return :percent(try parse_number(digits)) }
+    :bytes(try parse_number(text))
+  }
+}
+
+// A percentage is rounded down. One that's more than any record could waste is as good as the
+// largest Size.
+pub fn Allowance.in_bytes(self, field_bytes: Size) -> Size {
+  match self {
+    :bytes(count) => count
+    :percent(share) => Size(Int(min(i128(field_bytes) * share / 100, 1 << 56)))
+  }
+}
+
+pub fn parse_number(digits: Str) -> Number? { Number.of(try digits.parse_digits(10)) }
+
+expect [1, 2, 3, 4, 12, 8, 24, 64].map(size => Int(natural_alignment(Positive(size))))
+  == [1, 2, 1, 4, 4, 8, 8, 8]
+
+expect Allowance.percent(25).in_bytes(31) == 7 and Allowance.bytes(25).in_bytes(31) == 25
