@@ -1,0 +1,95 @@
+// What makes one record's layout sound, and the check that every layout has to pass.
+import ./program { Number, Record }
+
+// The bytes from start up to, but not including, end. Both are offsets from a record's address.
+pub data Span { start: Int, end: Int }
+
+// Each field's offset, in the order of the record's fields, and the bytes that the record takes.
+pub data Layout { offsets: List<Int>, extent: Span, waste: Int }
+
+pub spec fn is_sound(layout: Layout, record: Record, header: Int) -> Bool {
+  layout.offsets.size == record.fields.size
+    and has_no_overlap(layout.offsets, record, header)
+    and is_aligned(layout.offsets, record)
+    and is_within_allowance(layout, record, header)
+}
+
+pub spec fn has_no_overlap(offsets: [Int], record: Record, header: Int) -> Bool {
+  require offsets.size == record.fields.size
+
+  every i, field in record.fields {
+    (offsets[i] + field.size <= 0 or header <= offsets[i]) and every j in 0..i {
+      offsets[i] + field.size <= offsets[j] or offsets[j] + record.fields[j].size <= offsets[i]
+    }
+  }
+}
+
+pub spec fn is_aligned(offsets: [Int], record: Record) -> Bool {
+  require offsets.size == record.fields.size
+
+  every i, field in record.fields { offsets[i] % field.align == 0 }
+}
+
+// The extent holds the header and every field, and what's left of it is the waste.
+pub spec fn is_within_allowance(layout: Layout, record: Record, header: Int) -> Bool {
+  require layout.offsets.size == record.fields.size
+
+  extent = layout.extent
+  extent.start <= 0
+    and header <= extent.end
+    and every i, field in record.fields {
+      extent.start <= layout.offsets[i] and layout.offsets[i] + field.size <= extent.end
+    }
+    and layout.waste == extent.end - extent.start - header - record.fields.sum(f => Int(f.size))
+    and layout.waste <= record.allowed_waste
+}
+
+// Returns the layout that has these offsets, or none if it would break a rule.
+pub fn checked(record: Record, header: Number, offsets: [Int]) -> Layout? {
+  claim if result is some(layout) {
+    layout.offsets == offsets and is_sound(layout, record, header)
+  }
+
+  if offsets.size != record.fields.size { return none }
+  var spans = List<Span>(), extent = Span { start: 0, end: header }
+  for i, field in record.fields {
+    span = Span { start: offsets[i], end: offsets[i] + field.size }
+    if span.start % field.align != 0 or (0 < span.end and span.start < header) { return none }
+    extent = Span { start: min(extent.start, span.start), end: max(extent.end, span.end) }
+    spans.push(span)
+  }
+
+  waste = extent.end - extent.start - header - record.field_bytes()
+  if waste > record.allowed_waste or not are_disjoint(spans) { return none }
+  Layout { offsets, extent, waste }
+}
+
+fn are_disjoint(spans: [Span]) -> Bool {
+  claim if result {
+    every i in 0..spans.size {
+      every j in 0..i { are_apart(spans[i], spans[j]) }
+    }
+  }
+
+  sorted = spans.sorted_by(span => span.start)
+  for i in 1..sorted.size {
+    if sorted[i].start < sorted[i - 1].end { return false }
+  }
+
+  proof permutation_all_pairs(sorted, spans, (a, b) => are_apart(a, b))
+  true
+}
+
+spec fn are_apart(a: Span, b: Span) -> Bool { a.end <= b.start or b.end <= a.start }
+
+// The harm that soundness rules out: writing one field never changes another, or the header.
+pub proof fn each_byte_has_one_owner(layout: Layout, record: Record, header: Number, byte: Int) {
+  require is_sound(layout, record, header)
+  claim every i, field in record.fields {
+    if layout.offsets[i] <= byte < layout.offsets[i] + field.size {
+      not 0 <= byte < header and every j, other in record.fields {
+        i == j or not layout.offsets[j] <= byte < layout.offsets[j] + other.size
+      }
+    }
+  }
+}

@@ -1,0 +1,40 @@
+import ./program { Field }
+
+fn sample(allowed_waste: Size) -> Record {
+  fields = [Field { name: "a", size: 8, align: 8 }, Field { name: "b", size: 4, align: 4 }]
+  Record { name: "R", fields, allowed_waste }
+}
+
+test "measures a layout on both sides of the address" {
+  expect checked(sample(4), 8, [-8, 12])
+    == Layout { offsets: [-8, 12], extent: Span { start: -8, end: 16 }, waste: 4 }
+}
+
+test "refuses each way of breaking a rule" {
+  expect checked(sample(3), 8, [-8, 12]) is none   // It wastes 4 bytes.
+  expect checked(sample(99), 8, [-8, -4]) is none  // The fields overlap.
+  expect checked(sample(99), 8, [-8, 4]) is none   // b is in the header.
+  expect checked(sample(99), 8, [-12, 8]) is none  // a isn't aligned.
+  expect checked(sample(99), 8, [-8]) is none      // b has no offset.
+  expect checked(sample(7), 0, [8, 16]) is none    // The way from the address to a is waste too.
+}
+
+// The claim would allow a check that refused everything, so this tries it in both directions.
+test "agrees with counting the owners of each byte" {
+  for header in [0, 3, 8] {
+    for a in -20..20 {
+      for b in -20..20 {
+        owners = List.filled_by(64, at => {
+          Int(0 <= at - 32 < header) + Int(a <= at - 32 < a + 8) + Int(b <= at - 32 < b + 4)
+        })
+
+        first = min(owners.find_where(count => count > 0) else 32, 32)
+        end = max((owners.find_last_where(count => count > 0) else 0) + 1, 32)
+        unused = owners[first..end].count(count => count == 0)
+        is_right = a % 8 == 0 and b % 4 == 0 and owners.all(count => count < 2) and unused <= 5
+        waste = checked(sample(5), Number(header), [a, b])?.waste
+        expect waste == if is_right { unused } else { none }
+      }
+    }
+  }
+}
