@@ -150,25 +150,32 @@ fn resolve(scanner: Scanner, records: [Record], functions: [Function]) -> List<A
 
   var accesses = List<Access>()
   for function in functions {
-    var own = function.fields.map(field => {
-      Access { function: function.name, field: field.text, calls: function.calls, targets: [] }
-    })
-
+    var types = List<(Size, Word)>()
     for name in function.types {
       record = record_indexes.get(name.text)
         else fail scanner.error_at(name.at, "there's no record named {name.text}")
-
-      for edit access in own {
-        field = field_indexes[record].get(access.field) else fail scanner.error_at(
-          name.at,
-          "{name.text} has no field {access.field}, which {function.name} needs",
-        )
-
-        access.targets.push(Target { record, field })
-      }
+      types.push((record, name))
     }
 
-    accesses.append(own)
+    types.sort_by_int(((record, _)) => record)
+    for wanted in function.fields {
+      var targets = List<Target>()
+      for (record, name) in types {
+        field = field_indexes[record].get(wanted.text) else fail scanner.error_at(
+          name.at,
+          "{name.text} has no field {wanted.text}, which {function.name} needs",
+        )
+
+        targets.push(Target { record, field })
+      }
+
+      accesses.push(Access {
+        function: function.name,
+        field: wanted.text,
+        calls: function.calls,
+        targets,
+      })
+    }
   }
 
   accesses

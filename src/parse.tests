@@ -32,7 +32,7 @@ test "reads every part of the format" {
     function: "norm",
     field: "y",
     calls: 1000,
-    targets: [Target { record: 1, field: 2 }, Target { record: 0, field: 1 }],
+    targets: [Target { record: 0, field: 1 }, Target { record: 1, field: 2 }],
   }
 }
 

@@ -13,8 +13,10 @@ pub data Record { name: Str, fields: List<Field>, allowed_waste: Size }
 // One field of one record type, as indexes into the program's records and that record's fields.
 pub data Target { record: Size, field: Size }
 
-// One function's use of one field. It has a target for each record type that reaches the function.
+// One function's use of one field. It has one target for each record type that reaches the
+// function, in the order of the records.
 pub data Access { function: Str, field: Str, calls: Positive, targets: List<Target> }
+  where every i in 1..targets.size { targets[i - 1].record < targets[i].record }
 
 // Every record has a header of `header` bytes at offset 0.
 pub data Program { header: Number, records: List<Record>, accesses: List<Access> }

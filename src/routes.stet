@@ -1,0 +1,107 @@
+// Decides how each access finds its field, once the records are laid out, and builds the tables.
+//
+// Each record type has one table, from slots to offsets. An access that isn't direct reads the same
+// slot in the table of whichever type arrives. Slots are a second coloring: two accesses can share
+// one unless they need different entries in some type's table.
+import ./layout { Layout }
+import ./program { Access, Number, Target }
+
+pub type Route = unreached | direct(offset: Int) | lookup(slot: Size)
+pub type Table = Map<Size, Int>
+
+// A route for each access, and a table for each record type.
+pub data Routing { routes: List<Route>, tables: List<Table> }
+
+// A lookup loads the table's address from the header, if there is one, then the offset, and then
+// the field.
+pub fn Route.loads(self, header: Number) -> Int {
+  match self {
+    :unreached => 0
+    :direct(_) => 1
+    :lookup(_) => if header == 0 { 2 } else { 3 }
+  }
+}
+
+spec fn lies_at(target: Target, offset: Int?, layouts: [Layout]) -> Bool {
+  target.record < layouts.size
+    and target.field < layouts[target.record].offsets.size
+    and offset == layouts[target.record].offsets[target.field]
+}
+
+spec fn has_entry(target: Target, slot: Size, layouts: [Layout], tables: [Table]) -> Bool {
+  target.record < tables.size and lies_at(target, tables[target.record].get(slot), layouts)
+}
+
+// The route leads to the field in every type that can arrive, and only uses a table if it has to.
+pub spec fn is_right(route: Route, access: Access, layouts: [Layout], tables: [Table]) -> Bool {
+  match route {
+    :unreached => access.targets.size == 0
+    :direct(offset) => access.targets.size > 0
+      and every target in access.targets { lies_at(target, offset, layouts) }
+    :lookup(slot) => disagree(access.targets, layouts)
+      and every target in access.targets { has_entry(target, slot, layouts, tables) }
+  }
+}
+
+spec fn disagree(targets: [Target], layouts: [Layout]) -> Bool {
+  first = targets.first() else return false
+  offset = layouts.get(first.record)?.offsets.get(first.field)
+  any target in targets { not lies_at(target, offset, layouts) }
+}
+
+spec fn keeps_entries(before: [Table], after: [Table]) -> Bool {
+  after.size == before.size and every record in 0..before.size {
+    every slot: Size {
+      if before[record].has(slot) { after[record].get(slot) == before[record].get(slot) }
+    }
+  }
+}
+
+pub fn route_all(accesses: [Access], layouts: [Layout]) -> Routing {
+  claim result.routes.size == accesses.size and result.tables.size == layouts.size
+  claim every i, access in accesses { is_right(result.routes[i], access, layouts, result.tables) }
+
+  // Taking one field name at a time means that no table has more slots than there are such names.
+  order = List.filled_by(accesses.size, i => i).sorted_by(i => accesses[i].field)
+  var routes = List.filled(accesses.size, Route.unreached)
+  var tables = List.filled(layouts.size, Table())
+  for done, i in order {
+    invariant routes.size == accesses.size and tables.size == layouts.size
+    invariant every j in order[..done] { is_right(routes[j], accesses[j], layouts, tables) }
+
+    routes[i] = route(accesses[i], layouts, edit tables)
+  }
+
+  Routing { routes, tables }
+}
+
+fn route(access: Access, layouts: [Layout], edit tables: [Table]) -> Route {
+  claim is_right(result, access, layouts, tables)
+  claim keeps_entries(old tables, tables)
+
+  first = access.targets.first() else return :unreached
+  offset = offset_of(first, layouts)
+  if access.targets.all(target => offset_of(target, layouts) == offset) { return :direct(offset) }
+
+  var slot: Size = 0
+  while not access.targets.all(target => can_enter(target, slot, layouts, tables)) { slot += 1 }
+  for done, target in access.targets {
+    invariant keeps_entries(old tables, tables)
+    invariant every entered in access.targets[..done] { has_entry(entered, slot, layouts, tables) }
+    invariant every left in access.targets[done..] { can_enter(left, slot, layouts, tables) }
+
+    tables[target.record][slot] = offset_of(target, layouts)
+  }
+
+  :lookup(slot)
+}
+
+// Whether the slot in the target's table is empty, or already has the entry that it needs.
+fn can_enter(target: Target, slot: Size, layouts: [Layout], tables: [Table]) -> Bool {
+  entry = tables[target.record].get(slot) else return true
+  entry == offset_of(target, layouts)
+}
+
+pub fn offset_of(target: Target, layouts: [Layout]) -> Int {
+  layouts[target.record].offsets[target.field]
+}

@@ -1,0 +1,31 @@
+import ./layout { Span }
+
+// Routing only looks at the offsets.
+fn at(take offsets: List<Int>) -> Layout {
+  Layout { offsets, extent: Span { start: 0, end: 0 }, waste: 0 }
+}
+
+// Every record in these tests has x and then y.
+fn reads(name: Str, records: [Size]) -> Access {
+  targets = records.map(record => Target { record, field: Int(name == "y") })
+  Access { function: "f", field: name, calls: 1, targets }
+}
+
+test "an access is direct where its own types agree, even if others differ" {
+  layouts = [at([8, 16]), at([8, -8]), at([-8, 8])]
+  routing = route_all([reads("x", [0, 1]), reads("x", [2]), reads("y", [])], layouts)
+  expect routing.routes == [:direct(8), :direct(-8), :unreached]
+  expect routing.tables.all(table => table.is_empty())
+}
+
+test "lookups share a slot unless they need different entries in one table" {
+  layouts = [at([8, 16]), at([16, 8]), at([-8, 8]), at([8, -8]), at([24, 32])]
+  accesses = [reads("y", [0, 1]), reads("x", [0, 1]), reads("y", [2, 3]), reads("x", [1, 4])]
+  routing = route_all(accesses, layouts)
+  expect routing.routes == [:lookup(1), :lookup(0), :lookup(0), :lookup(0)]
+  expect routing.tables.map(table => table.map((slot, offset) => (Int(slot), offset)))
+    == [[(0, 8), (1, 16)], [(0, 16), (1, 8)], [(0, 8)], [(0, -8)], [(0, 24)]]
+}
+
+expect Route.direct(8).loads(8) == 1 and Route.unreached.loads(8) == 0
+expect Route.lookup(0).loads(8) == 3 and Route.lookup(0).loads(0) == 2
