@@ -1,0 +1,68 @@
+import ./program { Positive }
+
+fn record_of(sizes: [Int], allowed_waste: Size) -> Record {
+  fields = sizes.map(size => {
+    Field { name: "f", size: Positive(size), align: program.natural_alignment(Positive(size)) }
+  })
+
+  Record { name: "R", fields, allowed_waste }
+}
+
+test "loose fields fill the gap that a pin leaves" {
+  record = record_of([1, 8, 4, 2, 1], 0)
+  var frame = Frame.new(record, 8)
+  expect frame.cost_to_pin(1, 16) == 8
+  expect frame.cost_to_pin(1, 24) is none
+  frame.pin(1, 16)
+  expect frame.finish() == [14, 16, 8, 12, 15]
+}
+
+test "a field goes below the address if that saves padding" {
+  record = record_of([4, 8], 0)
+  expect Frame.new(record, 4).finish() == [4, -8]
+}
+
+type FieldSize = Int where 1 <= it <= 16
+type Header = Int where 0 <= it <= 9
+type Allowed = Int where 0 <= it <= 12
+
+test "a record with no pins wastes nothing" (sizes: List<FieldSize>, header: Header) {
+  record = record_of(sizes.map(size => Int(size)), 0)
+  expect layout.checked(record, header, Frame.new(record, header).finish()) is not none
+}
+
+// The plain version has no bounds to take shortcuts by: it pins, packs and checks.
+fn can_pin(frame: Frame, record: Record, header: Header, field: Int, offset: Int) -> Bool {
+  end = offset + record.fields[field].size
+  if 0 < end and offset < header { return false }
+  for other, pin in frame.pins {
+    if pin is some(at) and at < end and offset < at + record.fields[other].size { return false }
+  }
+
+  var trial = copy frame
+  trial.pin(field, offset)
+  layout.checked(record, header, trial.finish()) is not none
+}
+
+test "a pin is allowed just when the finished record would be sound" (
+  sizes: [FieldSize; 5],
+  header: Header,
+  allowed: Allowed,
+  choices: [u8; 5],
+) {
+  record = record_of(sizes.map(size => Int(size)), allowed)
+  var frame = Frame.new(record, header)
+  unpinned = frame.finish()
+  for field, choice in choices {
+    offsets = List.filled_by(97, i => i - 48).filter(at => frame.cost_to_pin(field, at) is not none)
+    expect offsets
+      == List.filled_by(97, i => i - 48).filter(at => can_pin(frame, record, header, field, at))
+
+    if offsets.is_empty() { continue }
+    frame.pin(field, offsets[Int(choice) % offsets.size])
+    expect layout.checked(record, header, frame.finish())?.waste == frame.waste()
+  }
+
+  for field in 0..5 { frame.unpin(field) }
+  expect frame.finish() == unpinned
+}
