@@ -33,7 +33,7 @@ pub fn parse(text: Str, settings: Settings) -> Program fails scan.ParseError {
       name = read_new_name(edit scanner, edit function_names, "function")
       functions.push(read_function(edit scanner, name.text))
     } else {
-      fail scanner.error_at(keyword.at, "expected record or function")
+      fail scanner.error_at(keyword.at, "expected `record` or `function`")
     }
   }
 
@@ -80,7 +80,7 @@ fn read_waste(edit scanner: Scanner) -> Allowance {
 fn read_function(edit scanner: Scanner, name: Str) -> Function {
   fields = read_names(edit scanner, "field")
   if not eat_keyword(edit scanner, "from") {
-    fail scanner.error("expected from, and then the records that reach {name}")
+    fail scanner.error("expected `from`, and then the records that reach {name}")
   }
 
   types = read_names(edit scanner, "record")
@@ -103,7 +103,7 @@ fn read_names(edit scanner: Scanner, kind: Str) -> List<Word> {
 // Reads the comma after an item in braces, which the last item needn't have.
 fn end_item(edit scanner: Scanner) {
   if not scanner.eat_token(",") and scanner.skip_to_token() != '}' {
-    fail scanner.error("expected a comma or }")
+    fail scanner.error("expected `,` or `}`")
   }
 }
 

@@ -49,12 +49,12 @@ test "accepts empty input, a byte-order mark, CR LF, and keywords as names" {
 }
 
 test "says where a mistake in the syntax is" {
-  expect problem(`struct A {}`) == "1:1: expected record or function"
+  expect problem(`struct A {}`) == "1:1: expected `record` or `function`"
   expect problem(`record {}`) == "1:8: expected a record name"
-  expect problem(`record A { x: 8 y: 8 }`) == "1:17: expected a comma or }"
+  expect problem(`record A { x: 8 y: 8 }`) == "1:17: expected `,` or `}`"
   expect problem(`record A { x: 8,`) == "1:17: expected a field name"
   expect problem(`function f { x } { A }`)
-    == "1:18: expected from, and then the records that reach f"
+    == "1:18: expected `from`, and then the records that reach f"
 }
 
 test "refuses numbers that are out of range" {

@@ -1,0 +1,31 @@
+// The whole answer for a program: its layouts, and how each access finds its field.
+import ./frame { Frame }
+import ./layout { Layout }
+import ./program { Program }
+import ./routes { Routing }
+
+pub data Plan { layouts: List<Layout>, routing: Routing }
+
+pub fn make(program: Program) -> Plan {
+  claim result.layouts.size == program.records.size
+  claim every i, record in program.records {
+    layout.is_sound(result.layouts[i], record, program.header)
+  }
+
+  claim result.routing.routes.size == program.accesses.size
+  claim every i, access in program.accesses {
+    routes.is_right(result.routing.routes[i], access, result.layouts, result.routing.tables)
+  }
+
+  // Nothing is proved about how the offsets are chosen, so each layout is checked.
+  offsets = program.records.map(record => Frame.new(record, program.header).finish())
+  var layouts = List<Layout>()
+  for i, record in program.records {
+    layouts.push(
+      layout.checked(record, program.header, offsets[i]) else panic("an unsound layout was chosen")
+    )
+  }
+
+  routing = routes.route_all(program.accesses, layouts)
+  Plan { layouts, routing }
+}
