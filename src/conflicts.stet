@@ -1,0 +1,85 @@
+// The conflict graph. Each node is a group of fields that accesses want at one offset, and two
+// groups conflict if they have fields in the same record. The edges aren't stored, since a record
+// with n shared fields would have n² of them.
+import graph { UnionFind }
+import ./program { Program, Target }
+
+// An access that several types reach. `members` are indexes into its group's members.
+pub data Demand { members: List<Int>, calls: Int }
+
+// Fields of one name, each in a different record, that are linked by the demands on them. Fields
+// that only share a name are in different groups.
+pub data Group { members: List<Target>, demands: List<Demand> }
+
+pub data ConflictGraph { groups: List<Group>, groups_by_record: List<List<Int>> }
+
+pub fn build(source: Program) -> ConflictGraph {
+  // Number the fields of all the records in one series.
+  var first_field = List<Int>(), field_count = 0
+  for record in source.records {
+    first_field.push(field_count)
+    field_count += record.fields.size
+  }
+
+  var linked = UnionFind.new()
+  for access in source.accesses {
+    first = access.targets.first() else continue
+    for target in access.targets {
+      _ = linked.union(number(first, first_field), number(target, first_field))
+    }
+  }
+
+  var groups = List<Group>(), groups_by_record = List.filled(source.records.size, List<Int>())
+  var group_of_root = List<Int?>.filled(field_count, none)
+  var member_of_field = List<Int?>.filled(field_count, none)
+  for access in source.accesses {
+    if access.targets.size < 2 { continue }
+    root = linked.find(number(access.targets[0], first_field))
+    index = group_of_root[root] else groups.size
+    group_of_root[root] = index
+    if index == groups.size { groups.push(Group { members: [], demands: [] }) }
+
+    edit group = groups[index]
+    var demand = Demand { members: [], calls: access.calls }
+    for target in access.targets {
+      member = member_of_field[number(target, first_field)] else group.members.size
+      member_of_field[number(target, first_field)] = member
+      if member == group.members.size {
+        group.members.push(target)
+        groups_by_record[target.record].push(index)
+      }
+
+      demand.members.push(member)
+    }
+
+    group.demands.push(demand)
+  }
+
+  ConflictGraph { groups, groups_by_record }
+}
+
+fn number(target: Target, first_field: [Int]) -> Size { first_field[target.record] + target.field }
+
+// Returns the groups in the order to color them. Those in the most records come first, and get the
+// offsets nearest the address. Ties go breadth first, so that a chain is colored along its length.
+pub fn ConflictGraph.coloring_order(self) -> List<Int> {
+  var order = List<Int>(), next = 0
+  var is_queued = List.filled(@groups.size, false)
+  var is_visited = List.filled(@groups_by_record.size, false)
+  for start in 0..@groups.size {
+    if not replace(edit is_queued[start], true) { order.push(start) }
+    while next < order.size {
+      for member in @groups[order[next]].members {
+        if replace(edit is_visited[member.record], true) { continue }
+        for neighbor in @groups_by_record[member.record] {
+          if not replace(edit is_queued[neighbor], true) { order.push(neighbor) }
+        }
+      }
+
+      next += 1
+    }
+  }
+
+  order.sort_by_int(group => -@groups[group].members.size)
+  order
+}
