@@ -25,7 +25,7 @@ fn Place.offset(self) -> Int {
 }
 
 pub type Frame {
-  fields: [Field],
+  pub readonly fields: [Field],
   allowed_waste: Int,
   packing_order: List<Int>,  // The strictest alignment comes first, and then the largest size.
   max_align: Int,
@@ -46,6 +46,23 @@ pub fn Frame.new(record: Record, header: Number) -> Frame {
     pins: List.filled_by(fields.size, _ => none),
     loose_bytes: record.field_bytes(),
     sides: [Side.new(header), Side.new(0)],
+  }
+}
+
+// Visits the multiples of `align` that would put the field against a pin or the header: on top of
+// each side, and at the near end of each gap that has room.
+pub fn Frame.each_snug_offset(self, field: Int, align: Int, visit: fn(Int)) {
+  size = @fields[field].size
+  visit(align_up(@sides[above].top, align))
+  visit(-align_up(@sides[below].top + size, align))
+  for gap in @sides[above].gaps {
+    start = align_up(gap.start, align)
+    if start + size <= gap.end { visit(start) }
+  }
+
+  for gap in @sides[below].gaps {
+    end = align_up(gap.start + size, align)
+    if end <= gap.end { visit(-end) }
   }
 }
 

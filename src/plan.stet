@@ -1,5 +1,5 @@
 // The whole answer for a program: its layouts, and how each access finds its field.
-import ./frame { Frame }
+import ./coloring
 import ./layout { Layout }
 import ./program { Program }
 import ./routes { Routing }
@@ -18,7 +18,7 @@ pub fn make(program: Program) -> Plan {
   }
 
   // Nothing is proved about how the offsets are chosen, so each layout is checked.
-  offsets = program.records.map(record => Frame.new(record, program.header).finish())
+  offsets = coloring.choose_offsets(program)
   var layouts = List<Layout>()
   for i, record in program.records {
     layouts.push(

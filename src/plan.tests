@@ -1,0 +1,91 @@
+import random
+import ./parse
+import ./program { Allowance }
+
+fn plan_of(text: Str, waste: Allowance) -> Plan {
+  make(parse.parse(text, parse.Settings { header: 8, waste }))
+}
+
+fn lookups(chosen: Plan) -> Int { chosen.routing.routes.count(route => route is :lookup(_)) }
+fn waste_in(chosen: Plan) -> Int { chosen.layouts.sum(placed => placed.waste) }
+
+test "two sides let a record agree with two others, with no waste" {
+  chosen = plan_of(
+    """
+      record Named \{ name: 8 } record Aged \{ age: 8 } record Person \{ name: 8, age: 8 }
+      function greet \{ name } from \{ Named, Person }
+      function older \{ age } from \{ Aged, Person }
+      """,
+    :bytes(0),
+  )
+
+  expect chosen.routing.routes == [:direct(8), :direct(-8)]
+}
+
+fn triangle(x_calls: Int, y_calls: Int, z_calls: Int) -> Text {
+  """
+    record A \{ x: 8, y: 8 } record B \{ y: 8, z: 8 } record C \{ z: 8, x: 8 }
+    function get_x \{ x } from \{ A, C } calls {x_calls}
+    function get_y \{ y } from \{ A, B } calls {y_calls}
+    function get_z \{ z } from \{ B, C } calls {z_calls}
+    """
+}
+
+test "a table is used just when agreement would waste too much" {
+  expect lookups(plan_of(triangle(1, 1, 1), :bytes(7))) == 1
+  roomy = plan_of(triangle(1, 1, 1), :bytes(8))
+  expect lookups(roomy) == 0 and waste_in(roomy) == 8
+}
+
+test "one record's allowance is enough to hold the gap" {
+  chosen = plan_of(triangle(1, 1, 1).replace("x: 8 }", "x: 8 } waste 50%"), :bytes(0))
+  expect lookups(chosen) == 0 and chosen.layouts.map(placed => placed.waste) == [0, 0, 8]
+}
+
+test "a long chain of records needs no table and no waste, in any order" {
+  var lines = List<Text>(), rng = random.new(1)
+  for i in 0..200 {
+    lines.push("record R{i} \{ f{i}: 8, f{i + 1}: 8 }")
+    if i > 0 {
+      lines.push("function get{i} \{ f{i} } from \{ R{i - 1}, R{i} }")
+    }
+  }
+
+  rng.shuffle(edit lines)
+  expect lookups(plan_of(lines.join("\n"), :bytes(0))) == 0
+}
+
+// Class n extends class n / 2, and adds a field.
+test "single inheritance needs no table and no waste" {
+  var text = ""
+  for class in 1..64 {
+    ancestors = List.filled_by(class.bit_width(), up => "f{class >> up}: 8")
+    heirs = List.filled_by(64, n => n).filter(n => {
+      n >= class and n >> (n.bit_width() - class.bit_width()) == class
+    })
+
+    text.add("record C{class} \{ {ancestors.join(", ")} }\n")
+    text.add("function get{class} \{ f{class} } from \{ {heirs.map(n => "C{n}").join(", ")} }\n")
+  }
+
+  expect lookups(plan_of(text, :bytes(0))) == 0
+}
+
+// There are enough sizes that the list of candidate offsets has to be cut.
+test "with enough allowed waste, every access is direct" {
+  var text = "", rng = random.new(each(0..3))
+  for record in 0..80 {
+    fields = List.filled_by(6, field => "f{field}: {rng.between(1, 200)}")
+    text.add("record R{record} \{ {fields.join(", ")} }\n")
+  }
+
+  everything = List.filled_by(80, record => "R{record}").join(", ")
+  text.add("function all \{ f0, f1, f2, f3, f4, f5 } from \{ {everything} }")
+  expect lookups(plan_of(text, :bytes(10_000))) == 0
+}
+
+test "the largest sizes and allowances don't overflow" {
+  text = triangle(4294967295, 4294967295, 4294967295).replace(": 8", ": 4294967295")
+  expect lookups(plan_of(text, :percent(4294967295))) == 0
+  expect lookups(plan_of(text, :bytes(4294967294))) == 1
+}
