@@ -1,30 +1,24 @@
-// Colors the conflict graph. A color is an offset, on either side of the address.
+// Colors one node of the conflict graph. A color is an offset, on either side of the address.
 //
 // A field is only pinned where its record can still be finished within its allowed waste. So any
 // group can be left out, wholly or in part, and its accesses then fall back to tables.
 import ./conflicts { Demand, Group }
 import ./frame { Frame }
-import ./program { Program }
 
 // How many offsets are tried for a group. More than this are only on offer if records have many
 // gaps or fields of many sizes.
 const max_candidates = 48
 
-// Returns the offset of each field of each record.
-pub fn choose_offsets(source: Program) -> List<List<Int>> {
-  graph = conflicts.build(source)
-  var frames = source.records.map(record => Frame.new(record, source.header))
-  for group in graph.coloring_order() { color(graph.groups[group], edit frames) }
-  frames.map(frame => frame.finish())
-}
-
 // Pins the group's fields, which have to be loose. If no offset suits every demand, this takes the
 // one that serves the most calls, and tries again for the demands that it didn't touch.
-fn color(group: Group, edit frames: [Frame]) {
+// Of two equally good offsets it takes the earlier, after `reorder` has had them.
+pub fn color(group: Group, edit frames: [Frame], reorder: fn(edit [Int])) {
   var open = List.filled_by(group.demands.size, i => i)
   var costs = List.filled(group.members.size, Cost.unknown)
   while not open.is_empty() {
-    best = best_trial(group, open, frames, edit costs) else return
+    var offsets = candidates(group, open, frames)
+    reorder(edit offsets)
+    best = best_trial(group, open, frames, offsets, edit costs) else return
     for demand in best.served {
       for member in group.demands[demand].members {
         target = group.members[member]
@@ -52,9 +46,15 @@ type Trial { offset: Int, served: List<Int>, lost_calls: Int, gap_growth: Int }
 type Cost = unknown | refused | grows(Int) | counted
 
 // Returns none if no offset serves any of the open demands. `costs` is scratch space.
-fn best_trial(group: Group, open: [Int], frames: [Frame], edit costs: [Cost]) -> Trial? {
+fn best_trial(
+  group: Group,
+  open: [Int],
+  frames: [Frame],
+  offsets: [Int],
+  edit costs: [Cost],
+) -> Trial? {
   var best: Trial? = none
-  for offset in candidates(group, open, frames) {
+  for offset in offsets {
     most_lost = best?.lost_calls else Int.max_value()
     trial = try_offset(group, open, frames, offset, most_lost, edit costs) else continue
     if best is some(so_far)

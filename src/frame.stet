@@ -26,7 +26,7 @@ fn Place.offset(self) -> Int {
 
 pub type Frame {
   pub readonly fields: [Field],
-  allowed_waste: Int,
+  pub readonly allowed_waste: Int,
   packing_order: List<Int>,  // The strictest alignment comes first, and then the largest size.
   max_align: Int,
   pub readonly pins: List<Int?>,

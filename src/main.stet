@@ -1,4 +1,4 @@
-// offsets [FILE] [--waste LIMIT] [--header BYTES]
+// offsets [FILE] [--waste LIMIT] [--header BYTES] [--effort N]
 //
 // Exits with 1 for a mistake in the input, 2 for a wrong option or input that can't be read, and 3
 // if output was lost.
@@ -20,10 +20,11 @@ data Options {
   file: cli.FileOrDash?,
   waste: Allowance = :percent(25),  // what a record may waste, in bytes or as a % of its fields
   header: Number = 8,               // the size of the table pointer at offset 0 of every record
+  effort: Number = 1,               // how long to search for fewer lookups, or 0 not to
 }
 
 Options is cli.Cli {
-  file as "FILE", waste as "--waste LIMIT", header as "--header BYTES"
+  file as "FILE", waste as "--waste LIMIT", header as "--header BYTES", effort as "--effort N"
 }
 
 fn report_error(exit_code: u8, message: Str) -> u8 {
@@ -42,7 +43,7 @@ fn main() -> u8 {
     return report_error(1, "line {e.line}, column {e.column}: {e.message}")
   }
 
-  output = report.render(source, plan.make(source))
+  output = report.render(source, plan.make(source, options.effort))
   io.with_stdout(add => add(output)) catch e {
     return report_error(3, "the output is incomplete: {e}")
   }

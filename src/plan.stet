@@ -1,12 +1,12 @@
 // The whole answer for a program: its layouts, and how each access finds its field.
-import ./coloring
+import ./search
 import ./layout { Layout }
-import ./program { Program }
+import ./program { Number, Program }
 import ./routes { Routing }
 
 pub data Plan { layouts: List<Layout>, routing: Routing }
 
-pub fn make(program: Program) -> Plan {
+pub fn make(program: Program, effort: Number) -> Plan {
   claim result.layouts.size == program.records.size
   claim every i, record in program.records {
     layout.is_sound(result.layouts[i], record, program.header)
@@ -18,7 +18,7 @@ pub fn make(program: Program) -> Plan {
   }
 
   // Nothing is proved about how the offsets are chosen, so each layout is checked.
-  offsets = coloring.choose_offsets(program)
+  offsets = search.choose_offsets(program, effort)
   var layouts = List<Layout>()
   for i, record in program.records {
     layouts.push(

@@ -3,7 +3,7 @@ import ./parse
 import ./program { Allowance }
 
 fn plan_of(text: Str, waste: Allowance) -> Plan {
-  make(parse.parse(text, parse.Settings { header: 8, waste }))
+  make(parse.parse(text, parse.Settings { header: 8, waste }), effort: 1)
 }
 
 fn lookups(chosen: Plan) -> Int { chosen.routing.routes.count(route => route is :lookup(_)) }
@@ -88,4 +88,18 @@ test "the largest sizes and allowances don't overflow" {
   text = triangle(4294967295, 4294967295, 4294967295).replace(": 8", ": 4294967295")
   expect lookups(plan_of(text, :percent(4294967295))) == 0
   expect lookups(plan_of(text, :bytes(4294967294))) == 1
+}
+
+test "the access with the fewest calls is the one that falls back" {
+  for cold in 0..3 {
+    calls = List.filled_by(3, i => if i == cold { 1 } else { 50 })
+    chosen = plan_of(triangle(calls[0], calls[1], calls[2]), :bytes(0))
+    expect lookups(chosen) == 1 and chosen.routing.routes[cold] is :lookup(_)
+  }
+}
+
+test "a type that can't agree only costs the accesses that it reaches" {
+  text = triangle(9, 9, 1) + ` record D { z: 8 } function other_z { z } from { B, D }`
+  chosen = plan_of(text, :bytes(0))
+  expect lookups(chosen) == 1 and chosen.routing.routes[3] is :direct(_)
 }

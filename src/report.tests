@@ -57,7 +57,7 @@ fn Printed.bytes_of(self, label: Str) -> List<Int> {
 
 test "a compiler that follows the report reads the right bytes" (world: World, header: Small) {
   source = parse.parse(world.text(), parse.Settings { header, waste: :bytes(0) })
-  paragraphs = render(source, plan.make(source)).split_text("\n\n").list()
+  paragraphs = render(source, plan.make(source, effort: 1)).split_text("\n\n").list()
   records = paragraphs[..5].map(read_record)
   for r, printed in records {
     expect printed.bytes_of("(header)") == List.filled_by(header, at => at)

@@ -1,0 +1,157 @@
+// Chooses every field's offset. It colors the conflict graph greedily, and then makes moves: it
+// uncolors a few groups around a lookup or a gap, colors them in another order, and keeps the
+// result unless it's worse.
+//
+// Between moves, every frame can be finished within its record's allowed waste.
+import random { Rng }
+import ./coloring
+import ./conflicts { ConflictGraph, Demand, Group }
+import ./frame { Frame }
+import ./program { Number, Program, Target }
+
+// The limits at an effort of 1. Work is counted in fields visited and not by a clock, so that the
+// answer is the same on every machine.
+const max_work = 3_000_000
+const max_sweeps = 1000
+
+// A group with more members than this joins fewer moves, in proportion, as it costs more to color.
+const large_group = 32
+const max_neighbors = 4
+
+type Search {
+  graph: ConflictGraph,
+  frames: List<Frame>,
+  waste: List<Int>,       // For each record.
+  lost_calls: List<Int>,  // For each group, the calls of the demands that it doesn't serve.
+  work_left: Int,
+}
+
+// Returns the offset of each field of each record. With an effort of 0 it makes no moves.
+pub fn choose_offsets(source: Program, effort: Number) -> List<List<Int>> {
+  graph = conflicts.build(source)
+  order = graph.coloring_order()
+  var frames = source.records.map(record => Frame.new(record, source.header))
+  for group in order {
+    coloring.color(graph.groups[group], edit frames, (edit _) => {})
+  }
+
+  waste = frames.map(frame => frame.waste())
+  lost_calls = graph.groups.map(group => lost_calls_in(group, frames))
+  var search = Search { graph, frames, waste, lost_calls, work_left: max_work * effort }
+  var rng = random.new(0)
+  for _ in 0..max_sweeps * effort {
+    if search.work_left <= 0 or search.is_perfect() { break }
+    search.sweep(order, edit rng)
+  }
+
+  search.frames.map(frame => frame.finish())
+}
+
+fn Search.is_perfect(self) -> Bool {
+  @lost_calls.all(calls => calls == 0) and @waste.all(bytes => bytes == 0)
+}
+
+// Makes a move around each group that could do better, while there's work left.
+fn Search.sweep(edit self, order: [Int], edit rng: Rng) {
+  @work_left -= @frames.size + order.size
+  for group in order {
+    if @work_left <= 0 { return }
+    if not @may_join(group, edit rng) { continue }
+    @work_left -= @graph.groups[group].members.size
+    record = @find_trouble(group, edit rng) else continue
+    @recolor(@pick_groups(group, record, edit rng), edit rng)
+  }
+}
+
+fn Search.may_join(self, group: Int, edit rng: Rng) -> Bool {
+  rng.below(@graph.groups[group].members.size) < large_group
+}
+
+// Returns one of the group's records that needs a table for it, or else one that wastes space.
+fn Search.find_trouble(self, index: Int, edit rng: Rng) -> Int? {
+  group = @graph.groups[index]
+  if @lost_calls[index] == 0 {
+    return rng.choice(group.members.filter(member => @waste[member.record] > 0))?.record
+  }
+
+  lost = group.demands.filter(demand => not is_served(group, demand, @frames))
+  members = lost[rng.below(lost.size)].members[..]
+  group.members[members[rng.below(members.size)]].record
+}
+
+// Returns the group and a few others from a short random walk that starts at the record.
+fn Search.pick_groups(self, group: Int, record: Int, edit rng: Rng) -> List<Int> {
+  var picked: List<Int> = [group], at = record
+  for _ in 0..rng.between(1, max_neighbors) {
+    neighbors = @graph.groups_by_record[at][..]
+    neighbor = neighbors[rng.below(neighbors.size)]
+    if @may_join(neighbor, edit rng) { picked.push_unique(neighbor) }
+    if rng.chance(0.5) {
+      members = @graph.groups[picked[rng.below(picked.size)]].members[..]
+      at = members[rng.below(members.size)].record
+    }
+  }
+
+  // Otherwise the group that's in trouble has first choice.
+  if rng.chance(0.5) { rng.shuffle(edit picked) }
+  picked
+}
+
+// Colors the groups again in this order, and undoes that if it's worse.
+fn Search.recolor(edit self, picked: [Int], edit rng: Rng) {
+  var saved = List<(Target, Int?)>(), records = List<Int>()
+  for group in picked {
+    @work_left -= @graph.groups[group].demands.sum(demand => demand.members.size)
+    for member in @graph.groups[group].members {
+      saved.push((member, pin_of(member, @frames)))
+      records.push(member.record)
+      @frames[member.record].unpin(member.field)
+    }
+  }
+
+  records.sort()
+  records.dedup()
+  @work_left -= records.sum(record => @frames[record].fields.size)
+  for group in picked {
+    coloring.color(@graph.groups[group], edit @frames, (edit offsets) => rng.shuffle(edit offsets))
+  }
+
+  if @accept(picked, records) { return }
+  for (member, _) in saved { @frames[member.record].unpin(member.field) }
+  for (member, pin) in saved {
+    if pin is some(offset) { @frames[member.record].pin(member.field, offset) }
+  }
+}
+
+// Records the new costs of these groups and their records, unless they're worse. Lookups count
+// before waste, and a tie is accepted so that the search can drift.
+fn Search.accept(edit self, groups: [Int], records: [Int]) -> Bool {
+  lost = groups.map(group => lost_calls_in(@graph.groups[group], @frames))
+  lost_before = groups.sum(group => @lost_calls[group])
+  if lost.sum() > lost_before { return false }
+
+  waste = records.map(record => @frames[record].waste())
+  if lost.sum() == lost_before and waste.sum() > records.sum(record => @waste[record]) {
+    return false
+  }
+
+  // A field that lost its pin may not be packed back into the gap that it left.
+  for i, record in records {
+    if waste[i] > @frames[record].allowed_waste { return false }
+  }
+
+  for i, group in groups { @lost_calls[group] = lost[i] }
+  for i, record in records { @waste[record] = waste[i] }
+  true
+}
+
+fn lost_calls_in(group: Group, frames: [Frame]) -> Int {
+  group.demands.sum(demand => if is_served(group, demand, frames) { 0 } else { demand.calls })
+}
+
+fn is_served(group: Group, demand: Demand, frames: [Frame]) -> Bool {
+  offset = pin_of(group.members[demand.members[0]], frames) else return false
+  demand.members.all(member => pin_of(group.members[member], frames) == offset)
+}
+
+fn pin_of(target: Target, frames: [Frame]) -> Int? { frames[target.record].pins[target.field] }

@@ -1,0 +1,99 @@
+// Compares the search with a plain version that tries every layout, on programs whose fields all
+// take one word.
+import ./program { Access, Field, Positive, Record }
+
+const names: List<Text> = ["a", "b", "c", "d", "e"]
+
+fn random_program(seed: Int) -> Program {
+  var rng = random.new(seed), source = Program { header: 8, records: [], accesses: [] }
+  for _ in 0..5 {
+    chosen = rng.sample([0, 1, 2, 3, 4], rng.between(2, 3))
+    fields = chosen.map(name => Field { name: names[name], size: 8, align: 8 })
+    source.records.push(Record { name: "R", fields, allowed_waste: 8 * Int(rng.chance(0.2)) })
+  }
+
+  for _ in 0..12 {
+    name = rng.below(5)
+    var targets = List<Target>()
+    for index, record in source.records {
+      field = record.fields.find_where(field => field.name == names[name]) else continue
+      if rng.chance(0.8) { targets.push(Target { record: index, field }) }
+    }
+
+    calls = Positive(rng.between(1, 9))
+    source.accesses.push(Access { function: "f", field: names[name], calls, targets })
+  }
+
+  source
+}
+
+// Returns each way to give a record's fields different words, around a header in word 0.
+fn all_layouts(record: Record) -> List<List<Int>> {
+  var partial: List<List<Int>> = [[0]]
+  for _ in record.fields {
+    partial = partial.flat_map(words => {
+      List.filled_by(9, i => i - 4).filter(word => not words.has(word)).map(word => words + [word])
+    })
+  }
+
+  partial
+    .filter(words => {
+      unused = (words.max() else 0) - (words.min() else 0) + 1 - words.size
+      8 * unused <= record.allowed_waste
+    })
+    .map(words => words[1..].map(word => 8 * word))
+}
+
+// Counts the calls whose offsets differ, among the records that have been laid out so far.
+fn calls_by_table(source: Program, offsets: [List<Int>]) -> Int {
+  source.accesses.sum(access => {
+    differs = access.targets.any(target => {
+      first = access.targets[0]
+      target.record < offsets.size
+        and offsets[target.record][target.field] != offsets[first.record][first.field]
+    })
+
+    if differs { access.calls } else { 0 }
+  })
+}
+
+// Whether some way to lay out the remaining records sends fewer calls than this through tables.
+fn can_beat(
+  source: Program,
+  choices: [List<List<Int>>],
+  edit done: List<List<Int>>,
+  calls: Int,
+) -> Bool {
+  if calls_by_table(source, done) >= calls { return false }
+  if done.size == choices.size { return true }
+  for choice in choices[done.size] {
+    done.push(choice)
+    is_better = can_beat(source, choices, edit done, calls)
+    _ = done.pop()
+    if is_better { return true }
+  }
+
+  false
+}
+
+test "finds the fewest lookups on 100 small programs, where greed alone often doesn't" {
+  set_time_limit(120s)
+  var improved = 0
+  for seed in 0..100 {
+    source = random_program(seed)
+    choices = source.records.map(all_layouts)
+    found = choose_offsets(source, effort: 1)
+    for record, offsets in found { expect choices[record].has(offsets) }
+
+    var done = List<List<Int>>()
+    calls = calls_by_table(source, found)
+    expect not can_beat(source, choices, edit done, calls)
+
+    // This also shows that the plain version can find a better layout when there is one.
+    greedy = calls_by_table(source, choose_offsets(source, effort: 0))
+    expect can_beat(source, choices, edit done, greedy) == (calls < greedy)
+    improved += Int(calls < greedy)
+  }
+
+  expect improved >= 10
+}
