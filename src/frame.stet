@@ -20,30 +20,36 @@ fn place_at(offset: Int, size: Int) -> Place {
   Place { side: below, span: Span { start: -offset - size, end: -offset } }
 }
 
-fn Place.offset(self) -> Int {
-  if @side == above { @span.start } else { -@span.end }
-}
+// Fields of one size and alignment. They're packed together, so that the time that takes doesn't
+// depend on how many there are.
+type Shape { size: Int, align: Int, loose_count: Int }
 
 pub type Frame {
   pub readonly fields: [Field],
   pub readonly allowed_waste: Int,
-  packing_order: List<Int>,  // The strictest alignment comes first, and then the largest size.
-  max_align: Int,
   pub readonly pins: List<Int?>,
+  shapes: List<Shape>,  // The strictest alignment comes first, and then the largest size.
+  shape_of: List<Int>,  // For each field.
   loose_bytes: Int,
   sides: [Side; 2],
 }
 
 pub fn Frame.new(record: Record, header: Number) -> Frame {
   fields = record.fields[..]
-  var packing_order = List.filled_by(fields.size, i => i)
-  packing_order.sort_by(i => (-fields[i].align, -fields[i].size))
+  order = List.filled_by(fields.size, i => i).sorted_by(i => (-fields[i].align, -fields[i].size))
+  var shapes = List<Shape>(), shape_of = List.filled(fields.size, 0)
+  for alike in order.chunks_by(i => (fields[i].align, fields[i].size)) {
+    for field in alike { shape_of[field] = shapes.size }
+    first = fields[alike[0]]
+    shapes.push(Shape { size: first.size, align: first.align, loose_count: alike.size })
+  }
+
   Frame {
     fields,
     allowed_waste: record.allowed_waste,
-    packing_order,
-    max_align: if packing_order.first() is some(first) { fields[first].align } else { 1 },
     pins: List.filled_by(fields.size, _ => none),
+    shapes,
+    shape_of,
     loose_bytes: record.field_bytes(),
     sides: [Side.new(header), Side.new(0)],
   }
@@ -81,7 +87,8 @@ pub fn Frame.cost_to_pin(self, field: Int, offset: Int) -> Int? {
   gap_bytes = @sides[above].gap_bytes + @sides[below].gap_bytes + growth
   if gap_bytes - (@loose_bytes - size) > @allowed_waste { return none }
   tops = [max(@sides[place.side].top, place.span.end), @sides[1 - place.side].top]
-  most_padding = min(padding(tops[0], @max_align), padding(tops[1], @max_align))
+  max_align = @shapes[0].align
+  most_padding = min(padding(tops[0], max_align), padding(tops[1], max_align))
   if gap_bytes + most_padding <= @allowed_waste { return growth }
 
   var sides = copy @sides
@@ -97,6 +104,7 @@ pub fn Frame.pin(edit self, field: Int, offset: Int) {
   @sides[place.side].occupy(place.span)
   @pins[field] = offset
   @loose_bytes -= @fields[field].size
+  @shapes[@shape_of[field]].loose_count -= 1
 }
 
 // Does nothing to a loose field. Packing is greedy, so the waste may go up afterward.
@@ -105,6 +113,7 @@ pub fn Frame.unpin(edit self, field: Int) {
   place = place_at(offset, @fields[field].size)
   @sides[place.side].release(place.span)
   @loose_bytes += @fields[field].size
+  @shapes[@shape_of[field]].loose_count += 1
 }
 
 // Returns the bytes that would be wasted if the record were finished now.
@@ -115,35 +124,43 @@ pub fn Frame.waste(self) -> Int {
 
 // Returns every field's offset.
 pub fn Frame.finish(self) -> List<Int> {
-  var offsets = copy @pins, sides = copy @sides
-  _ = @pack(edit sides, skipped: none, visit: (field, offset) => { offsets[field] = offset })
-  offsets.map(offset => offset else panic("packing places every loose field"))
+  var sides = copy @sides, packed = List.filled(@shapes.size, Deque<Int>())
+  _ = @pack(edit sides, skipped: none, visit: (shape, run) => {
+    size = @shapes[shape].size
+    for start in run.span.start..run.span.end by size {
+      packed[shape].push_back(if run.side == above { start } else { -start - size })
+    }
+  })
+
+  List.filled_by(@fields.size, field => {
+    @pins[field] else packed[@shape_of[field]].pop_front() else panic("every loose field is packed")
+  })
 }
 
-// Puts each loose field in `sides`, passes its offset to `visit`, and returns the waste. With no
-// pins that's 0, since the side below starts aligned and each field leaves it aligned for the next.
-fn Frame.pack(self, edit sides: [Side; 2], skipped: Int?, visit: fn(Int, Int)) -> Int {
-  for field in @packing_order {
-    if @pins[field] is not none or skipped == field { continue }
-    place = find_place(sides, @fields[field])
-    sides[place.side].occupy(place.span)
-    visit(field, place.offset())
+// Puts the loose fields in `sides`, and returns the waste. They go in gaps if they can, or else on
+// top of the side that needs less padding. `visit` gets each run of fields that have one shape.
+//
+// With no pins the waste is 0, since the side below starts aligned, and each shape leaves it
+// aligned for the next.
+fn Frame.pack(self, edit sides: [Side; 2], skipped: Int?, visit: fn(Int, Place)) -> Int {
+  for index, shape in @shapes {
+    var left = shape.loose_count - Int(skipped is some(field) and @shape_of[field] == index)
+    for side in [above, below] {
+      left = sides[side].fill_gaps(shape.size, shape.align, left, span => {
+        visit(index, Place { side, span })
+      })
+    }
+
+    if left == 0 { continue }
+    is_below = padding(sides[below].top, shape.align) < padding(sides[above].top, shape.align)
+    side = if is_below { below } else { above }
+    start = align_up(sides[side].top, shape.align)
+    span = Span { start, end: start + left * shape.size }
+    sides[side].occupy(span)
+    visit(index, Place { side, span })
   }
 
   sides[above].gap_bytes + sides[below].gap_bytes
-}
-
-// Chooses the first gap that has room, or else the top of the side that needs less padding.
-fn find_place(sides: [Side; 2], field: Field) -> Place {
-  for side in [above, below] {
-    start = sides[side].find_gap(field.size, field.align) else continue
-    return Place { side, span: Span { start, end: start + field.size } }
-  }
-
-  is_below = padding(sides[below].top, field.align) < padding(sides[above].top, field.align)
-  side = if is_below { below } else { above }
-  start = align_up(sides[side].top, field.align)
-  Place { side, span: Span { start, end: start + field.size } }
 }
 
 fn padding(top: Int, align: Int) -> Int { align_up(top, align) - top }

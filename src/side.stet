@@ -20,29 +20,50 @@ pub fn Side.gap_growth(self, span: Span) -> Int {
   if span.start >= @top { span.start - @top } else { span.start - span.end }
 }
 
-// Returns the first aligned start in a gap that has room.
-pub fn Side.find_gap(self, size: Int, align: Int) -> Int? {
-  for gap in @gaps {
-    start = align_up(gap.start, align)
-    if start + size <= gap.end { return start }
+// Puts up to `count` aligned items in the gaps, nearest first, and returns how many are left over.
+// `visit` gets the span of each run of them.
+pub fn Side.fill_gaps(edit self, size: Int, align: Int, count: Int, visit: fn(Span)) -> Int {
+  var left = count, at = 0
+  while left > 0 and at < @gaps.size {
+    start = align_up(@gaps[at].start, align)
+    room = @gaps[at].end - start
+    if room < size {
+      at += 1
+      continue
+    }
+
+    // What's left of this gap is looked at again, but has no room.
+    fitted = min(left, room / size)
+    run = Span { start, end: start + fitted * size }
+    @occupy_gap(at, run)
+    visit(run)
+    left -= fitted
   }
 
-  none
+  left
 }
 
 // The span has to be free.
 pub fn Side.occupy(edit self, span: Span) {
-  @gap_bytes += @gap_growth(span)
-  if span.start >= @top {
-    if span.start > @top { @gaps.push(Span { start: @top, end: span.start }) }
-    @top = span.end
-    return
-  }
+  if span.start < @top { return @occupy_gap(@first_gap_past(span.start), span) }
+  if span.start > @top { @gaps.push(Span { start: @top, end: span.start }) }
+  @gap_bytes += span.start - @top
+  @top = span.end
+}
 
-  at = @first_gap_past(span.start)
-  gap = @gaps.remove(at)
-  if span.end < gap.end { @gaps.insert(at, Span { start: span.end, end: gap.end }) }
-  if gap.start < span.start { @gaps.insert(at, Span { start: gap.start, end: span.start }) }
+fn Side.occupy_gap(edit self, at: Int, span: Span) {
+  @gap_bytes -= span.end - span.start
+  before = Span { start: @gaps[at].start, end: span.start }
+  after = Span { start: span.end, end: @gaps[at].end }
+  match (before.start < before.end, after.start < after.end) {
+    (false, false) => _ = @gaps.remove(at)
+    (true, false) => @gaps[at] = before
+    (false, true) => @gaps[at] = after
+    (true, true) => {
+      @gaps[at] = before
+      @gaps.insert(at + 1, after)
+    }
+  }
 }
 
 // Undoes `occupy`.

@@ -27,8 +27,10 @@ test "a Side agrees with a flag for each byte" (steps: List<Step>) {
     expect side.top == top
     expect side.gap_bytes == is_used[..top].count(used => not used)
 
-    starts = [0, 4, 8, 12, 16, 20, 24, 28]
-    expect side.find_gap(4, 4)
-      == starts.first_where(at => at < top and not is_used[at..at + 4].has(true))
+    var filled = copy side, starts = List<Int>()
+    left = filled.fill_gaps(4, 4, 2, run => for at in run.start..run.end by 4 { starts.push(at) })
+    free = List.filled_by(top / 4, i => 4 * i).filter(at => not is_used[at..at + 4].has(true))
+    expect starts == free.first_items(2) and left == 2 - starts.size
+    expect filled.gap_bytes == side.gap_bytes - 4 * starts.size
   }
 }
