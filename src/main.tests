@@ -47,6 +47,17 @@ test "prints the layouts, the accesses and the totals" with scenarios {
   })
 }
 
+test "a table only takes slots from its first entry to its last" with scenarios {
+  var input = "record Hub \{ a: 8, b: 8, c: 8, d: 8, e: 8 }\n"
+  for name in ["a", "b", "c", "d", "e"] {
+    input.add("record {name} \{ {name}: 8 } function {name} \{ {name} } from \{ Hub, {name} }\n")
+  }
+
+  with_tool(() => {
+    expect run_command("", input).stdout.ends_with("tables:   4, with 6 entries in 6 slots\n")
+  })
+}
+
 test "each way of failing has its exit code" with scenarios {
   with_tool(() => {
     expect run_command("", input: "\nrecord A \{ x }")

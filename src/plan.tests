@@ -103,3 +103,22 @@ test "a type that can't agree only costs the accesses that it reaches" {
   chosen = plan_of(text, :bytes(0))
   expect lookups(chosen) == 1 and chosen.routing.routes[3] is :direct(_)
 }
+
+// z is in the fewest records, so it would be colored last.
+test "a hot access stays direct when thousands of types reach it" {
+  var text = ""
+  for i in 0..2000 {
+    text.add(
+      "record A{i} \{ x: 8, y: 8 } record B{i} \{ y: 8, z: 8 } record C{i} \{ z: 8, x: 8 }\n"
+    )
+  }
+
+  a = List.filled_by(2000, i => "A{i}")
+  b = List.filled_by(2000, i => "B{i}")
+  c = List.filled_by(2000, i => "C{i}")
+  text.add("function get_x \{ x } from \{ {(a + c).join(", ")} }\n")
+  text.add("function get_y \{ y } from \{ {(a + b).join(", ")} }\n")
+  text.add("function get_z \{ z } from \{ {(b + c[1..]).join(", ")} } calls 1000\n")
+  chosen = plan_of(text, :bytes(0))
+  expect lookups(chosen) == 1 and chosen.routing.routes[2] is :direct(_)
+}

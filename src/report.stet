@@ -116,12 +116,14 @@ fn add_totals(edit out: Text, source: Program, chosen: Plan) {
   out.add("records:  {bytes.with_noun("byte")} in {source.records.size.with_noun("type")}, ")
   out.add("{waste.with_commas()} wasted\n")
 
+  // A table only has to be stored from its first entry to its last.
   var tables = 0, entries = 0, slots = 0
   for one in chosen.routing.tables {
-    last_slot = one.keys().max() else continue
+    used = one.keys()
+    (some(first), some(last)) = (used.min(), used.max()) else continue
     tables += 1
     entries += one.size
-    slots += last_slot + 1
+    slots += last - first + 1
   }
 
   out.add("tables:   {tables.with_commas()}, with {entries.with_noun("entry", "entries")} ")

@@ -16,10 +16,10 @@ const max_sweeps = 1000
 
 // A group with more members than this joins fewer moves, in proportion, as it costs more to color.
 const large_group = 32
-const max_neighbors = 4
+const max_neighbors = 8
 
 type Search {
-  graph: ConflictGraph,
+  graph: read ConflictGraph,
   frames: List<Frame>,
   waste: List<Int>,       // For each record.
   lost_calls: List<Int>,  // For each group, the calls of the demands that it doesn't serve.
@@ -30,6 +30,26 @@ type Search {
 pub fn choose_offsets(source: Program, effort: Number) -> List<List<Int>> {
   graph = conflicts.build(source)
   order = graph.coloring_order()
+  var search = color_greedily(source, graph, order)
+
+  // That order ignores calls, and moves seldom change which of two large groups has first choice.
+  if search.cost().0 > 0 {
+    by_calls = order.sorted_by(group => -graph.groups[group].demands.sum(demand => demand.calls))
+    other = color_greedily(source, graph, by_calls)
+    if other.cost() < search.cost() { search = other }
+  }
+
+  var rng = random.new(0)
+  search.work_left = max_work * effort
+  for _ in 0..max_sweeps * effort {
+    if search.work_left <= 0 or search.cost() == (0, 0) { break }
+    search.sweep(order, edit rng)
+  }
+
+  search.frames.map(frame => frame.finish())
+}
+
+fn color_greedily(source: Program, graph: ConflictGraph, order: [Int]) -> Search {
   var frames = source.records.map(record => Frame.new(record, source.header))
   for group in order {
     coloring.color(graph.groups[group], edit frames, (edit _) => {})
@@ -37,19 +57,11 @@ pub fn choose_offsets(source: Program, effort: Number) -> List<List<Int>> {
 
   waste = frames.map(frame => frame.waste())
   lost_calls = graph.groups.map(group => lost_calls_in(group, frames))
-  var search = Search { graph, frames, waste, lost_calls, work_left: max_work * effort }
-  var rng = random.new(0)
-  for _ in 0..max_sweeps * effort {
-    if search.work_left <= 0 or search.is_perfect() { break }
-    search.sweep(order, edit rng)
-  }
-
-  search.frames.map(frame => frame.finish())
+  Search { graph, frames, waste, lost_calls, work_left: 0 }
 }
 
-fn Search.is_perfect(self) -> Bool {
-  @lost_calls.all(calls => calls == 0) and @waste.all(bytes => bytes == 0)
-}
+// Returns the calls that go through tables, and the wasted bytes.
+fn Search.cost(self) -> (Int, Int) { (@lost_calls.sum(), @waste.sum()) }
 
 // Makes a move around each group that could do better, while there's work left.
 fn Search.sweep(edit self, order: [Int], edit rng: Rng) {

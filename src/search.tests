@@ -1,5 +1,5 @@
 // Compares the search with a plain version that tries every layout, on programs whose fields all
-// take one word.
+// take one word. The search can miss the best layout, so this holds it to what it finds today.
 import ./program { Access, Field, Positive, Record }
 
 const names: List<Text> = ["a", "b", "c", "d", "e"]
@@ -76,10 +76,10 @@ fn can_beat(
   false
 }
 
-test "finds the fewest lookups on 100 small programs, where greed alone often doesn't" {
+test "finds the fewest lookups on 300 small programs, where greed alone sometimes fails" {
   set_time_limit(120s)
   var improved = 0
-  for seed in 0..100 {
+  for seed in 0..300 {
     source = random_program(seed)
     choices = source.records.map(all_layouts)
     found = choose_offsets(source, effort: 1)
