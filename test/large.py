@@ -1,0 +1,73 @@
+#!/usr/bin/env python3
+"""Runs the built program on large inputs, and checks the printed layouts against the rules."""
+import os
+import random
+import subprocess
+
+
+def check(name, records, functions, percent):
+    """records maps a name to its fields' sizes, and a function is its fields and its records."""
+    lines = [
+        f"record {record} {{ {', '.join(f'{field}: {size}' for field, size in sizes.items())} }}"
+        for record, sizes in records.items()
+    ] + [
+        f"function g{i} {{ {', '.join(fields)} }} from {{ {', '.join(types)} }}"
+        for i, (fields, types) in enumerate(functions)
+    ]
+
+    def run():
+        command = [os.environ["PROGRAM"], "--waste", f"{percent}%"]
+        text = "\n".join(lines)
+        return subprocess.run(
+            command, input=text, text=True, capture_output=True, check=True, timeout=120
+        ).stdout
+
+    report = run()
+    assert run() == report, "two runs gave different answers"
+    paragraphs = [[line.split() for line in part.splitlines()[1:]] for part in report.split("\n\n")]
+    assert len(paragraphs) == len(records) + len(functions) + 1
+
+    offsets, tables = {}, {}
+    for (record, sizes), rows in zip(records.items(), paragraphs):
+        tables[record] = {row[0]: int(row[2]) for row in rows if row[1] == "="}
+        offsets[record] = {row[2]: int(row[0]) for row in rows if row[1] != "="}
+        spans = sorted([(0, 8)] + [(offsets[record][f], size) for f, size in sizes.items()])
+        gaps = [b[0] - a[0] - a[1] for a, b in zip(spans, spans[1:])]
+        assert min(gaps) >= 0, f"{record} has an overlap"
+        assert sum(gaps) * 100 <= sum(sizes.values()) * percent, f"{record} wastes too much"
+        assert all(start % min(size & -size, 8) == 0 for start, size in spans), record
+
+    for (fields, types), rows in zip(functions, paragraphs[len(records):]):
+        assert [row[0] for row in rows] == fields
+        for field, way, offset, *_ in rows:
+            wanted = [offsets[record][field] for record in types]
+            if way == "direct":
+                assert set(wanted) == {int(offset)}, (field, types)
+            else:
+                assert len(set(wanted)) > 1, (field, types)
+                assert [tables[record][way] for record in types] == wanted, (field, types)
+
+    print(name, report.splitlines()[-4])
+
+
+def program(record_count, name_count, width, function_count):
+    """Returns records with `width` fields, and functions that a few of them reach."""
+    names = [f"f{i}" for i in range(name_count)]
+    sizes = {name: random.choice([1, 2, 4, 8, 8, 12, 16]) for name in names}
+    records, owners = {}, {}
+    for i in range(record_count):
+        records[f"R{i}"] = {name: sizes[name] for name in random.sample(names, width)}
+        for name in records[f"R{i}"]:
+            owners.setdefault(name, []).append(f"R{i}")
+
+    functions = []
+    for name in random.choices(list(owners), k=function_count):
+        types = random.sample(owners[name], min(len(owners[name]), random.randint(1, 6)))
+        functions.append(([name], types))
+
+    return records, functions
+
+
+random.seed(1)
+check("many records:", *program(50_000, 5_000, 8, 100_000), percent=25)
+check("wide records:", *program(8, 2_000, 1_000, 4_000), percent=0)
