@@ -12,3 +12,14 @@
 4. Every access that isn't direct has a table entry for each type that can reach it, and the entry is that field's offset.
 5. An access never pays for a table when its field's offsets agree.
 6. Every valid input gets a layout, and the same input always gets the same one.
+
+## Other rules
+- A function's fields are read once in each call, and no flow between functions is inferred: its `from` list has to have every type that can reach it.
+- A type that reaches a function but lacks one of its fields is a mistake in the input. So is a repeated name, and a size or a number of calls that's 0.
+- Declarations may come in any order, and a list may end with a comma.
+- A field may have different sizes in different records, even for one access. It's their first bytes that agree.
+- An `align` is a power of two that divides the field's size.
+- A percentage of waste is rounded down to whole bytes.
+- Fewer calls through tables always count for more than less waste, within the allowances.
+- Two fields that only share a name needn't share an offset, and two accesses to one name may be direct at different offsets.
+- The header isn't checked to be large enough for a pointer.
