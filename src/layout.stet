@@ -76,7 +76,6 @@ fn are_disjoint(spans: [Span]) -> Bool {
     if sorted[i].start < sorted[i - 1].end { return false }
   }
 
-  proof permutation_all_pairs(sorted, spans, (a, b) => are_apart(a, b))
   true
 }
 

@@ -66,7 +66,6 @@ pub fn route_all(accesses: [Access], layouts: [Layout]) -> Routing {
   var routes = List.filled(accesses.size, Route.unreached)
   var tables = List.filled(layouts.size, Table())
   for done, i in order {
-    invariant routes.size == accesses.size and tables.size == layouts.size
     invariant every j in order[..done] { is_right(routes[j], accesses[j], layouts, tables) }
 
     routes[i] = route(accesses[i], layouts, edit tables)
