@@ -58,6 +58,58 @@ test "a table only takes slots from its first entry to its last" with scenarios 
   })
 }
 
+test "--waste is the allowance of the records that don't give their own" with scenarios {
+  input = `record A { x: 100 } record B { x: 100 } waste 7`
+  (option, allowed) = each(("", 25), ("--waste 0", 0), ("--waste 12", 12), ("--waste 300%", 300))
+  with_tool(() => {
+    headings = run_command(option, input).stdout.lines().filter(line => line.starts_with("record "))
+    expect headings[0].ends_with(" of {allowed} allowed") and headings[1].ends_with(" of 7 allowed")
+  })
+}
+
+test "--waste decides whether there's room to agree" with scenarios {
+  (limit, lookups) = each(("7", 1), ("8", 0), ("49%", 1), ("50%", 0))
+  with_tool(() => {
+    expect run_command("triangle --waste {limit}").stdout.contains(", {lookups} by table")
+  })
+}
+
+test "--header sets the header's size and alignment" with scenarios {
+  (header, align) = each((2, 2), (3, 1), (4, 4), (6, 2), (8, 8))
+  expected = """
+    record A: {header + 1} bytes, address aligned to {align}, waste 0 of 0 allowed
+       0  {header}  (header)
+      +{header}  1  x
+    """
+
+  with_tool(() => {
+    expect run_command("--header {header}", `record A { x: 1 }`).stdout.starts_with(expected)
+  })
+}
+
+test "--header 0 leaves out the header, and the load from it" with scenarios {
+  with_tool(() => {
+    output = run_command("triangle --header 0 --waste 0").stdout
+    expect not output.contains("(header)")
+    expect output.contains("  z  table[0]     2 loads\n")
+  })
+}
+
+// All three can be direct, but the greedy coloring doesn't find out how.
+test "--effort 0 keeps the greedy coloring" with scenarios {
+  input = """
+    record A \{ a: 8, b: 8, c: 8 } record B \{ c: 8, d: 8 } record C \{ b: 8, d: 8 }
+    function get_b \{ b } from \{ A, C }
+    function get_c \{ c } from \{ A, B }
+    function get_d \{ d } from \{ B, C }
+    """
+
+  (option, lookups) = each(("--effort 0", 1), ("--effort 1", 0), ("", 0))
+  with_tool(() => {
+    expect run_command(option, input).stdout.contains(", {lookups} by table")
+  })
+}
+
 test "each way of failing has its exit code" with scenarios {
   with_tool(() => {
     expect run_command("", input: "\nrecord A \{ x }")
@@ -68,7 +120,7 @@ test "each way of failing has its exit code" with scenarios {
       == CommandResult { exit_code: 1, stderr: "offsets: the input isn't UTF-8\n" }
     expect run_command("x")
       == CommandResult { exit_code: 2, stderr: "offsets: \"x\": no such file or folder\n" }
-    for option in ["--waste lots", "--waste 5%%", "--waste -1", "--header -8"] {
+    for option in ["--waste lots", "--waste 5%%", "--waste -1", "--header -8", "--effort -1"] {
       expect run_command("triangle {option}").exit_code == 2
     }
 

@@ -5,8 +5,11 @@ import random
 import subprocess
 
 
-def check(name, records, functions, percent):
-    """records maps a name to its fields' sizes, and a function is its fields and its records."""
+def check(name, records, functions, percent, effort=1):
+    """Returns how many accesses use a table.
+
+    records maps a name to its fields' sizes, and a function is its fields and its records.
+    """
     lines = [
         f"record {record} {{ {', '.join(f'{field}: {size}' for field, size in sizes.items())} }}"
         for record, sizes in records.items()
@@ -16,7 +19,7 @@ def check(name, records, functions, percent):
     ]
 
     def run():
-        command = [os.environ["PROGRAM"], "--waste", f"{percent}%"]
+        command = [os.environ["PROGRAM"], "--waste", f"{percent}%", "--effort", str(effort)]
         text = "\n".join(lines)
         return subprocess.run(
             command, input=text, text=True, capture_output=True, check=True, timeout=120
@@ -37,6 +40,7 @@ def check(name, records, functions, percent):
         assert sum(gaps) * 100 <= sum(sizes.values()) * percent, f"{record} wastes too much"
         assert all(start % min(size & -size, 8) == 0 for start, size in spans), record
 
+    lookups = 0
     for (fields, types), rows in zip(functions, paragraphs[len(records):]):
         assert [row[0] for row in rows] == fields
         for field, way, offset, *_ in rows:
@@ -44,10 +48,12 @@ def check(name, records, functions, percent):
             if way == "direct":
                 assert set(wanted) == {int(offset)}, (field, types)
             else:
+                lookups += 1
                 assert len(set(wanted)) > 1, (field, types)
                 assert [tables[record][way] for record in types] == wanted, (field, types)
 
     print(name, report.splitlines()[-4])
+    return lookups
 
 
 def program(record_count, name_count, width, function_count):
@@ -71,3 +77,8 @@ def program(record_count, name_count, width, function_count):
 random.seed(1)
 check("many records:", *program(50_000, 5_000, 8, 100_000), percent=25)
 check("wide records:", *program(8, 2_000, 1_000, 4_000), percent=0)
+
+# This is too large for an effort of 1 to finish with, so each step up has something left to find.
+crowded = program(5_000, 500, 8, 10_000)
+greedy, usual, longer = (check(f"effort {n}:", *crowded, percent=25, effort=n) for n in range(3))
+assert greedy > usual > longer, (greedy, usual, longer)
