@@ -1,16 +1,18 @@
 // What makes one record's layout sound, and the check that every layout has to pass.
-import ./program { Number, Record }
+import ./program { Number, Positive, Record }
 
 // The bytes from start up to, but not including, end. Both are offsets from a record's address.
 pub data Span { start: Int, end: Int }
 
 // Each field's offset, in the order of the record's fields, and the bytes that the record takes.
-pub data Layout { offsets: List<Int>, extent: Span, waste: Int }
+// The record's address has to be a multiple of `align`.
+pub data Layout { offsets: List<Int>, extent: Span, waste: Int, align: Positive }
 
 pub spec fn is_sound(layout: Layout, record: Record, header: Int) -> Bool {
   layout.offsets.size == record.fields.size
     and has_no_overlap(layout.offsets, record, header)
     and is_aligned(layout.offsets, record)
+    and is_address_alignment(layout.align, record, header)
     and is_within_allowance(layout, record, header)
 }
 
@@ -28,6 +30,22 @@ pub spec fn is_aligned(offsets: [Int], record: Record) -> Bool {
   require offsets.size == record.fields.size
 
   every i, field in record.fields { offsets[i] % field.align == 0 }
+}
+
+// The alignment is enough for the header and for every field, and no more than one of them needs.
+spec fn is_address_alignment(align: Positive, record: Record, header: Int) -> Bool {
+  every field in record.fields { align % field.align == 0 }
+    and every needed in 1..=8 {
+      if header_needs(header, needed) { align % needed == 0 }
+    }
+    and (align == 1
+      or header_needs(header, align)
+      or any field in record.fields { field.align == align })
+}
+
+// A header is aligned as a field of its size would be.
+spec fn header_needs(header: Int, align: Int) -> Bool {
+  header > 0 and align is 2 | 4 | 8 and header % align == 0
 }
 
 // The extent holds the header and every field, and what's left of it is the waste.
@@ -61,7 +79,31 @@ pub fn checked(record: Record, header: Number, offsets: [Int]) -> Layout? {
 
   waste = extent.end - extent.start - header - record.field_bytes()
   if waste > record.allowed_waste or not are_disjoint(spans) { return none }
-  Layout { offsets, extent, waste }
+  Layout { offsets, extent, waste, align: address_alignment(record, header) }
+}
+
+fn address_alignment(record: Record, header: Number) -> Positive {
+  claim is_address_alignment(result, record, header)
+
+  var align: Positive = if header == 0 { 1 } else { program.natural_alignment(header) }
+  for field in record.fields { align = max(align, field.align) }
+  prove align.is_power_of_two()
+  prove every field in record.fields { align % field.align == 0 } by {
+    smaller_power_divides(field.align, align)
+  }
+
+  prove every needed in 1..=8 {
+    if header_needs(header, needed) { align % needed == 0 }
+  } by {
+    smaller_power_divides(needed, align)
+  }
+
+  align
+}
+
+proof fn smaller_power_divides(small: Positive, large: Positive) {
+  require small.is_power_of_two(), large.is_power_of_two(), small <= large
+  claim large % small == 0
 }
 
 fn are_disjoint(spans: [Span]) -> Bool {
@@ -91,4 +133,16 @@ pub proof fn each_byte_has_one_owner(layout: Layout, record: Record, header: Num
       }
     }
   }
+}
+
+// The other harm that it rules out: a misaligned load, wherever the record is allocated.
+pub proof fn fields_are_aligned_in_memory(
+  layout: Layout,
+  record: Record,
+  header: Number,
+  address: Int,
+) {
+  require is_sound(layout, record, header), address % layout.align == 0
+  claim every i, field in record.fields { (address + layout.offsets[i]) % field.align == 0 }
+  claim if header is 4 | 8 { address % header == 0 }
 }

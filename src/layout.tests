@@ -7,7 +7,13 @@ fn sample(allowed_waste: Size) -> Record {
 
 test "measures a layout on both sides of the address" {
   expect checked(sample(4), 8, [-8, 12])
-    == Layout { offsets: [-8, 12], extent: Span { start: -8, end: 16 }, waste: 4 }
+    == Layout { offsets: [-8, 12], extent: Span { start: -8, end: 16 }, waste: 4, align: 8 }
+}
+
+test "the address is aligned for the header, and for the strictest field" {
+  (header, align) = each((0, 2), (3, 2), (4, 4), (12, 4), (8, 8), (32, 8))
+  record = Record { name: "R", fields: [Field { name: "a", size: 8, align: 2 }], allowed_waste: 0 }
+  expect checked(record, header, [-8])?.align == align
 }
 
 test "refuses each way of breaking a rule" {

@@ -6,8 +6,9 @@ pub const max_number = 4_294_967_295
 pub type Number = Int where 0 <= it <= max_number
 pub type Positive = Int where 1 <= it <= max_number
 
-// The alignment is a power of two that divides the size.
 pub data Field { name: Str, size: Positive, align: Positive }
+  where align.is_power_of_two() and size % align == 0
+
 pub data Record { name: Str, fields: List<Field>, allowed_waste: Size }
 
 // One field of one record type, as indexes into the program's records and that record's fields.
@@ -24,7 +25,12 @@ pub data Program { header: Number, records: List<Record>, accesses: List<Access>
 pub fn Record.field_bytes(self) -> Int { @fields.sum(field => Int(field.size)) }
 
 // Returns the largest of 1, 2, 4 and 8 that divides the size.
-pub fn natural_alignment(size: Positive) -> Positive { 1 << min(size.trailing_zeros(), 3) }
+pub fn natural_alignment(size: Positive) -> Positive {
+  claim result is 1 | 2 | 4 | 8 and size % result == 0
+  claim result == 8 or size % (2 * result) != 0
+
+  1 << min(size.trailing_zeros(), 3)
+}
 
 // How much a record may waste.
 pub type Allowance = bytes(Number) | percent(Number)

@@ -31,20 +31,19 @@ pub fn render(source: Program, chosen: Plan) -> Text {
 type Row { offset: Int, size: Int, label: Str }
 
 fn add_layout(edit out: Text, record: Record, header: Number, placed: Layout) {
-  var rows = List<Row>(), align = if header == 0 { 1 } else { program.natural_alignment(header) }
+  var rows = List<Row>()
   if header > 0 {
     rows.push(Row { offset: 0, size: header, label: "(header)" })
   }
 
   for i, field in record.fields {
     rows.push(Row { offset: placed.offsets[i], size: field.size, label: field.name })
-    align = max(align, field.align)
   }
 
   rows.sort_by_int(row => row.offset)
   extent = placed.extent
   size = extent.end - extent.start
-  out.add("record {record.name}: {size.with_noun("byte")}, address aligned to {align}, ")
+  out.add("record {record.name}: {size.with_noun("byte")}, address aligned to {placed.align}, ")
   out.add("waste {placed.waste.with_commas()} of {record.allowed_waste.with_commas()} allowed\n")
 
   width = signed(size).size

@@ -2,7 +2,7 @@ import ./layout { Span }
 
 // Routing only looks at the offsets.
 fn at(take offsets: List<Int>) -> Layout {
-  Layout { offsets, extent: Span { start: 0, end: 0 }, waste: 0 }
+  Layout { offsets, extent: Span { start: 0, end: 0 }, waste: 0, align: 1 }
 }
 
 // Every record in these tests has x and then y.
