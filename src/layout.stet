@@ -48,7 +48,8 @@ spec fn header_needs(header: Int, align: Int) -> Bool {
   header > 0 and align is 2 | 4 | 8 and header % align == 0
 }
 
-// The extent holds the header and every field, and what's left of it is the waste.
+// The extent is the least that holds the header and every field, and what's left of it is the
+// waste.
 pub spec fn is_within_allowance(layout: Layout, record: Record, header: Int) -> Bool {
   require layout.offsets.size == record.fields.size
 
@@ -58,6 +59,9 @@ pub spec fn is_within_allowance(layout: Layout, record: Record, header: Int) -> 
     and every i, field in record.fields {
       extent.start <= layout.offsets[i] and layout.offsets[i] + field.size <= extent.end
     }
+    and (extent.start == 0 or layout.offsets.has(extent.start))
+    and (extent.end == header
+      or any i, field in record.fields { layout.offsets[i] + field.size == extent.end })
     and layout.waste == extent.end - extent.start - header - record.fields.sum(f => Int(f.size))
     and layout.waste <= record.allowed_waste
 }
@@ -66,6 +70,12 @@ pub spec fn is_within_allowance(layout: Layout, record: Record, header: Int) -> 
 pub fn checked(record: Record, header: Number, offsets: [Int]) -> Layout? {
   claim if result is some(layout) {
     layout.offsets == offsets and is_sound(layout, record, header)
+  }
+
+  claim if result is none {
+    every other: Layout {
+      other.offsets != offsets or not is_sound(other, record, header)
+    }
   }
 
   if offsets.size != record.fields.size { return none }
@@ -107,10 +117,9 @@ proof fn smaller_power_divides(small: Positive, large: Positive) {
 }
 
 fn are_disjoint(spans: [Span]) -> Bool {
-  claim if result {
-    every i in 0..spans.size {
-      every j in 0..i { are_apart(spans[i], spans[j]) }
-    }
+  proved require every span in spans { span.start < span.end }
+  claim result == every i in 0..spans.size {
+    every j in 0..i { are_apart(spans[i], spans[j]) }
   }
 
   sorted = spans.sorted_by(span => span.start)

@@ -25,7 +25,7 @@ test "refuses each way of breaking a rule" {
   expect checked(sample(7), 0, [8, 16]) is none    // The way from the address to a is waste too.
 }
 
-// The claim would allow a check that refused everything, so this tries it in both directions.
+// This counts bytes, so it doesn't share a mistake with the claims' arithmetic on spans.
 test "agrees with counting the owners of each byte" {
   for header in [0, 3, 8] {
     for a in -20..20 {

@@ -56,6 +56,12 @@ pub Allowance is FromText {
 // A percentage is rounded down. One that's more than any record could waste is as good as the
 // largest Size.
 pub fn Allowance.in_bytes(self, field_bytes: Size) -> Size {
+  claim match self {
+    :bytes(count) => result == count
+    :percent(share) => 100 * result <= share * field_bytes
+      and (share * field_bytes < 100 * (result + 1) or result == 1 << 56)
+  }
+
   match self {
     :bytes(count) => count
     :percent(share) => Size(Int(min(i128(field_bytes) * share / 100, 1 << 56)))
