@@ -6,7 +6,8 @@
 //   function norm { x, y } from { Point, Body } calls 1000
 import scan { Scanner }
 import unicode
-import ./program { Access, Allowance, Field, Number, Positive, Program, Record, Target }
+import ./program { Allowance, Field, Number, Program, Record }
+import ./resolve { Function, Word }
 
 // A name may have letters from outside ASCII too.
 const word_bytes = ascii_set_where(c => c is 'a'..='z' | 'A'..='Z' | '0'..='9' | '_' | '.' | '\'')
@@ -14,17 +15,24 @@ const word_bytes = ascii_set_where(c => c is 'a'..='z' | 'A'..='Z' | '0'..='9' |
 // What the command line chooses. `waste` is for records that don't give their own.
 pub data Settings { header: Number, waste: Allowance }
 
-// A word, and its position in the text for messages.
-type Word { text: Str, at: Size }
-
-// A function whose names haven't been looked up yet.
-type Function { name: Str, fields: List<Word>, types: List<Word>, calls: Positive }
-
 pub fn parse(text: Str, settings: Settings) -> Program fails scan.ParseError {
+  claim if succeeds {
+    result.header == settings.header and program.has_distinct_names(result.records)
+  }
+
+  claim if succeeds {
+    any resolve.accesses(_, _, declared) returned _ {
+      resolve.are_accesses_of(result.accesses, declared, result.records)
+    }
+  }
+
   var scanner = scan.new(text.trim_prefix("\u{feff}"), scan.Comments { line: "#" })
   var records = List<Record>(), record_names = Set<Str>()
   var functions = List<Function>(), function_names = Set<Str>()
   while scanner.skip_to_token() is not none {
+    invariant program.has_distinct_names(records)
+    invariant every record in records { record_names.has(record.name) }
+
     keyword = read_word(edit scanner)
     if keyword.text == "record" {
       name = read_new_name(edit scanner, edit record_names, "record")
@@ -37,14 +45,19 @@ pub fn parse(text: Str, settings: Settings) -> Program fails scan.ParseError {
     }
   }
 
-  accesses = resolve(scanner, records, functions)
+  accesses = resolve.accesses(scanner, records, functions)
   Program { header: settings.header, records, accesses }
 }
 
 fn read_record(edit scanner: Scanner, name: Str, default_waste: Allowance) -> Record {
+  claim if succeeds { result.name == name and program.has_distinct_fields(result) }
+
   var record = Record { name, fields: [], allowed_waste: 0 }, field_names = Set<Str>()
   scanner.expect_token("\{")
   while not scanner.eat_token("}") {
+    invariant program.has_distinct_fields(record)
+    invariant every field in record.fields { field_names.has(field.name) }
+
     field_name = read_new_name(edit scanner, edit field_names, "field")
     record.fields.push(read_field(edit scanner, field_name.text))
     end_item(edit scanner)
@@ -136,47 +149,4 @@ fn read_word(edit scanner: Scanner) -> Word {
 
 fn eat_keyword(edit scanner: Scanner, keyword: Str) -> Bool {
   scanner.eat_keyword(keyword, word_bytes)
-}
-
-// Returns an access for each field of each function.
-fn resolve(scanner: Scanner, records: [Record], functions: [Function]) -> List<Access> {
-  var record_indexes = Map<Str, Size>(), field_indexes = List<Map<Str, Size>>()
-  for index, record in records {
-    record_indexes[record.name] = index
-    var indexes = Map<Str, Size>()
-    for at, field in record.fields { indexes[field.name] = at }
-    field_indexes.push(indexes)
-  }
-
-  var accesses = List<Access>()
-  for function in functions {
-    var types = List<(Size, Word)>()
-    for name in function.types {
-      record = record_indexes.get(name.text)
-        else fail scanner.error_at(name.at, "there's no record named {name.text}")
-      types.push((record, name))
-    }
-
-    types.sort_by_int(((record, _)) => record)
-    for wanted in function.fields {
-      var targets = List<Target>()
-      for (record, name) in types {
-        field = field_indexes[record].get(wanted.text) else fail scanner.error_at(
-          name.at,
-          "{name.text} has no field {wanted.text}, which {function.name} needs",
-        )
-
-        targets.push(Target { record, field })
-      }
-
-      accesses.push(Access {
-        function: function.name,
-        field: wanted.text,
-        calls: function.calls,
-        targets,
-      })
-    }
-  }
-
-  accesses
 }

@@ -1,3 +1,5 @@
+import ./program { Access, Target }
+
 const defaults = Settings { header: 8, waste: :percent(25) }
 
 fn problem(text: Str) -> Text {

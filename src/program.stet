@@ -22,6 +22,19 @@ pub data Access { function: Str, field: Str, calls: Positive, targets: List<Targ
 // Every record has a header of `header` bytes at offset 0.
 pub data Program { header: Number, records: List<Record>, accesses: List<Access> }
 
+// No two records have the same name, and nor do two fields of one record.
+pub spec fn has_distinct_names(records: [Record]) -> Bool {
+  every i, record in records {
+    has_distinct_fields(record) and every j in 0..i { records[j].name != record.name }
+  }
+}
+
+pub spec fn has_distinct_fields(record: Record) -> Bool {
+  every i, field in record.fields {
+    every j in 0..i { record.fields[j].name != field.name }
+  }
+}
+
 pub fn Record.field_bytes(self) -> Int { @fields.sum(field => Int(field.size)) }
 
 // Returns the largest of 1, 2, 4 and 8 that divides the size.
