@@ -32,6 +32,22 @@ fn report_error(exit_code: u8, message: Str) -> u8 {
 }
 
 fn main() -> u8 {
+  // The options reach the parser and the search, and what's printed is a right plan for the input.
+  claim before parse.parse(_, given) {
+    any cli.read<Options>(_, _, _, _, _) returned asked {
+      given.header == asked.header and given.waste == asked.waste
+    }
+  }
+
+  claim before plan.make(_, effort) {
+    any cli.read<Options>(_, _, _, _, _) returned asked { effort == asked.effort }
+  }
+
+  claim before report.render(shown, chosen) {
+    plan.is_right(chosen, shown)
+      and any parse.parse(_, _) returned parsed { identical(parsed, shown) }
+  }
+
   options = cli.read<Options>("offsets") catch e { return cli.report(e) }
   input = io.reader_or_stdin(options.file?.path()).read_all() catch e {
     return report_error(2, "{e}")

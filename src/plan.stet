@@ -2,20 +2,25 @@
 import ./search
 import ./layout { Layout }
 import ./program { Number, Program }
-import ./routes { Routing }
+import ./resolve { Function }
+import ./routes { Route, Routing, Table }
 
 pub data Plan { layouts: List<Layout>, routing: Routing }
 
-pub fn make(program: Program, effort: Number) -> Plan {
-  claim result.layouts.size == program.records.size
-  claim every i, record in program.records {
-    layout.is_sound(result.layouts[i], record, program.header)
-  }
+// Every record has a sound layout, and every access the right route.
+pub spec fn is_right(chosen: Plan, source: Program) -> Bool {
+  chosen.layouts.size == source.records.size
+    and every i, record in source.records {
+      layout.is_sound(chosen.layouts[i], record, source.header)
+    }
+    and chosen.routing.routes.size == source.accesses.size
+    and every i, access in source.accesses {
+      routes.is_right(chosen.routing.routes[i], access, chosen.layouts, chosen.routing.tables)
+    }
+}
 
-  claim result.routing.routes.size == program.accesses.size
-  claim every i, access in program.accesses {
-    routes.is_right(result.routing.routes[i], access, result.layouts, result.routing.tables)
-  }
+pub fn make(program: Program, effort: Number) -> Plan {
+  claim is_right(result, program)
 
   // Nothing is proved about how the offsets are chosen, so each layout is checked.
   offsets = search.choose_offsets(program, effort)
@@ -28,4 +33,33 @@ pub fn make(program: Program, effort: Number) -> Plan {
 
   routing = routes.route_all(program.accesses, layouts)
   Plan { layouts, routing }
+}
+
+// The offset that compiled code loads from, when it takes this route in a record of this type.
+spec fn offset_loaded(route: Route, record: Int, tables: [Table]) -> Int? {
+  match route {
+    :unreached => none
+    :direct(offset) => offset
+    :lookup(slot) => (try tables.get(record)).get(slot)
+  }
+}
+
+// The harm that a right plan rules out, in the input's own names: whichever type in its `from` list
+// a function is given, it never loads another field than the one that it asked for.
+pub proof fn loads_the_named_field(
+  chosen: Plan,
+  source: Program,
+  functions: [Function],
+  at: Size,
+  arriving: Size,
+) {
+  require is_right(chosen, source)
+  require resolve.are_accesses_of(source.accesses, functions, source.records)
+  require at < resolve.uses_in(functions).size, arriving < source.records.size
+  require resolve.reaches(source.records[arriving], resolve.uses_in(functions)[at].0)
+  claim any i, field in source.records[arriving].fields {
+    field.name == resolve.uses_in(functions)[at].1.text
+      and offset_loaded(chosen.routing.routes[at], arriving, chosen.routing.tables)
+        == chosen.layouts[arriving].offsets[i]
+  }
 }

@@ -15,7 +15,7 @@ pub spec fn are_accesses_of(accesses: [Access], functions: [Function], records: 
     and every i, access in accesses { is_access_of(access, wanted[i].0, wanted[i].1, records) }
 }
 
-spec fn uses_in(functions: [Function]) -> [(Function, Word)] {
+pub spec fn uses_in(functions: [Function]) -> [(Function, Word)] {
   functions.flat_map(function => function.fields.map(field => (function, field)))
 }
 
