@@ -25,9 +25,22 @@ test "a field goes below the address if that saves padding" {
 type FieldSize = Int where 1 <= it <= 16
 type Header = Int where 0 <= it <= 9
 type Allowed = Int where 0 <= it <= 12
+type Exponent = Int where 0 <= it <= 4
 
-test "a record with no pins wastes nothing" (sizes: List<FieldSize>, header: Header) {
-  record = record_of(sizes.map(size => Int(size)), 0)
+// A field that's aligned to the largest power of two, up to 2^exponent, that divides its size. With
+// no exponent, it has no `align` of its own.
+type Drawn { size: FieldSize, exponent: Exponent? }
+
+fn drawn_record(drawn: [Drawn], allowed_waste: Size) -> Record {
+  fields = drawn.map(field => {
+    Field { name: "f", size: field.size, align: field.size.gcd(1 << (field.exponent else 3)) }
+  })
+
+  Record { name: "R", fields, allowed_waste }
+}
+
+test "a record with no pins wastes nothing" (fields: List<Drawn>, header: Header) {
+  record = drawn_record(fields, 0)
   expect layout.checked(record, header, Frame.new(record, header).finish()) is not none
 }
 
@@ -45,12 +58,12 @@ fn can_pin(frame: Frame, record: Record, header: Header, field: Int, offset: Int
 }
 
 test "a pin is allowed just when the finished record would be sound" (
-  sizes: [FieldSize; 5],
+  fields: [Drawn; 5],
   header: Header,
   allowed: Allowed,
   choices: [u8; 5],
 ) {
-  record = record_of(sizes.map(size => Int(size)), allowed)
+  record = drawn_record(fields, allowed)
   var frame = Frame.new(record, header)
   unpinned = frame.finish()
   for field, choice in choices {

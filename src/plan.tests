@@ -1,6 +1,7 @@
-import random
+import random { Rng }
 import ./parse
-import ./program { Allowance }
+import ./program { Allowance, max_number }
+import ./report
 
 fn plan_of(text: Str, waste: Allowance) -> Plan {
   make(parse.parse(text, parse.Settings { header: 8, waste }), effort: 1)
@@ -121,4 +122,65 @@ test "a hot access stays direct when thousands of types reach it" {
   text.add("function get_z \{ z } from \{ {(b + c[1..]).join(", ")} } calls 1000\n")
   chosen = plan_of(text, :bytes(0))
   expect lookups(chosen) == 1 and chosen.routing.routes[2] is :direct(_)
+}
+
+// Returns a size of at most `largest`, half the time with an `align`.
+fn random_shape(edit rng: Rng, largest: Int) -> Text {
+  align = 1 << rng.below(largest.bit_width())
+  size = align * rng.between(1, min(largest / align, 5))
+  if rng.chance(0.5) { "{size} align {align}" } else { "{size}" }
+}
+
+// Returns a valid program of up to 12 records and 12 field names, whose lines are in any order.
+fn random_source(edit rng: Rng, largest: Int) -> Text {
+  names = List.filled_by(rng.between(1, 12), name => name)
+  usual_shapes = names.map(_ => random_shape(edit rng, largest))
+  records = List.filled_by(rng.between(1, 12), _ => {
+    rng.sample(names, rng.between(names.size / 2, names.size))
+  })
+
+  var lines = List<Text>()
+  for r, held in records {
+    fields = held.map(name => {
+      shape = if rng.chance(0.3) { random_shape(edit rng, largest) } else { usual_shapes[name] }
+      "f{name}: {shape}"
+    })
+
+    allowances: List<Text> = ["0", "{rng.below(largest)}", "{rng.below(30)}%"]
+    lines.push("record R{r} \{ {fields.join(", ")} } waste {allowances[rng.below(3)]}")
+  }
+
+  for i in 0..rng.below(16) {
+    needed = rng.sample(names, rng.between(1, min(names.size, 3)))
+    types = List
+      .filled_by(records.size, r => r)
+      .filter(r => needed.all(name => records[r].has(name)) and rng.chance(0.6))
+      .map(r => "R{r}")
+    fields = needed.map(name => "f{name}")
+    calls = rng.between(1, largest)
+    lines.push("function g{i} \{ {fields.join(", ")} } from \{ {types.join(", ")} } calls {calls}")
+  }
+
+  rng.shuffle(edit lines)
+  lines.join("\n")
+}
+
+// `make` panics if a layout fails the proved check, so a plan that it returns is right.
+fn lay_out_random_source(seed: Int, effort: Number) {
+  var rng = random.new(seed)
+  largest = [4, 16, 64, 4096, max_number][rng.below(5)]
+  header = [0, 8, rng.below(17), rng.between(0, largest)][rng.below(4)]
+  text = random_source(edit rng, largest)
+  source = parse.parse(text, parse.Settings { header, waste: :bytes(0) })
+  chosen = make(source, effort)
+  expect report.render(source, chosen).count("record R") == text.count("record R")
+}
+
+test "every valid input gets a layout from the greedy coloring" (seed: u32) {
+  for i in 0..10 { lay_out_random_source(10 * Int(seed) + i, effort: 0) }
+}
+
+test "every valid input gets a layout from the search" (seed: u32) {
+  set_time_limit(120s)
+  lay_out_random_source(seed, effort: 1)
 }
