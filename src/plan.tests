@@ -184,3 +184,21 @@ test "every valid input gets a layout from the search" (seed: u32) {
   set_time_limit(120s)
   lay_out_random_source(seed, effort: 1)
 }
+
+// The search would end on too much waste here, if it kept every move that saves a lookup.
+test "a program gets a layout even where moves have to be refused for their waste" {
+  text = """
+    record A \{ b: 1, c: 8 } waste 0
+    record B \{ b: 2, d: 2 } waste 0
+    record C \{ a: 1, b: 8, c: 5, d: 2 } waste 2
+    record D \{ a: 3, b: 5, c: 5 } waste 1
+    record E \{ b: 4, c: 3, d: 2 } waste 2
+    function g0 \{ b } from \{ A, B, D, E } calls 5
+    function g1 \{ c } from \{ A, C, E }
+    function g2 \{ a } from \{ C, D } calls 5
+    function g3 \{ d } from \{ B, E } calls 5
+    """
+
+  source = parse.parse(text, parse.Settings { header: 4, waste: :bytes(0) })
+  for i, placed in make(source, effort: 1).layouts { expect placed.waste <= [0, 0, 2, 1, 2][i] }
+}

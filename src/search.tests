@@ -1,5 +1,6 @@
 // Compares the search with a plain version that tries every layout, on programs whose fields all
 // take one word. The search can miss the best layout, so this holds it to what it finds today.
+import ./parse
 import ./program { Access, Field, Positive, Record }
 
 const names: List<Text> = ["a", "b", "c", "d", "e"]
@@ -96,4 +97,26 @@ test "finds the fewest lookups on 300 small programs, where greed alone sometime
   }
 
   expect improved >= 10
+}
+
+// With p at 6, there's just room for b at 1 and a at 4. But packing puts a at 2, and then has no
+// gap for b. Only about one random program in 15,000 ends on such a move, so this one is made by
+// hand.
+test "a move that saves a lookup is refused if a record would then waste too much" {
+  allowed = each(2, 3)
+  text = """
+    record A \{ p: 1, a: 2, b: 3 } waste {allowed}
+    record B \{ p: 1 }
+    function get \{ p } from \{ A, B }
+    """
+
+  source = parse.parse(text, parse.Settings { header: 1, waste: :bytes(5) })
+  graph = conflicts.build(source)
+  var frames = source.records.map(record => Frame.new(record, source.header))
+  for edit frame in frames { frame.pin(0, 6) }
+  expect frames.map(frame => frame.waste()) == [3, 5]
+
+  var search = Search { graph, frames, waste: [0, 0], lost_calls: [1], work_left: 0 }
+  expect search.accept([0], [0, 1]) == (allowed == 3)
+  expect search.cost() == if allowed == 3 { (0, 8) } else { (1, 0) }
 }
