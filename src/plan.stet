@@ -19,7 +19,8 @@ pub spec fn is_right(chosen: Plan, source: Program) -> Bool {
     }
 }
 
-pub fn make(program: Program, effort: Number) -> Plan {
+// It can't read a clock or anything else, so the same input always gets the same plan.
+pub fn make(program: Program, effort: Number) -> Plan uses nothing {
   claim is_right(result, program)
 
   // Nothing is proved about how the offsets are chosen, so each layout is checked.
