@@ -17,6 +17,14 @@ test "loose fields fill the gap that a pin leaves" {
   expect frame.finish() == [14, 16, 8, 12, 15]
 }
 
+test "fields of one size are each packed by their own alignment" {
+  fields = [4, 2, 1].map(align => Field { name: "f", size: 4, align })
+  record = Record { name: "R", fields, allowed_waste: 0 }
+  var frame = Frame.new(record, 2)
+  frame.pin(2, 6)
+  expect frame.finish() == [-4, 2, 6]
+}
+
 test "a field goes below the address if that saves padding" {
   record = record_of([4, 8], 0)
   expect Frame.new(record, 4).finish() == [4, -8]

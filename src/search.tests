@@ -99,6 +99,34 @@ test "finds the fewest lookups on 300 small programs, where greed alone sometime
   expect improved >= 10
 }
 
+// Returns the calls that go through tables, and then the wasted bytes, from the offsets alone.
+fn measure(source: Program, offsets: [List<Int>]) -> (Int, Int) {
+  waste = offsets.sum(starts => {
+    max(starts.max() else 0, 0) - min(starts.min() else 0, 0) - 8 * starts.size
+  })
+
+  (calls_by_table(source, offsets), waste)
+}
+
+test "each stage only trades waste for fewer calls through tables, and moves do save waste" {
+  set_time_limit(120s)
+  var saved_waste = 0
+  for seed in 0..200 {
+    var source = random_program(seed)
+    for edit record in source.records[..seed % 6] { record.allowed_waste = 8 }
+
+    graph = conflicts.build(source)
+    first =
+      color_greedily(source, graph, graph.coloring_order()).frames.map(frame => frame.finish())
+    greedy = measure(source, choose_offsets(source, effort: 0))
+    searched = measure(source, choose_offsets(source, effort: 1))
+    expect searched <= greedy and greedy <= measure(source, first)
+    saved_waste += Int(greedy.0 == 0 and searched.1 < greedy.1)
+  }
+
+  expect saved_waste >= 5
+}
+
 // With p at 6, there's just room for b at 1 and a at 4. But packing puts a at 2, and then has no
 // gap for b. Only about one random program in 15,000 ends on such a move, so this one is made by
 // hand.

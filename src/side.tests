@@ -26,6 +26,7 @@ test "a Side agrees with a flag for each byte" (steps: List<Step>) {
     top = (is_used.find_last_where(used => used) else panic("two bytes are reserved")) + 1
     expect side.top == top
     expect side.gap_bytes == is_used[..top].count(used => not used)
+    expect side.gaps.size == is_used[..top].chunks_by(used => used).count(run => not run[0])
 
     var filled = copy side, starts = List<Int>()
     left = filled.fill_gaps(4, 4, 2, run => for at in run.start..run.end by 4 { starts.push(at) })

@@ -1,0 +1,34 @@
+import ./parse
+
+// Colors the program's one group, and returns where the first field of each record is pinned.
+fn pins_after_coloring(text: Str) -> List<Int?> {
+  source = parse.parse(text, parse.Settings { header: 4, waste: :bytes(0) })
+  [group] = conflicts.build(source).groups else panic("there should be one group")
+  var frames = source.records.map(record => Frame.new(record, source.header))
+  color(group, edit frames, (edit _) => {})
+  frames.map(frame => frame.pins[0])
+}
+
+// With no waste, Low's x can only be at -8, and High's can't be there. Either's can agree with one.
+test "a group that can't agree takes the offset with the most calls, and leaves the rest loose" {
+  calls = each(1, 3)
+  pins = pins_after_coloring("""
+    record Low \{ x: 8 } record Either \{ x: 8 align 4 } record High \{ x: 4 }
+    function low \{ x } from \{ Low, Either } calls 2
+    function high \{ x } from \{ High, Either } calls {calls}
+    """)
+
+  expected: List<Int?> = if calls == 1 { [-8, -8, none] } else { [none, 4, 4] }
+  expect pins == expected
+}
+
+test "demands that share no record with those served get an offset of their own" {
+  pins = pins_after_coloring("""
+    record A \{ x: 8 } record B \{ x: 8 } record C \{ x: 4 } record D \{ x: 4 }
+    function wide \{ x } from \{ A, B } calls 2
+    function mixed \{ x } from \{ B, C }
+    function narrow \{ x } from \{ C, D }
+    """)
+
+  expect pins == [-8, -8, 4, 4]
+}
