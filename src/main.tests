@@ -125,6 +125,7 @@ test "each way of failing has its exit code" with scenarios {
     }
 
     expect run_command("--help").stdout.contains("usage")
+    expect run_command("--help").stdout.contains("25%")
   })
 }
 

@@ -65,6 +65,7 @@ test "refuses numbers that are out of range" {
     == "1:15: expected a size in bytes, from 1 to 4294967295"
   expect problem("record A \{ x: 12 align {each(3, 8)} }")
     == "1:24: an alignment has to be a power of two that divides the size"
+  expect problem(`record A { x: 8 align 0 }`) == "1:23: expected an alignment, from 1 to 4294967295"
   expect problem(`record A {} waste -1`) == "1:19: expected an allowed waste, from 0 to 4294967295"
   expect problem(`function f {} from {} calls 0`)
     == "1:29: expected a number of calls, from 1 to 4294967295"

@@ -270,3 +270,19 @@ test "the report is right for crowded programs, which have waste and empty slots
   expect records.count(record => record.table.size > 1) >= 50
   expect records.count(record => record.slot_count() > record.table.size) >= 3
 }
+
+test "with no header, the bytes from the last field up to the address are shown as unused" {
+  source = parse.parse(`record A { x: 2 }`, parse.Settings { header: 0, waste: :bytes(4) })
+  placed = layout.checked(source.records[0], 0, [-6]) else panic("this layout is sound")
+  var out = ""
+  add_layout(edit out, source.records[0], 0, placed)
+  expect out.lines()[1..] == ["  -6  2  x", "  -4  4  (unused)"]
+}
+
+test "a function's columns line up for names outside ASCII" {
+  text = `function f { τ, ab } from {} function g { τ } from {}`
+  source = parse.parse(text, parse.Settings { header: 8, waste: :bytes(0) })
+  lines = render(source, plan.make(source, effort: 1)).lines().filter(line => line.starts_with(" "))
+  expect lines
+    == ["  τ   unreached    0 loads", "  ab  unreached    0 loads", "  τ  unreached    0 loads"]
+}
