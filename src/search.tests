@@ -116,11 +116,18 @@ test "each stage only trades waste for fewer calls through tables, and moves do 
     for edit record in source.records[..seed % 6] { record.allowed_waste = 8 }
 
     graph = conflicts.build(source)
-    first =
-      color_greedily(source, graph, graph.coloring_order()).frames.map(frame => frame.finish())
+    order = graph.coloring_order()
+    hottest_first = order.sorted_by(i => -graph.groups[i].demands.sum(demand => demand.calls))
+    tried = [order, hottest_first].map(groups => {
+      measure(source, color_greedily(source, graph, groups).frames.map(frame => frame.finish()))
+    })
+
     greedy = measure(source, choose_offsets(source, effort: 0))
     searched = measure(source, choose_offsets(source, effort: 1))
-    expect searched <= greedy and greedy <= measure(source, first)
+
+    // The second order is only tried if the first needs a table.
+    expect greedy == if tried[0].0 == 0 { tried[0] } else { min(tried[0], tried[1]) }
+    expect searched <= greedy
     saved_waste += Int(greedy.0 == 0 and searched.1 < greedy.1)
   }
 
