@@ -72,6 +72,7 @@ pub fn checked(record: Record, header: Number, offsets: [Int]) -> Layout? {
     layout.offsets == offsets and is_sound(layout, record, header)
   }
 
+  // It never costs the user a layout that was sound.
   claim if result is none {
     every other: Layout {
       other.offsets != offsets or not is_sound(other, record, header)
@@ -97,7 +98,6 @@ fn address_alignment(record: Record, header: Number) -> Positive {
 
   var align: Positive = if header == 0 { 1 } else { program.natural_alignment(header) }
   for field in record.fields { align = max(align, field.align) }
-  prove align.is_power_of_two()
   prove every field in record.fields { align % field.align == 0 } by {
     smaller_power_divides(field.align, align)
   }

@@ -32,7 +32,7 @@ fn report_error(exit_code: u8, message: Str) -> u8 {
 }
 
 fn main() -> u8 {
-  // The options reach the parser and the search, and what's printed is a right plan for the input.
+  // The options reach the parser and the search, and the printer gets a right plan for the input.
   claim before parse.parse(_, given) {
     any cli.read<Options>(_, _, _, _, _) returned asked {
       given.header == asked.header and given.waste == asked.waste

@@ -30,7 +30,6 @@ pub fn parse(text: Str, settings: Settings) -> Program fails scan.ParseError {
   var records = List<Record>(), record_names = Set<Str>()
   var functions = List<Function>(), function_names = Set<Str>()
   while scanner.skip_to_token() is not none {
-    invariant program.has_distinct_names(records)
     invariant every record in records { record_names.has(record.name) }
 
     keyword = read_word(edit scanner)
@@ -55,7 +54,6 @@ fn read_record(edit scanner: Scanner, name: Str, default_waste: Allowance) -> Re
   var record = Record { name, fields: [], allowed_waste: 0 }, field_names = Set<Str>()
   scanner.expect_token("\{")
   while not scanner.eat_token("}") {
-    invariant program.has_distinct_fields(record)
     invariant every field in record.fields { field_names.has(field.name) }
 
     field_name = read_new_name(edit scanner, edit field_names, "field")

@@ -80,6 +80,8 @@ pub fn accesses(scanner: Scanner, records: [Record], functions: [Function]) -> L
     var own = List<Access>()
     for at, field in function.fields {
       invariant own.size == at
+
+      // These are the accesses of the fields that are done.
       invariant every i, access in own {
         is_access_of(access, function, function.fields[i], records)
       }
