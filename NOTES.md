@@ -7,11 +7,12 @@
 
 ## Rules that must always hold
 1. A direct access uses the same offset in every record type that can reach it.
-2. Fields in one record never overlap each other or the header, and each is aligned.
+2. Fields in one record never overlap each other or the header, and each is aligned in memory at any address that has the record's printed alignment.
 3. No record exceeds its allowed waste.
 4. Every access that isn't direct has a table entry for each type that can reach it, and the entry is that field's offset.
 5. An access never pays for a table when its field's offsets agree.
 6. Every valid input gets a layout, and the same input always gets the same one.
+7. An access reads the field of its name, in just the types of its function's `from` list.
 
 ## Other rules
 - A function's fields are read once in each call, and no flow between functions is inferred: its `from` list has to have every type that can reach it.
@@ -22,4 +23,6 @@
 - A percentage of waste is rounded down to whole bytes.
 - Fewer calls through tables always count for more than less waste, within the allowances.
 - Two fields that only share a name needn't share an offset, and two accesses to one name may be direct at different offsets.
+- A header is aligned as a field of its size would be, and a record's address to the strictest of its header and its fields.
+- A function with no fields has no accesses, and isn't printed.
 - The header isn't checked to be large enough for a pointer.

@@ -93,15 +93,21 @@ A program with 100,000 types and 200,000 functions takes about 4 s and 280 MB. V
 
 ## What's proved, checked and tested
 
-**Proved,** for any program, of the plan that's handed to the printer:
+**Proved,** for any program, from its declarations as they were read to the plan that's handed to the printer:
+- Each field of each function has one access. It covers just the types in the function's `from` list, and in each of them it means the field of that name. No two records, or fields of one record, have the same name.
+- Looking up names fails just when a listed type isn't declared, or lacks one of the function's fields.
 - A direct access has its field's offset in every type that reaches it.
 - Any other access that a type reaches has a table entry for each such type, and the entry is the field's offset.
 - An access only uses a table if its field's offsets differ among those types.
+- A record's address alignment is a multiple of every field's and the header's, and is no more than the strictest of them needs.
+- The plan is made for the header that `--header` gives. `--waste` is passed to the parser, and `--effort` to the planner.
 
-**Checked on every run:** no two fields overlap, no field overlaps the header, each field is aligned, and no record exceeds its allowed waste. It's proved that a layout which passes the check has these properties, and that every layout in the plan has passed. If the search ever chose one that didn't, the program would panic and print no report.
+**Checked on every run:** no two fields overlap, no field overlaps the header, each field's offset is aligned, and no record exceeds its allowed waste. It's proved that the check refuses just the layouts that break one of these rules, and that every layout in the plan has passed. For one that has, it's proved that its size and waste are exact, and that each field is aligned in memory at any address with the record's alignment. If the search ever chose one that didn't pass, the program would panic and print no report.
 
 **Only tested:**
-- Reading the input, which includes turning a percentage into bytes and finding each access's fields.
-- Printing the report and its costs. Tests read the report back, and run each access on each type that reaches it.
-- That the search always finds sound layouts, and that two runs give the same ones.
+- Reading the text into declarations, which includes giving each field its alignment and each record its allowance. Just the arithmetic of a default alignment and of a percentage is proved.
+- Printing the report, with its costs and totals. Tests read the report back, build each record in a model of memory, run each access on each type that reaches it, and add up the totals again.
+- That every valid input gets a layout. No proof says that the search finds a sound one, or that the program never panics and always ends. Tests lay out random programs with explicit alignments, functions of several fields, and sizes and headers from the whole range.
+- That two runs give the same layouts, though the compiler does check that the search reads no clock, file or outside randomness.
+- What `--waste` and `--effort` do to the result, and the exit codes.
 - That it needs few tables. It's a heuristic, so it can miss the best layout, and more waste or effort doesn't always give fewer lookups. It matches an exhaustive search on 300 small programs whose fields are all 8 bytes.
