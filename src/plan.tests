@@ -202,3 +202,20 @@ test "a program gets a layout even where moves have to be refused for their wast
   source = parse.parse(text, parse.Settings { header: 4, waste: :bytes(0) })
   for i, placed in make(source, effort: 1).layouts { expect placed.waste <= [0, 0, 2, 1, 2][i] }
 }
+
+// The greedy coloring leaves c and d loose, and they agree because A and B are packed alike.
+test "the search keeps accesses direct that only agree by how they were packed" {
+  text = """
+    record A \{ a: 2, b: 8, c: 4, d: 1 }
+    record B \{ a: 2, b: 8, c: 4, d: 1 }
+    record C \{ c: 4 }
+    record D \{ a: 2 }
+    function g0 \{ a } from \{ A, B } calls 5
+    function g1 \{ d } from \{ A, B } calls 8
+    function g2 \{ c } from \{ A, B } calls 8
+    function g3 \{ a } from \{ A, D }
+    """
+
+  source = parse.parse(text, parse.Settings { header: 8, waste: :bytes(0) })
+  expect lookups(make(source, effort: each(0, 1, 2))) == 0
+}
