@@ -219,3 +219,45 @@ test "the search keeps accesses direct that only agree by how they were packed" 
   source = parse.parse(text, parse.Settings { header: 8, waste: :bytes(0) })
   expect lookups(make(source, effort: each(0, 1, 2))) == 0
 }
+
+// Returns a program whose records mostly have the same fields, of mixed sizes, so that they're
+// often packed alike.
+fn similar_records(edit rng: Rng) -> Text {
+  sizes = List.filled_by(5, _ => 1 << rng.below(4))
+  records = List.filled_by(4, _ => rng.sample([0, 1, 2, 3, 4], min(rng.between(1, 7), 5)).sorted())
+  var text = ""
+  for r, held in records {
+    text.add("record R{r} \{ {held.map(name => "f{name}: {sizes[name]}").join(", ")} }\n")
+  }
+
+  for i in 0..8 {
+    name = rng.below(5)
+    types = [0, 1, 2, 3].filter(r => records[r].has(name) and rng.chance(0.7)).map(r => "R{r}")
+    calls = rng.between(1, 9)
+    text.add("function g{i} \{ f{name} } from \{ {types.join(", ")} } calls {calls}\n")
+  }
+
+  text
+}
+
+// Returns the calls that go through tables, and then the wasted bytes.
+fn cost_of(chosen: Plan, source: Program) -> (Int, Int) {
+  var calls = 0
+  for i, access in source.accesses {
+    if chosen.routing.routes[i] is :lookup(_) { calls += access.calls }
+  }
+
+  (calls, waste_in(chosen))
+}
+
+test "more effort never gives a worse plan" (seed: u32) {
+  set_time_limit(120s)
+  var rng = random.new(seed)
+  for _ in 0..30 {
+    text = similar_records(edit rng)
+    settings = parse.Settings { header: 4 * rng.below(3), waste: :bytes(rng.below(2)) }
+    source = parse.parse(text, settings)
+    costs = List.filled_by(3, effort => cost_of(make(source, effort), source))
+    expect costs == costs.sorted().reversed()
+  }
+}
