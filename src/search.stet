@@ -9,8 +9,8 @@ import ./conflicts { ConflictGraph, Demand, Group }
 import ./frame { Frame }
 import ./program { Number, Program, Target }
 
-// The limits at an effort of 1. Work is counted in fields visited and not by a clock, so that the
-// answer is the same on every machine.
+// The limits for each step of effort. Work is counted in fields visited and not by a clock, so that
+// the answer is the same on every machine.
 const max_work = 3_000_000
 const max_sweeps = 1000
 
@@ -24,29 +24,41 @@ type Search {
   waste: List<Int>,       // For each record.
   lost_calls: List<Int>,  // For each group, the calls of the demands that it doesn't serve.
   work_left: Int,
+  turn: Int = 0,  // How far the current sweep has got.
 }
 
-// Returns the offset of each field of each record. With an effort of 0 it makes no moves.
+// The offset of each field of each record. `cost` is the calls that go through tables, and then the
+// wasted bytes.
+type Outcome { offsets: List<List<Int>>, cost: (Int, Int) }
+
+// Returns the offset of each field of each record. With an effort of 0 it makes no moves. Each step
+// of effort goes on from the last, and the best outcome is kept, so more effort is never worse.
 pub fn choose_offsets(source: Program, effort: Number) -> List<List<Int>> {
   graph = conflicts.build(source)
   order = graph.coloring_order()
   var search = color_greedily(source, graph, order)
+  var best = search.finish()
 
   // That order ignores calls, and moves seldom change which of two large groups has first choice.
-  if search.cost().0 > 0 {
+  if best.cost.0 > 0 {
     by_calls = order.sorted_by(group => -graph.groups[group].demands.sum(demand => demand.calls))
     other = color_greedily(source, graph, by_calls)
+    best.keep_better(other.finish())
     if other.cost() < search.cost() { search = other }
   }
 
   var rng = random.new(0)
-  search.work_left = max_work * effort
-  for _ in 0..max_sweeps * effort {
-    if search.work_left <= 0 or search.cost() == (0, 0) { break }
-    search.sweep(order, edit rng)
+  for _ in 0..effort {
+    if best.cost == (0, 0) { break }
+    search.improve(order, edit rng)
+    best.keep_better(search.finish())
   }
 
-  search.frames.map(frame => frame.finish())
+  best.offsets
+}
+
+fn Outcome.keep_better(edit self, take other: Outcome) {
+  if other.cost < @cost { self = other }
 }
 
 fn color_greedily(source: Program, graph: ConflictGraph, order: [Int]) -> Search {
@@ -60,19 +72,47 @@ fn color_greedily(source: Program, graph: ConflictGraph, order: [Int]) -> Search
   Search { graph, frames, waste, lost_calls, work_left: 0 }
 }
 
-// Returns the calls that go through tables, and the wasted bytes.
+// Returns the lost calls and the wasted bytes, which are what moves try to lower. The finished
+// records may need fewer lookups, since loose fields can be packed at one offset too.
 fn Search.cost(self) -> (Int, Int) { (@lost_calls.sum(), @waste.sum()) }
 
-// Makes a move around each group that could do better, while there's work left.
+fn Search.finish(self) -> Outcome {
+  offsets = @frames.map(frame => frame.finish())
+  var calls = 0
+  for group in @graph.groups {
+    placed = group.members.map(member => offsets[member.record][member.field])
+    for demand in group.demands {
+      first = placed[demand.members[0]]
+      if demand.members.any(member => placed[member] != first) { calls += demand.calls }
+    }
+  }
+
+  Outcome { offsets, cost: (calls, @waste.sum()) }
+}
+
+// Makes the moves for one step of effort.
+fn Search.improve(edit self, order: [Int], edit rng: Rng) {
+  @work_left = max_work
+  for _ in 0..max_sweeps {
+    if @work_left <= 0 or @cost() == (0, 0) { return }
+    @sweep(order, edit rng)
+  }
+}
+
+// Makes a move around each group that could do better. If the work runs out, the next call goes on
+// from there, or a large program's later groups would never get a turn.
 fn Search.sweep(edit self, order: [Int], edit rng: Rng) {
   @work_left -= @frames.size + order.size
-  for group in order {
+  for group in order[@turn..] {
     if @work_left <= 0 { return }
+    @turn += 1
     if not @may_join(group, edit rng) { continue }
     @work_left -= @graph.groups[group].members.size
     record = @find_trouble(group, edit rng) else continue
     @recolor(@pick_groups(group, record, edit rng), edit rng)
   }
+
+  @turn = 0
 }
 
 fn Search.may_join(self, group: Int, edit rng: Rng) -> Bool {

@@ -155,3 +155,22 @@ test "a move that saves a lookup is refused if a record would then waste too muc
   expect search.accept([0], [0, 1]) == (allowed == 3)
   expect search.cost() == if allowed == 3 { (0, 8) } else { (1, 0) }
 }
+
+test "a sweep that runs out of work goes on from there, so every group gets a turn" {
+  var text = ""
+  for i in 0..5 {
+    text.add(
+      "record A{i} \{ x: 8 } record B{i} \{ x: 8 } function f{i} \{ x } from \{ A{i}, B{i} }\n"
+    )
+  }
+
+  source = parse.parse(text, parse.Settings { header: 8, waste: :bytes(0) })
+  graph = conflicts.build(source)
+  var search = color_greedily(source, graph, order: []), rng = random.new(0)
+  for done in 1..=5 {
+    // A sweep is charged for the 10 records and 5 groups, which leaves enough to start one turn.
+    search.work_left = 16
+    search.sweep(graph.coloring_order(), edit rng)
+    expect search.cost() == (5 - done, 0)
+  }
+}
