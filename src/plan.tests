@@ -261,3 +261,14 @@ test "more effort never gives a worse plan" (seed: u32) {
     expect costs == costs.sorted().reversed()
   }
 }
+
+// d has to touch the header, and so c has to lie beyond b, which no access asks for.
+test "fields agree further out, if they can't next to the header" {
+  text = """
+    record A \{ d: 1 } record B \{ b: 8, c: 4, d: 1 } record C \{ a: 8, b: 8, c: 4 }
+    function get_c \{ c } from \{ B, C }
+    function get_d \{ d } from \{ A, B }
+    """
+
+  expect lookups(plan_of(text, :bytes(0))) == 0
+}
