@@ -1,5 +1,6 @@
-// Compares the search with a plain version that tries every layout, on programs whose fields all
-// take one word. The search can miss the best layout, so this holds it to what it finds today.
+// Compares the search with a plain version that tries every layout. The search can miss the best
+// layout, so this holds it to what it finds today.
+import ./layout { Span }
 import ./parse
 import ./program { Access, Field, Positive, Record }
 
@@ -13,7 +14,29 @@ fn random_program(seed: Int) -> Program {
     source.records.push(Record { name: "R", fields, allowed_waste: 8 * Int(rng.chance(0.2)) })
   }
 
-  for _ in 0..12 {
+  add_accesses(edit source, 12, edit rng)
+  source
+}
+
+// Fields have different sizes, and now and then one name has two.
+fn mixed_program(seed: Int) -> Program {
+  var rng = random.new(seed), source = Program { header: 8, records: [], accesses: [] }
+  usual_sizes = names.map(_ => 1 << rng.below(4))
+  for _ in 0..rng.between(3, 4) {
+    fields = rng.sample([0, 1, 2, 3], rng.between(1, 4)).map(name => {
+      size = if rng.chance(0.3) { 1 << rng.below(4) } else { usual_sizes[name] }
+      Field { name: names[name], size, align: size }
+    })
+
+    source.records.push(Record { name: "R", fields, allowed_waste: 2 * Int(rng.chance(0.3)) })
+  }
+
+  add_accesses(edit source, 6, edit rng)
+  source
+}
+
+fn add_accesses(edit source: Program, count: Int, edit rng: Rng) {
+  for _ in 0..count {
     name = rng.below(5)
     var targets = List<Target>()
     for index, record in source.records {
@@ -24,25 +47,28 @@ fn random_program(seed: Int) -> Program {
     calls = Positive(rng.between(1, 9))
     source.accesses.push(Access { function: "f", field: names[name], calls, targets })
   }
-
-  source
 }
 
-// Returns each way to give a record's fields different words, around a header in word 0.
+// Returns each way to give a record's fields aligned bytes of their own, around an 8-byte header.
 fn all_layouts(record: Record) -> List<List<Int>> {
-  var partial: List<List<Int>> = [[0]]
-  for _ in record.fields {
-    partial = partial.flat_map(words => {
-      List.filled_by(9, i => i - 4).filter(word => not words.has(word)).map(word => words + [word])
+  longest = 8 + record.fields.sum(field => Int(field.size)) + record.allowed_waste
+  var partial: List<List<Span>> = [[Span { start: 0, end: 8 }]]
+  for field in record.fields {
+    places = List
+      .filled_by(2 * longest, i => Span { start: i - longest, end: i - longest + field.size })
+      .filter(place => place.start % field.align == 0)
+    partial = partial.flat_map(taken => {
+      places
+        .filter(place => taken.all(other => can_share_record(place, other, longest)))
+        .map(place => taken + [place])
     })
   }
 
-  partial
-    .filter(words => {
-      unused = (words.max() else 0) - (words.min() else 0) + 1 - words.size
-      8 * unused <= record.allowed_waste
-    })
-    .map(words => words[1..].map(word => 8 * word))
+  partial.map(taken => taken[1..].map(place => place.start))
+}
+
+fn can_share_record(a: Span, b: Span, longest: Int) -> Bool {
+  (a.end <= b.start or b.end <= a.start) and max(a.end, b.end) - min(a.start, b.start) <= longest
 }
 
 // Counts the calls whose offsets differ, among the records that have been laid out so far.
@@ -97,6 +123,21 @@ test "finds the fewest lookups on 300 small programs, where greed alone sometime
   }
 
   expect improved >= 10
+}
+
+test "finds the fewest lookups on 300 small programs with fields of mixed sizes" {
+  set_time_limit(120s)
+  missed = List.filled_by(300, seed => seed).filter(seed => {
+    source = mixed_program(seed)
+    choices = source.records.map(all_layouts)
+    found = choose_offsets(source, effort: 1)
+    for record, offsets in found { expect choices[record].has(offsets) }
+
+    var done = List<List<Int>>()
+    can_beat(source, choices, edit done, calls_by_table(source, found))
+  })
+
+  expect missed == []
 }
 
 // Returns the calls that go through tables, and then the wasted bytes, from the offsets alone.
