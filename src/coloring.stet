@@ -11,13 +11,13 @@ const max_candidates = 48
 
 // Pins the group's fields, which have to be loose. If no offset suits every demand, this takes the
 // one that serves the most calls, and tries again for the demands that it didn't touch.
-// Of two equally good offsets it takes the earlier, after `reorder` has had them.
-pub fn color(group: Group, edit frames: [Frame], reorder: fn(edit [Int])) {
+// `vary` may add to the offsets and reorder them. Of two that are equally good, the earlier wins.
+pub fn color(group: Group, edit frames: [Frame], vary: fn(edit List<Int>)) {
   var open = List.filled_by(group.demands.size, i => i)
   var costs = List.filled(group.members.size, Cost.unknown)
   while not open.is_empty() {
     var offsets = candidates(group, open, frames)
-    reorder(edit offsets)
+    vary(edit offsets)
     best = best_trial(group, open, frames, offsets, edit costs) else return
     for demand in best.served {
       for member in group.demands[demand].members {

@@ -72,6 +72,19 @@ pub fn Frame.each_snug_offset(self, field: Int, align: Int, visit: fn(Int)) {
   }
 }
 
+// Returns an offset on each side that would put this loose field beyond the pins, with room before
+// it for some of the other loose fields. `choose` is given how many have each shape, and says how
+// many of them to leave room for.
+pub fn Frame.outer_offsets(self, field: Int, choose: fn(Int) -> Int) -> [Int; 2] {
+  var room = 0
+  for index, shape in @shapes {
+    room += shape.size * choose(shape.loose_count - Int(@shape_of[field] == index))
+  }
+
+  Field { size, align, .. } = @fields[field]
+  [align_up(@sides[above].top + room, align), -align_up(@sides[below].top + room + size, align)]
+}
+
 // Returns how many bytes the gaps between pins would grow by if this loose field were pinned here.
 // Returns none if it wouldn't fit, or if the record would then waste too much.
 pub fn Frame.cost_to_pin(self, field: Int, offset: Int) -> Int? {

@@ -165,7 +165,7 @@ fn Search.recolor(edit self, picked: [Int], edit rng: Rng) {
   records.dedup()
   @work_left -= records.sum(record => @frames[record].fields.size)
   for group in picked {
-    coloring.color(@graph.groups[group], edit @frames, (edit offsets) => rng.shuffle(edit offsets))
+    color_at_random(@graph.groups[group], edit @frames, edit rng)
   }
 
   if @accept(picked, records) { return }
@@ -173,6 +173,20 @@ fn Search.recolor(edit self, picked: [Int], edit rng: Rng) {
   for (member, pin) in saved {
     if pin is some(offset) { @frames[member.record].pin(member.field, offset) }
   }
+}
+
+// The coloring only thinks of offsets next to a pin or the header. But fields may only be able to
+// agree further out, with loose ones in between, so one member suggests such offsets too.
+fn color_at_random(group: Group, edit frames: [Frame], edit rng: Rng) {
+  member = group.members[rng.below(group.members.size)]
+  outer = frames[member.record].outer_offsets(member.field, count => rng.between(0, count))
+  coloring.color(group, edit frames, (edit offsets) => {
+    for offset in outer { offsets.push_unique(offset) }
+    rng.shuffle(edit offsets)
+
+    // Otherwise a group would always take the tightest fit, even if a later one needs that place.
+    if rng.chance(0.25) { offsets.truncate(rng.between(1, offsets.size)) }
+  })
 }
 
 // Records the new costs of these groups and their records, unless they're worse. Lookups count
