@@ -29,3 +29,10 @@ test "lookups share a slot unless they need different entries in one table" {
 
 expect Route.direct(8).loads(8) == 1 and Route.unreached.loads(8) == 0
 expect Route.lookup(0).loads(8) == 3 and Route.lookup(0).loads(0) == 2
+
+// Record 0 has x in slot 0, so the first lookup of y has to take slot 1.
+test "a lookup uses the entries that its types already have, though a lower slot is free" {
+  layouts = [at([8, 16]), at([16, 8]), at([-8, 8]), at([8, -8])]
+  routing = route_all([reads("x", [0, 1]), reads("y", [0, 2, 3]), reads("y", [2, 3])], layouts)
+  expect routing.routes == [:lookup(0), :lookup(1), :lookup(1)]
+}
