@@ -1,3 +1,4 @@
+import random
 import ./layout { Span }
 
 // Routing only looks at the offsets.
@@ -35,4 +36,35 @@ test "a lookup uses the entries that its types already have, though a lower slot
   layouts = [at([8, 16]), at([16, 8]), at([-8, 8]), at([8, -8])]
   routing = route_all([reads("x", [0, 1]), reads("y", [0, 2, 3]), reads("y", [2, 3])], layouts)
   expect routing.routes == [:lookup(0), :lookup(1), :lookup(1)]
+}
+
+// Counts the slots that have to be stored for tables that use these ones.
+fn stored_slots(used: [List<Size>]) -> Int {
+  used.sum(slots => (slots.max().map(last => last + 1) else 0) - (slots.min() else 0))
+}
+
+test "a lookup lengthens the tables no more than any other slot would" (seed: u32) {
+  // No two records agree on any field, so every access is a lookup.
+  layouts = List.filled_by(8, record => at(List.filled_by(5, field => 5 * record + field)))
+  var rng = random.new(seed), accesses = List<Access>()
+  for field, name in ["a", "b", "c", "d", "e"] {
+    for _ in 0..rng.between(1, 3) {
+      records = rng.sample(List.filled_by(8, record => record), rng.between(2, 3)).sorted()
+      targets = records.map(record => Target { record, field })
+      before = route_all(accesses, layouts).tables
+      possible = List.filled_by(16, slot => slot).filter_map(slot => {
+        var used = before.map(table => table.keys())
+        for record in records {
+          if before[record].get(slot) is some(entry) and entry != 5 * record + field { return none }
+          used[record].push(slot)
+        }
+
+        stored_slots(used)
+      })
+
+      accesses.push(Access { function: "f", field: name, calls: 1, targets })
+      after = route_all(accesses, layouts).tables
+      expect stored_slots(after.map(table => table.keys())) == possible.min()
+    }
+  }
 }
