@@ -3,7 +3,7 @@
 // Each record type has one table, from slots to offsets. An access that isn't direct reads the same
 // slot in the table of whichever type arrives. Slots are a second coloring: two accesses can share
 // one unless they need different entries in some type's table.
-import ./layout { Layout }
+import ./layout { Layout, Span }
 import ./program { Access, Number, Target }
 
 pub type Route = unreached | direct(offset: Int) | lookup(slot: Size)
@@ -65,16 +65,18 @@ pub fn route_all(accesses: [Access], layouts: [Layout]) -> Routing {
   order = List.filled_by(accesses.size, i => i).sorted_by(i => accesses[i].field)
   var routes = List.filled(accesses.size, Route.unreached)
   var tables = List.filled(layouts.size, Table())
+  var extents = List<Span?>.filled(layouts.size, none)
   for done, i in order {
     invariant every j in order[..done] { is_right(routes[j], accesses[j], layouts, tables) }
 
-    routes[i] = route(accesses[i], layouts, edit tables)
+    routes[i] = route(accesses[i], layouts, edit tables, edit extents)
   }
 
   Routing { routes, tables }
 }
 
-fn route(access: Access, layouts: [Layout], edit tables: [Table]) -> Route {
+// A table's extent is the slots that have to be stored, from its first entry to its last.
+fn route(access: Access, layouts: [Layout], edit tables: [Table], edit extents: [Span?]) -> Route {
   claim is_right(result, access, layouts, tables)
   claim keeps_entries(old tables, tables)
 
@@ -82,17 +84,47 @@ fn route(access: Access, layouts: [Layout], edit tables: [Table]) -> Route {
   offset = offset_of(first, layouts)
   if access.targets.all(target => offset_of(target, layouts) == offset) { return :direct(offset) }
 
-  var slot: Size = 0
-  while not access.targets.all(target => can_enter(target, slot, layouts, tables)) { slot += 1 }
+  slot = cheapest_slot(access.targets, layouts, tables, extents)
   for done, target in access.targets {
     invariant keeps_entries(old tables, tables)
     invariant every entered in access.targets[..done] { has_entry(entered, slot, layouts, tables) }
     invariant every left in access.targets[done..] { can_enter(left, slot, layouts, tables) }
 
     tables[target.record][slot] = offset_of(target, layouts)
+    extents[target.record] = extended(extents[target.record], slot)
   }
 
   :lookup(slot)
+}
+
+// Returns the slot that leaves the targets' tables shortest, and then adds the fewest entries.
+fn cheapest_slot(targets: [Target], layouts: [Layout], tables: [Table], extents: [Span?]) -> Size {
+  claim every target in targets {
+    tables.get(target.record)?.get(result) is none or has_entry(target, result, layouts, tables)
+  }
+
+  // The slots just outside all the extents are free, so any that are further out would cost more.
+  used = targets.filter_map(target => extents[target.record])
+  lowest = used.map(extent => max(extent.start - 1, 0)).min() else 0
+  highest = used.map(extent => extent.end).max() else 0
+  var usable = List<Size>()
+  for slot in lowest..=highest {
+    if targets.all(target => can_enter(target, slot, layouts, tables)) { usable.push(slot) }
+  }
+
+  usable.min_by(slot => {
+    length = targets.sum(target => {
+      extent = extended(extents[target.record], slot)
+      extent.end - extent.start
+    })
+
+    (length, targets.count(target => not tables[target.record].has(slot)))
+  }) else panic("the highest slot is free")
+}
+
+fn extended(extent: Span?, slot: Size) -> Span {
+  before = extent else return Span { start: slot, end: slot + 1 }
+  Span { start: min(before.start, slot), end: max(before.end, slot + 1) }
 }
 
 // Whether the slot in the target's table is empty, or already has the entry that it needs.
