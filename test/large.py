@@ -22,7 +22,7 @@ def check(name, records, functions, percent, effort=1):
         command = [os.environ["PROGRAM"], "--waste", f"{percent}%", "--effort", str(effort)]
         text = "\n".join(lines)
         return subprocess.run(
-            command, input=text, text=True, capture_output=True, check=True, timeout=120
+            command, input=text, text=True, capture_output=True, check=True, timeout=60
         ).stdout
 
     report = run()
@@ -74,6 +74,16 @@ def program(record_count, name_count, width, function_count):
     return records, functions
 
 
+def pairs(count):
+    """Returns pairs of records, and a function that reads each pair's tail.
+
+    Each pair has a size of its own, so with no waste no two pairs can agree on the tail.
+    """
+    records = {f"{r}{i}": {"head": i, "tail": i} for i in range(1, count + 1) for r in "AB"}
+    functions = [(["tail"], [f"A{i}", f"B{i}"]) for i in range(1, count + 1)]
+    return records, [(["head"], list(records))] + functions
+
+
 random.seed(1)
 check("many records:", *program(50_000, 5_000, 8, 100_000), percent=25)
 check("wide records:", *program(8, 2_000, 1_000, 4_000), percent=0)
@@ -82,3 +92,7 @@ check("wide records:", *program(8, 2_000, 1_000, 4_000), percent=0)
 crowded = program(5_000, 500, 8, 10_000)
 greedy, usual, longer = (check(f"effort {n}:", *crowded, percent=25, effort=n) for n in range(3))
 assert greedy > usual > longer, (greedy, usual, longer)
+
+# One group of fields needs 20,000 different offsets.
+records, functions = pairs(20_000)
+assert check("pairs:", records, functions + [(["tail"], list(records))], percent=0) == 1
