@@ -74,13 +74,15 @@ def program(record_count, name_count, width, function_count):
     return records, functions
 
 
-def pairs(count):
-    """Returns pairs of records, and a function that reads each pair's tail.
+def families(count):
+    """Returns families of three records, and two functions that link each family's tails.
 
-    Each pair has a size of its own, so with no waste no two pairs can agree on the tail.
+    Each family has a size of its own, so with no waste no two families can agree on the tail.
     """
-    records = {f"{r}{i}": {"head": i, "tail": i} for i in range(1, count + 1) for r in "AB"}
-    functions = [(["tail"], [f"A{i}", f"B{i}"]) for i in range(1, count + 1)]
+    numbers = range(1, count + 1)
+    records = {f"{r}{i}": {"head": i, "tail": i} for i in numbers for r in "ABC"}
+    functions = [(["tail"], [f"{r}{i}", f"B{i}"]) for i in numbers for r in "AC"]
+    random.shuffle(functions)
     return records, [(["head"], list(records))] + functions
 
 
@@ -93,6 +95,15 @@ crowded = program(5_000, 500, 8, 10_000)
 greedy, usual, longer = (check(f"effort {n}:", *crowded, percent=25, effort=n) for n in range(3))
 assert greedy > usual > longer, (greedy, usual, longer)
 
-# One group of fields needs 20,000 different offsets.
-records, functions = pairs(20_000)
-assert check("pairs:", records, functions + [(["tail"], list(records))], percent=0) == 1
+# However the families are linked into one group, the time has to stay in proportion to their number,
+# and just the links between them need tables.
+count = 20_000
+records, functions = families(count)
+for shape, links in {
+    "one function": [list(records)],
+    "chain": [[f"A{i}", f"C{i + 1}"] for i in range(1, count)],
+    "star": [["A1", f"C{i + 1}"] for i in range(1, count)],
+    "tree": [[f"A{random.randint(1, i)}", f"C{i + 1}"] for i in range(1, count)],
+}.items():
+    linked = functions + [(["tail"], types) for types in links]
+    assert check(f"{shape}:", records, linked, percent=0) <= len(links)
