@@ -4,10 +4,15 @@
 // group can be left out, wholly or in part, and its accesses then fall back to tables.
 import ./conflicts { Demand, Group }
 import ./frame { Frame }
+import ./program { Target }
 
 // How many offsets are tried for a group. More than this are only on offer if records have many
 // gaps or fields of many sizes.
 const max_candidates = 48
+
+// How many offsets are chosen for a group as a whole. Each takes a pass over the group, so with no
+// limit the time could grow with the square of its size.
+const max_rounds = 4
 
 // Pins the group's fields, which have to be loose. If no offset suits every demand, this takes the
 // one that serves the most calls, and tries again for the demands that it didn't touch.
@@ -15,7 +20,7 @@ const max_candidates = 48
 pub fn color(group: Group, edit frames: [Frame], vary: fn(edit List<Int>)) {
   var open = List.filled_by(group.demands.size, i => i)
   var costs = List.filled(group.members.size, Cost.unknown)
-  while not open.is_empty() {
+  for _ in 0..max_rounds {
     var offsets = candidates(group, open, frames)
     vary(edit offsets)
     best = best_trial(group, open, frames, offsets, edit costs) else return
@@ -29,7 +34,26 @@ pub fn color(group: Group, edit frames: [Frame], vary: fn(edit List<Int>)) {
     }
 
     open.retain(demand => is_untouched(group, group.demands[demand], frames))
+    if open.is_empty() { return }
   }
+
+  for demand in open.sorted_by(demand => -group.demands[demand].calls) {
+    serve_alone(group.demands[demand].members.map(member => group.members[member]), edit frames)
+  }
+}
+
+// Pins one demand's loose fields if that makes them all agree, with no regard for other demands.
+fn serve_alone(targets: [Target], edit frames: [Frame]) {
+  pins = targets.filter_map(target => frames[target.record].pins[target.field])
+  if pins.any(pin => pin != pins[0]) { return }
+
+  loose = targets.filter(target => frames[target.record].pins[target.field] is none)
+  demand = Demand { members: List.filled_by(loose.size, i => i), calls: 1 }
+  group = Group { members: loose, demands: [demand] }
+  offsets: List<Int> = if pins.is_empty() { candidates(group, [0], frames) } else { [pins[0]] }
+  var costs = List.filled(loose.size, Cost.unknown)
+  best = best_trial(group, [0], frames, offsets, edit costs) else return
+  for target in loose { frames[target.record].pin(target.field, best.offset) }
 }
 
 fn is_untouched(group: Group, demand: Demand, frames: [Frame]) -> Bool {

@@ -32,3 +32,21 @@ test "demands that share no record with those served get an offset of their own"
 
   expect pins == [-8, -8, 4, 4]
 }
+
+// With no waste, each family's x has to end at the address. Either can agree with just one family.
+test "a group that needs many offsets gets them all, and its hottest demands come first" {
+  count = each(2, max_rounds, max_rounds + 2, 20)
+  var text = `record Either { x: 8, y: 8 }`, expected: List<Int?> = [-16]
+  for i in 1..=count {
+    text.add("""
+      \nrecord A{i} \{ x: {8 * i} } record B{i} \{ x: {8 * i} } record C{i} \{ x: {8 * i} }
+      function ab{i} \{ x } from \{ A{i}, B{i} } calls {10 * i}
+      function bc{i} \{ x } from \{ B{i}, C{i} } calls {10 * i}
+      function link{i} \{ x } from \{ C{i}, Either } calls {min(i, 2)}
+      """)
+
+    expected.grow_by(3, -8 * i)
+  }
+
+  expect pins_after_coloring(text) == expected
+}

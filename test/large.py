@@ -5,16 +5,18 @@ import random
 import subprocess
 
 
-def check(name, records, functions, percent, effort=1):
+def check(name, records, functions, percent, effort=1, hot=None):
     """Returns how many accesses use a table.
 
-    records maps a name to its fields' sizes, and a function is its fields and its records.
+    records maps a name to its fields' sizes, and a function is its fields and its records. One
+    that reads the field `hot` is called more than all the rest.
     """
     lines = [
         f"record {record} {{ {', '.join(f'{field}: {size}' for field, size in sizes.items())} }}"
         for record, sizes in records.items()
     ] + [
         f"function g{i} {{ {', '.join(fields)} }} from {{ {', '.join(types)} }}"
+        f" calls {10**9 if hot in fields else 1}"
         for i, (fields, types) in enumerate(functions)
     ]
 
@@ -77,7 +79,7 @@ def program(record_count, name_count, width, function_count):
 def families(count):
     """Returns families of three records, and two functions that link each family's tails.
 
-    Each family has a size of its own, so with no waste no two families can agree on the tail.
+    Each family has a size of its own, so with no waste no two can agree on both head and tail.
     """
     numbers = range(1, count + 1)
     records = {f"{r}{i}": {"head": i, "tail": i} for i in numbers for r in "ABC"}
@@ -95,8 +97,8 @@ crowded = program(5_000, 500, 8, 10_000)
 greedy, usual, longer = (check(f"effort {n}:", *crowded, percent=25, effort=n) for n in range(3))
 assert greedy > usual > longer, (greedy, usual, longer)
 
-# However the families are linked into one group, the time has to stay in proportion to their number,
-# and just the links between them need tables.
+# However the families are linked into one group, the time has to stay in proportion to their
+# number, and just the links between them need tables.
 count = 20_000
 records, functions = families(count)
 for shape, links in {
@@ -106,4 +108,4 @@ for shape, links in {
     "tree": [[f"A{random.randint(1, i)}", f"C{i + 1}"] for i in range(1, count)],
 }.items():
     linked = functions + [(["tail"], types) for types in links]
-    assert check(f"{shape}:", records, linked, percent=0) <= len(links)
+    assert check(f"{shape}:", records, linked, percent=0, hot="head") == len(links)
