@@ -286,3 +286,11 @@ test "a function's columns line up for names outside ASCII" {
   expect lines
     == ["  τ   unreached    0 loads", "  ab  unreached    0 loads", "  τ  unreached    0 loads"]
 }
+
+test "a function's columns line up for letters that take two columns" {
+  text = `function f { 名前, abc } from {} function g { 名, abc } from {}`
+  source = parse.parse(text, parse.Settings { header: 8, waste: :bytes(0) })
+  lines = render(source, plan.make(source, effort: 1)).lines().filter(line => line.starts_with(" "))
+  expect lines.map(line => line.cut_text("unreached").0)
+    == ["  名前  ", "  abc   ", "  名   ", "  abc  "]
+}
