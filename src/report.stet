@@ -1,4 +1,5 @@
 // Prints a plan: each record's layout and table, the cost of every access, and the totals.
+import unicode
 import ./layout { Layout }
 import ./plan { Plan }
 import ./program { Access, Number, Program, Record }
@@ -79,7 +80,7 @@ fn add_function(edit out: Text, accesses: [Access], taken: [Route], header: Numb
   out.add("{first.calls.with_noun("call")}\n")
 
   var width = 0
-  for access in accesses { width = max(width, access.field.char_count()) }
+  for access in accesses { width = max(width, unicode.display_width(access.field)) }
   for i, access in accesses {
     way = match taken[i] {
       :unreached => "unreached"
@@ -88,7 +89,7 @@ fn add_function(edit out: Text, accesses: [Access], taken: [Route], header: Numb
     }
 
     cost = taken[i].loads(header).with_noun("load")
-    out.add("  {access.field.pad_end(width)}  {way.pad_end(11)}  {cost}\n")
+    out.add("  {unicode.pad_end(access.field, width)}  {way.pad_end(11)}  {cost}\n")
   }
 
   out.add("\n")
