@@ -1,3 +1,4 @@
+import random
 import ./parse
 
 // Colors the program's one group, and returns where the first field of each record is pinned.
@@ -49,4 +50,23 @@ test "a group that needs many offsets gets them all, and its hottest demands com
   }
 
   expect pins_after_coloring(text) == expected
+}
+
+// A pin that serves no demand would only be in the way of other groups.
+test "a field is only pinned where it agrees with all the others of some demand" (seed: u32) {
+  var rng = random.new(seed), text = ""
+  for i in 0..12 {
+    fields =
+      "\{ x: {8 * rng.between(1, 20)}, y: {4 * rng.between(1, 4)} } waste {400 * rng.below(2)}"
+    text.add("record A{i} {fields} record B{i} {fields} record C{i} \{ x: 8 } waste 200\n")
+    text.add("function pair{i} \{ x } from \{ A{i}, B{i} } calls {rng.between(1, 9)}\n")
+    text.add("function link{i} \{ x } from \{ A{i}, B{(i + 1) % 12}, C{i} }\n")
+  }
+
+  pins = pins_after_coloring(text)
+  for i in 0..12 {
+    (a, b, c, next_b) = (pins[3 * i], pins[3 * i + 1], pins[3 * i + 2], pins[(3 * i + 4) % 36])
+    expect c is none or (c == a and c == next_b)
+    expect a is none or a == b or a == c
+  }
 }
