@@ -57,9 +57,9 @@ With more room, as in `tmp/offsets examples/shapes.txt --waste 50%`, all three a
 |-|-|-|
 | `--waste LIMIT` | `25%` | The unused bytes that a record may have, as a number or as a percentage of its fields' bytes |
 | `--header BYTES` | `8` | The size of the table pointer at offset 0 of every record. Use 0 if the table travels beside the record, as in a fat pointer |
-| `--effort N` | `1` | How long to search for fewer lookups, and then less waste. Each 1 typically takes up to a third of a second, and 0 keeps the greedy coloring |
+| `--effort N` | `1` | How long to search for fewer lookups, and then less waste. Each 1 typically takes up to half a second, and 0 keeps the greedy coloring. More is never worse |
 
-With no file, or `-`, it reads standard input. It exits with 1 for a mistake in the input, 2 for a wrong option or a file that can't be read, and 3 if output was lost.
+With no file, or `-`, it reads standard input. It exits with 1 for a mistake in the input, 2 for a wrong option or a file that can't be read, and 3 if output was lost. If its reader goes away, as with `| head`, it ends quietly with 141.
 
 ## The input
 
@@ -70,7 +70,7 @@ With no file, or `-`, it reads standard input. It exits with 1 for a mistake in 
 - A field is aligned to the largest of 1, 2, 4 and 8 that divides its size, unless it has an `align`.
 - A record's `waste` takes the place of `--waste`.
 - `calls` is how often a function runs, and is 1 if it's left out. The search keeps as many calls direct as it can.
-- Names have letters, digits, `_`, `.` and `'`. Numbers go up to 4,294,967,295.
+- Names have letters of any script, the digits 0 to 9, `_`, `.` and `'`, but no combining marks. Numbers go up to 4,294,967,295.
 
 ## The costs
 
@@ -80,7 +80,7 @@ With no file, or `-`, it reads standard input. It exits with 1 for a mistake in 
 | `table[0]` | `load(record + load(record)[0])` | 3, or 2 with `--header 0` |
 | `unreached` | Nothing, as no type reaches the function | 0 |
 
-Each type has one table, which only has to be stored from its first entry to its last.
+Each type has one table, which only has to be stored from its first entry to its last. Each lookup in turn takes the slot that lengthens its types' tables least.
 
 ## How it works
 
@@ -89,7 +89,7 @@ Each type has one table, which only has to be stored from its first entry to its
 3. A local search colors a few groups again, around each lookup or gap (src/search.stet).
 4. Accesses whose offsets still differ get table slots (src/routes.stet).
 
-A program with 100,000 types and 200,000 functions takes about 4 s and 280 MB. Very wide records are slower: eight types with 5,000 fields each take 6 to 12 s.
+A program with 100,000 types and 200,000 functions takes about 4 s and 280 MB. Very wide records are slower: eight types with 5,000 fields each take 6 to 12 s. Eight with 2,000 fields that nearly all differ in size take 20 s, and seconds more for each step of effort. Each function also takes about 30 bytes for every pair of a field and a type in its lists.
 
 ## What's proved, checked and tested
 
@@ -102,12 +102,13 @@ A program with 100,000 types and 200,000 functions takes about 4 s and 280 MB. V
 - A record's address alignment is a multiple of every field's and the header's, and is no more than the strictest of them needs.
 - The plan is made for the header that `--header` gives. `--waste` is passed to the parser, and `--effort` to the planner.
 
-**Checked on every run:** no two fields overlap, no field overlaps the header, each field's offset is aligned, and no record exceeds its allowed waste. It's proved that the check refuses just the layouts that break one of these rules, and that every layout in the plan has passed. For one that has, it's proved that its size and waste are exact, and that each field is aligned in memory at any address with the record's alignment. If the search ever chose one that didn't pass, the program would panic and print no report.
+**Checked on every run:** no two fields overlap, no field overlaps the header or lies across the address, each field's offset is aligned, and no record exceeds its allowed waste. It's proved that the check refuses just the layouts that break one of these rules, and that every layout in the plan has passed. For one that has, it's proved that its size and waste are exact, and that each field is aligned in memory at any address with the record's alignment. If the search ever chose one that didn't pass, the program would panic and print no report.
 
 **Only tested:**
 - Reading the text into declarations, which includes giving each field its alignment and each record its allowance. Just the arithmetic of a default alignment and of a percentage is proved.
 - Printing the report, with its costs and totals. Tests read the report back, build each record in a model of memory, run each access on each type that reaches it, and add up the totals again.
 - That every valid input gets a layout. No proof says that the search finds a sound one, or that the program never panics and always ends. Tests lay out random programs with explicit alignments, functions of several fields, and sizes and headers from the whole range.
 - That two runs give the same layouts, though the compiler does check that the search reads no clock, file or outside randomness.
-- What `--waste` and `--effort` do to the result, and the exit codes.
-- That it needs few tables. It's a heuristic, so it can miss the best layout, and more waste or effort doesn't always give fewer lookups. It matches an exhaustive search on 300 small programs whose fields are all 8 bytes.
+- What `--waste` and `--effort` do to the result, including that more effort is never worse, and the exit codes.
+- That it needs few tables. It's a heuristic, so it can miss the best layout, and more allowed waste now and then gives more lookups. It matches an exhaustive search on 600 small programs, half of them with fields of mixed sizes.
+- That tables are short. The proofs would allow any slots, and entries that nothing reads.

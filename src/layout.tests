@@ -25,6 +25,11 @@ test "refuses each way of breaking a rule" {
   expect checked(sample(7), 0, [8, 16]) is none    // The way from the address to a is waste too.
 }
 
+test "a field can't lie across the address, even with no header" {
+  record = Record { name: "R", fields: [Field { name: "a", size: 2, align: 1 }], allowed_waste: 0 }
+  expect [-2, -1, 0].filter(offset => checked(record, 0, [offset]) is not none) == [-2, 0]
+}
+
 // This counts bytes, so it doesn't share a mistake with the claims' arithmetic on spans.
 test "agrees with counting the owners of each byte" {
   for header in [0, 3, 8] {
