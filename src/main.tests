@@ -136,3 +136,63 @@ test "a reader that goes away ends the tool with 141" with scenarios {
     expect process.wait_for_exit(1m) == 141
   })
 }
+
+test "a CR alone ends a comment" with scenarios {
+  input = "# shapes\rrecord A \{ x: 8 }\rfunction f \{ x } from \{ A }\r"
+  expected = """
+    record A: 16 bytes, address aligned to 8, waste 0 of 2 allowed
+        0   8  (header)
+       +8   8  x
+
+    function f: 1 type, 1 call
+      x  direct +8    1 load
+
+    accesses: 1 direct, 0 by table, 0 unreached
+    loads:    1 in all calls, against 1 if every access were direct
+    records:  16 bytes in 1 type, 0 wasted
+    tables:   0, with 0 entries in 0 slots
+
+    """
+
+  with_tool(() => {
+    expect run_command("", input) == CommandResult { stdout: expected }
+  })
+}
+
+test "one file may mix its line ends" with scenarios {
+  input = "record A \{ x: 8 } # first\r\n"
+    + "record B \{ y: 8, x: 8 } # second\r"
+    + "function f \{ x } from \{ A, B } calls 5\n"
+  expected = """
+    record A: 16 bytes, address aligned to 8, waste 0 of 2 allowed
+        0   8  (header)
+       +8   8  x
+
+    record B: 24 bytes, address aligned to 8, waste 0 of 4 allowed
+        0   8  (header)
+       +8   8  x
+      +16   8  y
+
+    function f: 2 types, 5 calls
+      x  direct +8    1 load
+
+    accesses: 1 direct, 0 by table, 0 unreached
+    loads:    5 in all calls, against 5 if every access were direct
+    records:  40 bytes in 2 types, 0 wasted
+    tables:   0, with 0 entries in 0 slots
+
+    """
+
+  with_tool(() => {
+    write_file("mixed.txt", input)
+    expect run_command("mixed.txt") == CommandResult { stdout: expected }
+  })
+}
+
+test "a message counts each kind of line end once" with scenarios {
+  input = "# one\r\n# two\r\rrecord A \{ x: 8 }\nfunction f \{ y } from \{ A }\r"
+  stderr = "offsets: line 5, column 25: A has no field y, which f needs\n"
+  with_tool(() => {
+    expect run_command("", input) == CommandResult { exit_code: 1, stderr }
+  })
+}
