@@ -1,4 +1,5 @@
 // These tests run the real main on a simulated machine.
+import random { Rng }
 import server/scenarios { CommandResult, run_command, start_command, write_file }
 
 // Each pair of these records shares a field, so they can only all agree if one has a gap.
@@ -194,5 +195,39 @@ test "a message counts each kind of line end once" with scenarios {
   stderr = "offsets: line 5, column 25: A has no field y, which f needs\n"
   with_tool(() => {
     expect run_command("", input) == CommandResult { exit_code: 1, stderr }
+  })
+}
+
+// Returns the triangle's lines, broken in more places, with comments and blank lines among them.
+// Half the time a word is missing, which is nearly always a mistake.
+fn random_lines(edit rng: Rng) -> List<Text> {
+  var words = triangle.words().list(), lines = List<Text>(), line = ""
+  if rng.chance(0.5) { _ = words.remove(rng.below(words.size)) }
+  for word in words {
+    while rng.chance(0.3) {
+      lines.push(line + ["", "", "#", "# record τ \{}"][rng.below(4)])
+      line.clear()
+    }
+
+    line.add(" {word}")
+  }
+
+  lines.push(line)
+  lines
+}
+
+test "the same lines get the same answer, whichever ends they have" (seed: u32) with scenarios {
+  var rng = random.new(seed), plain = "", mixed = ""
+  for line in random_lines(edit rng) {
+    plain.add("{line}\n")
+    mixed.add(line)
+
+    // An LF straight after a CR would be part of the same end, and so lose a line.
+    mixed.add(["\r", "\r\n", "\n"][rng.below(if mixed.ends_with("\r") { 2 } else { 3 })])
+  }
+
+  unended = ["", "# the end", "record Last \{}"][rng.below(3)]
+  with_tool(() => {
+    expect run_command("--effort 0", mixed + unended) == run_command("--effort 0", plain + unended)
   })
 }
