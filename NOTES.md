@@ -18,12 +18,12 @@
 5. An access never pays for a table when its field's offsets agree.
 6. Every valid input gets a layout, and the same input always gets the same one.
 7. An access reads the field of its name, in just the types of its function's `from` list.
+8. The same lines get the same answer, whichever line ends they have.
 
 ## Other rules
 - A function's fields are read once in each call, and no flow between functions is inferred: its `from` list has to have every type that can reach it.
 - A type that reaches a function but lacks one of its fields is a mistake in the input. So is a repeated name, and a size or a number of calls that's 0.
 - Declarations may come in any order, and a list may end with a comma.
-- A line ends at LF or CR LF. A CR alone doesn't end a comment.
 - A field lies wholly on one side of the address, even with `--header 0`.
 - An `align` is a power of two that divides the field's size.
 - A percentage of waste is rounded down to whole bytes.

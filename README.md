@@ -70,6 +70,7 @@ With no file, or `-`, it reads standard input. It exits with 1 for a mistake in 
 - A field is aligned to the largest of 1, 2, 4 and 8 that divides its size, unless it has an `align`.
 - A record's `waste` takes the place of `--waste`.
 - `calls` is how often a function runs, and is 1 if it's left out. The search keeps as many calls direct as it can.
+- A line ends at LF, at CR LF or at a CR alone, and one file may mix them. Each ends a comment, and counts as one line's end in a message.
 - Names have letters of any script, the digits 0 to 9, `_`, `.` and `'`, but no combining marks. Numbers go up to 4,294,967,295.
 
 ## The costs
@@ -106,6 +107,7 @@ A program with 100,000 types and 200,000 functions takes about 4 s and 280 MB. V
 
 **Only tested:**
 - Reading the text into declarations, which includes giving each field its alignment and each record its allowance. Just the arithmetic of a default alignment and of a percentage is proved.
+- That the same lines get the same answer, whichever line ends they have. It's just proved that no CR reaches the parser.
 - Printing the report, with its costs and totals. Tests read the report back, build each record in a model of memory, run each access on each type that reaches it, and add up the totals again.
 - That every valid input gets a layout. No proof says that the search finds a sound one, or that the program never panics and always ends. Tests lay out random programs with explicit alignments, functions of several fields, and sizes and headers from the whole range.
 - That two runs give the same layouts, though the compiler does check that the search reads no clock, file or outside randomness.

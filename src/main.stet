@@ -53,7 +53,7 @@ fn main() -> u8 {
     return report_error(2, "{e}")
   }
 
-  text = input.utf8() else return report_error(1, "the input isn't UTF-8")
+  text = parse.with_lf_ends(input.utf8() else return report_error(1, "the input isn't UTF-8"))
   settings = parse.Settings { header: options.header, waste: options.waste }
   source = parse.parse(text, settings) catch e {
     return report_error(1, "line {e.line}, column {e.column}: {e.message}")

@@ -15,7 +15,16 @@ const word_bytes = ascii_set_where(c => c is 'a'..='z' | 'A'..='Z' | '0'..='9' |
 // What the command line chooses. `waste` is for records that don't give their own.
 pub data Settings { header: Number, waste: Allowance }
 
+// A line may end at LF, CR LF or a CR alone. But the scanner only ends a comment or counts a line
+// at LF, so the input goes through this before it's parsed.
+pub fn with_lf_ends(text: Str) -> Text {
+  claim not result.has('\r')
+
+  text.replace("\r\n", "\n").replace("\r", "\n")
+}
+
 pub fn parse(text: Str, settings: Settings) -> Program fails scan.ParseError {
+  proved require not text.has('\r')
   claim if succeeds {
     result.header == settings.header and program.has_distinct_names(result.records)
   }

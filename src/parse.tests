@@ -3,7 +3,7 @@ import ./program { Access, Target }
 const defaults = Settings { header: 8, waste: :percent(25) }
 
 fn problem(text: Str) -> Text {
-  _ = parse(text, defaults) catch e { return "{e.line}:{e.column}: {e.message}" }
+  _ = parse(with_lf_ends(text), defaults) catch e { return "{e.line}:{e.column}: {e.message}" }
   "accepted"
 }
 
