@@ -71,7 +71,7 @@ With no file, or `-`, it reads standard input. It exits with 1 for a mistake in 
 - A record's `waste` takes the place of `--waste`.
 - `calls` is how often a function runs, and is 1 if it's left out. The search keeps as many calls direct as it can.
 - A line ends at LF, at CR LF or at a CR alone, and one file may mix them. Each ends a comment, and counts as one line's end in a message.
-- Names have letters of any script, the digits 0 to 9, `_`, `.` and `'`, but no combining marks. Numbers go up to 4,294,967,295.
+- Names have letters of any script, the digits 0 to 9, `_`, `.` and `'`. Numbers go up to 4,294,967,295.
 
 ## The costs
 
@@ -90,7 +90,17 @@ Each type has one table, which only has to be stored from its first entry to its
 3. A local search colors a few groups again, around each lookup or gap (src/search.stet).
 4. Accesses whose offsets still differ get table slots (src/routes.stet).
 
-A program with 100,000 types and 200,000 functions takes about 4 s and 280 MB. Very wide records are slower: eight types with 5,000 fields each take 6 to 12 s. Eight with 2,000 fields that nearly all differ in size take 20 s, and seconds more for each step of effort. Each function also takes about 30 bytes for every pair of a field and a type in its lists.
+A program with 100,000 types and 200,000 functions takes about 4 s and 280 MB.
+
+## Limits
+
+- The header is always at offset 0, and isn't waste. Any size is accepted, so `--header 1` prints lookups that a real machine couldn't make.
+- Waste is the unused bytes between a record's lowest byte and its highest, with its address always inside that range. Padding that an allocator adds outside the range isn't counted.
+- The search may miss the best layout, and may now and then do worse with a larger allowance.
+- Tables may have empty slots between their entries, since an access reads the same slot in each of its types. That adds a third to a half on large random programs. But if one record needs n slots, each small record that shares lookups with it may need up to n too.
+- Very wide records may be slow. Eight types with 5,000 fields each take 6 to 12 s. Eight with 2,000 fields that nearly all differ in size take 20 s, and seconds more for each step of effort.
+- Very wide functions may take much memory: about 30 bytes for every pair of a field and a type in a function's lists.
+- Names have no combining marks or subscripts, which rules out most Hindi and Thai words, and `x₁`. The few subscripts that Unicode counts as letters, as in `xᵢ`, do pass.
 
 ## What's proved, checked and tested
 
