@@ -1,11 +1,17 @@
 import random
 import ./parse
 
-// Colors the program's one group, and returns where the first field of each record is pinned.
+// Colors the program's one group, and returns where the first field of each record is pinned. A
+// field named `below` is pinned just below the address first, as if by an earlier group.
 fn pins_after_coloring(text: Str) -> List<Int?> {
   source = parse.parse(text, parse.Settings { header: 4, waste: :bytes(0) })
   [group] = conflicts.build(source).groups else panic("there should be one group")
   var frames = source.records.map(record => Frame.new(record, source.header))
+  for edit frame in frames {
+    below = frame.fields.find_where(field => field.name == "below") else continue
+    frame.pin(below, -frame.fields[below].size)
+  }
+
   color(group, edit frames, (edit _) => {})
   frames.map(frame => frame.pins[0])
 }
@@ -14,7 +20,8 @@ fn pins_after_coloring(text: Str) -> List<Int?> {
 test "a group that can't agree takes the offset with the most calls, and leaves the rest loose" {
   calls = each(1, 3)
   pins = pins_after_coloring("""
-    record Low \{ x: 8 } record Either \{ x: 8 align 4 } record High \{ x: 4 }
+    record Low \{ x: 8 } record Either \{ x: 8 align 4 }
+    record High \{ x: 8 align 4, y: 16 align 16 }
     function low \{ x } from \{ Low, Either } calls 2
     function high \{ x } from \{ High, Either } calls {calls}
     """)
@@ -25,28 +32,30 @@ test "a group that can't agree takes the offset with the most calls, and leaves 
 
 test "demands that share no record with those served get an offset of their own" {
   pins = pins_after_coloring("""
-    record A \{ x: 8 } record B \{ x: 8 } record C \{ x: 4 } record D \{ x: 4 }
-    function wide \{ x } from \{ A, B } calls 2
+    record A \{ x: 8 } record B \{ x: 8 }
+    record C \{ x: 8 align 4, below: 8 } record D \{ x: 8 align 4, below: 8 }
+    function low \{ x } from \{ A, B } calls 2
     function mixed \{ x } from \{ B, C }
-    function narrow \{ x } from \{ C, D }
+    function high \{ x } from \{ C, D }
     """)
 
   expect pins == [-8, -8, 4, 4]
 }
 
-// With no waste, each family's x has to end at the address. Either can agree with just one family.
+// With no waste, each family's x has to end at `below`. Either can agree with just one family.
 test "a group that needs many offsets gets them all, and its hottest demands come first" {
   count = each(2, max_rounds, max_rounds + 2, 20)
-  var text = `record Either { x: 8, y: 8 }`, expected: List<Int?> = [-16]
+  var text = `record Either { x: 8, y: 8, below: 8 }`, expected: List<Int?> = [-24]
   for i in 1..=count {
+    fields = "\{ x: 8, below: {8 * i} }"
     text.add("""
-      \nrecord A{i} \{ x: {8 * i} } record B{i} \{ x: {8 * i} } record C{i} \{ x: {8 * i} }
+      \nrecord A{i} {fields} record B{i} {fields} record C{i} {fields}
       function ab{i} \{ x } from \{ A{i}, B{i} } calls {10 * i}
       function bc{i} \{ x } from \{ B{i}, C{i} } calls {10 * i}
       function link{i} \{ x } from \{ C{i}, Either } calls {min(i, 2)}
       """)
 
-    expected.grow_by(3, -8 * i)
+    expected.grow_by(3, -8 * i - 8)
   }
 
   expect pins_after_coloring(text) == expected
@@ -56,9 +65,11 @@ test "a group that needs many offsets gets them all, and its hottest demands com
 test "a field is only pinned where it agrees with all the others of some demand" (seed: u32) {
   var rng = random.new(seed), text = ""
   for i in 0..12 {
-    fields =
-      "\{ x: {8 * rng.between(1, 20)}, y: {4 * rng.between(1, 4)} } waste {400 * rng.below(2)}"
-    text.add("record A{i} {fields} record B{i} {fields} record C{i} \{ x: 8 } waste 200\n")
+    below = 8 * rng.between(1, 20)
+    fields = "\{ x: 8, below: {below}, y: {4 * rng.between(1, 4)} } waste {400 * rng.below(2)}"
+    text.add(
+      "record A{i} {fields} record B{i} {fields} record C{i} \{ x: 8, below: 8 } waste 200\n"
+    )
     text.add("function pair{i} \{ x } from \{ A{i}, B{i} } calls {rng.between(1, 9)}\n")
     text.add("function link{i} \{ x } from \{ A{i}, B{(i + 1) % 12}, C{i} }\n")
   }

@@ -14,7 +14,7 @@ test "reads every part of the format" {
     record Point \{ x: 8, y: 12 }
     record Body \{
       spin: 32 align 16,  # a comment
-      x: 8, y: 3,
+      x: 8, y: 12, tag: 3,
     } waste 50%
     record τ' \{} waste 3
     """
@@ -22,11 +22,12 @@ test "reads every part of the format" {
   parsed = parse(text, defaults)
   expect parsed.header == 8
   expect parsed.records.map(record => (record.name, Int(record.allowed_waste)))
-    == [("Point", 5), ("Body", 21), ("τ'", 3)]
+    == [("Point", 5), ("Body", 27), ("τ'", 3)]
   expect parsed.records[1].fields == [
     Field { name: "spin", size: 32, align: 16 },
     Field { name: "x", size: 8, align: 8 },
-    Field { name: "y", size: 3, align: 1 },
+    Field { name: "y", size: 12, align: 4 },
+    Field { name: "tag", size: 3, align: 1 },
   ]
 
   expect parsed.accesses.size == 2
