@@ -5,18 +5,18 @@ import random
 import subprocess
 
 
-def check(name, records, functions, percent, effort=1, hot=None):
+def check(name, records, functions, percent, effort=1, hot=()):
     """Returns how many accesses use a table.
 
     records maps a name to its fields' sizes, and a function is its fields and its records. One
-    that reads the field `hot` is called more than all the rest.
+    that reads a field in `hot` is called more than all the rest.
     """
     lines = [
         f"record {record} {{ {', '.join(f'{field}: {size}' for field, size in sizes.items())} }}"
         for record, sizes in records.items()
     ] + [
         f"function g{i} {{ {', '.join(fields)} }} from {{ {', '.join(types)} }}"
-        f" calls {10**9 if hot in fields else 1}"
+        f" calls {10**9 if set(hot) & set(fields) else 1}"
         for i, (fields, types) in enumerate(functions)
     ]
 
@@ -79,13 +79,21 @@ def program(record_count, name_count, width, function_count):
 def families(count):
     """Returns families of three records, and two functions that link each family's tails.
 
-    Each family has a size of its own, so with no waste no two can agree on both head and tail.
+    A family's low and high have a size of its own, and each is shared with a record that has no
+    other field. With no waste they have to lie on both sides of the header, and the tail beyond
+    them. So no two families that keep those direct can agree on the tail.
     """
-    numbers = range(1, count + 1)
-    records = {f"{r}{i}": {"head": i, "tail": i} for i in numbers for r in "ABC"}
-    functions = [(["tail"], [f"{r}{i}", f"B{i}"]) for i in numbers for r in "AC"]
+    records, functions = {}, []
+    for i in range(1, count + 1):
+        family = [f"{r}{i}" for r in "ABC"]
+        records.update({name: {"low": 8 * i, "high": 8 * i, "tail": 8} for name in family})
+        functions += [(["tail"], family[:2]), (["tail"], family[1:])]
+        for field in ["low", "high"]:
+            records[f"{field}{i}"] = {field: 8 * i}
+            functions.append(([field], family + [f"{field}{i}"]))
+
     random.shuffle(functions)
-    return records, [(["head"], list(records))] + functions
+    return records, functions
 
 
 random.seed(1)
@@ -102,10 +110,10 @@ assert greedy > usual > longer, (greedy, usual, longer)
 count = 20_000
 records, functions = families(count)
 for shape, links in {
-    "one function": [list(records)],
+    "one function": [[name for name in records if "tail" in records[name]]],
     "chain": [[f"A{i}", f"C{i + 1}"] for i in range(1, count)],
     "star": [["A1", f"C{i + 1}"] for i in range(1, count)],
     "tree": [[f"A{random.randint(1, i)}", f"C{i + 1}"] for i in range(1, count)],
 }.items():
     linked = functions + [(["tail"], types) for types in links]
-    assert check(f"{shape}:", records, linked, percent=0, hot="head") == len(links)
+    assert check(f"{shape}:", records, linked, percent=0, hot=["low", "high"]) == len(links)
