@@ -1,4 +1,5 @@
 import random { Rng }
+import ./drawn
 import ./parse
 import ./program { Allowance, max_number }
 import ./report
@@ -72,17 +73,23 @@ test "single inheritance needs no table and no waste" {
   expect lookups(plan_of(text, :bytes(0))) == 0
 }
 
-// There are enough sizes that the list of candidate offsets has to be cut.
+// Each family is larger and hotter than the group that links them, so its own fields are pinned
+// first. Those have enough sizes that the list of candidate offsets has to be cut.
 test "with enough allowed waste, every access is direct" {
   var text = "", rng = random.new(each(0..3))
-  for record in 0..80 {
-    fields = List.filled_by(6, field => "f{field}: {rng.between(1, 200)}")
-    text.add("record R{record} \{ {fields.join(", ")} }\n")
+  common = List.filled_by(6, field => "f{field}: {rng.between(1, 200)}").join(", ")
+  for family in 0..80 {
+    own = "p: {rng.between(1, 200)}, q: {rng.between(1, 200)}"
+    members = List.filled_by(81, member => "R{family}_{member}")
+    text.add("record {members[0]} \{ {own}, {common} }\n")
+    for member in members[1..] { text.add("record {member} \{ {own} }\n") }
+    text.add("function own{family} \{ p, q } from \{ {members.join(", ")} } calls 2\n")
   }
 
-  everything = List.filled_by(80, record => "R{record}").join(", ")
-  text.add("function all \{ f0, f1, f2, f3, f4, f5 } from \{ {everything} }")
-  expect lookups(plan_of(text, :bytes(10_000))) == 0
+  firsts = List.filled_by(80, family => "R{family}_0").join(", ")
+  text.add("function all \{ f0, f1, f2, f3, f4, f5 } from \{ {firsts} }")
+  source = parse.parse(text, parse.Settings { header: 8, waste: :bytes(10_000) })
+  expect lookups(make(source, effort: each(0, 1))) == 0
 }
 
 test "the largest sizes and allowances don't overflow" {
@@ -124,41 +131,47 @@ test "a hot access stays direct when thousands of types reach it" {
   expect lookups(chosen) == 1 and chosen.routing.routes[2] is :direct(_)
 }
 
-// Returns a size of at most `largest`, half the time with an `align`.
-fn random_shape(edit rng: Rng, largest: Int) -> Text {
-  align = 1 << rng.below(largest.bit_width())
-  size = align * rng.between(1, min(largest / align, 5))
+fn random_size(edit rng: Rng, largest: Int) -> Int {
+  unit = 1 << rng.below(largest.bit_width())
+  unit * rng.between(1, min(largest / unit, 5))
+}
+
+// Half the time the size gets an `align`, which is often the strictest that it can have.
+fn random_shape(edit rng: Rng, size: Int) -> Text {
+  most = size.trailing_zeros()
+  align = 1 << min(rng.between(0, 3 * most), most)
   if rng.chance(0.5) { "{size} align {align}" } else { "{size}" }
 }
 
 // Returns a valid program of up to 12 records and 12 field names, whose lines are in any order.
 fn random_source(edit rng: Rng, largest: Int) -> Text {
   names = List.filled_by(rng.between(1, 12), name => name)
-  usual_shapes = names.map(_ => random_shape(edit rng, largest))
   records = List.filled_by(rng.between(1, 12), _ => {
     rng.sample(names, rng.between(names.size / 2, names.size))
   })
 
+  var sizes = names.map(_ => {
+    usual = random_size(edit rng, largest)
+    records.map(_ => if rng.chance(0.3) { random_size(edit rng, largest) } else { usual })
+  })
+
   var lines = List<Text>()
-  for r, held in records {
-    fields = held.map(name => {
-      shape = if rng.chance(0.3) { random_shape(edit rng, largest) } else { usual_shapes[name] }
-      "f{name}: {shape}"
-    })
-
-    allowances: List<Text> = ["0", "{rng.below(largest)}", "{rng.below(30)}%"]
-    lines.push("record R{r} \{ {fields.join(", ")} } waste {allowances[rng.below(3)]}")
-  }
-
   for i in 0..rng.below(16) {
     needed = rng.sample(names, rng.between(1, min(names.size, 3)))
-    types = List
+    reaching = List
       .filled_by(records.size, r => r)
       .filter(r => needed.all(name => records[r].has(name)) and rng.chance(0.6))
-      .map(r => "R{r}")
+    for name in needed { drawn.unify_sizes(edit sizes[name], reaching) }
+    types = reaching.map(r => "R{r}")
     fields = needed.map(name => "f{name}")
     calls = rng.between(1, largest)
     lines.push("function g{i} \{ {fields.join(", ")} } from \{ {types.join(", ")} } calls {calls}")
+  }
+
+  for r, held in records {
+    fields = held.map(name => "f{name}: {random_shape(edit rng, sizes[name][r])}")
+    allowances: List<Text> = ["0", "{rng.below(largest)}", "{rng.below(30)}%"]
+    lines.push("record R{r} \{ {fields.join(", ")} } waste {allowances[rng.below(3)]}")
   }
 
   rng.shuffle(edit lines)
@@ -188,19 +201,19 @@ test "every valid input gets a layout from the search" (seed: u32) {
 // The search would end on too much waste here, if it kept every move that saves a lookup.
 test "a program gets a layout even where moves have to be refused for their waste" {
   text = """
-    record A \{ b: 1, c: 8 } waste 0
-    record B \{ b: 2, d: 2 } waste 0
-    record C \{ a: 1, b: 8, c: 5, d: 2 } waste 2
-    record D \{ a: 3, b: 5, c: 5 } waste 1
-    record E \{ b: 4, c: 3, d: 2 } waste 2
-    function g0 \{ b } from \{ A, B, D, E } calls 5
-    function g1 \{ c } from \{ A, C, E }
-    function g2 \{ a } from \{ C, D } calls 5
-    function g3 \{ d } from \{ B, E } calls 5
+    record A \{ a: 1, b: 4 } waste 1
+    record B \{ a: 8, b: 4, c: 8, d: 5 } waste 1
+    record C \{ a: 1, b: 2, c: 8, d: 5 } waste 0
+    record D \{ b: 1, c: 8, d: 5 } waste 2
+    record E \{ a: 1, b: 4, d: 5 } waste 2
+    function g0 \{ a } from \{ A, C } calls 5
+    function g1 \{ b } from \{ A, B, E } calls 5
+    function g2 \{ c } from \{ B, D }
+    function g3 \{ d } from \{ B, C, D, E }
     """
 
   source = parse.parse(text, parse.Settings { header: 4, waste: :bytes(0) })
-  for i, placed in make(source, effort: 1).layouts { expect placed.waste <= [0, 0, 2, 1, 2][i] }
+  for i, placed in make(source, effort: 1).layouts { expect placed.waste <= [1, 1, 0, 2, 2][i] }
 }
 
 // The greedy coloring leaves c and d loose, and they agree because A and B are packed alike.
