@@ -122,5 +122,5 @@ A program with 100,000 types and 200,000 functions takes about 4 s and 280 MB.
 - That every valid input gets a layout. No proof says that the search finds a sound one, or that the program never panics and always ends. Tests lay out random programs with explicit alignments, functions of several fields, and sizes and headers from the whole range.
 - That two runs give the same layouts, though the compiler does check that the search reads no clock, file or outside randomness.
 - What `--waste` and `--effort` do to the result, including that more effort is never worse, and the exit codes.
-- That it needs few tables. It's a heuristic, so it can miss the best layout, and more allowed waste now and then gives more lookups. It matches an exhaustive search on 600 small programs, half of them with fields of mixed sizes.
+- That it needs few tables. It's a heuristic, so it can miss the best layout, and more allowed waste now and then gives more lookups. It matches an exhaustive search on 1,800 small programs, 1,500 of them with fields of mixed sizes.
 - That tables are short. The proofs would allow any slots, and entries that nothing reads.

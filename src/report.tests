@@ -2,6 +2,7 @@
 // record in a model of memory, and runs every access on every type that reaches it. What it expects
 // comes from the drawn program, and never from the parser or the plan.
 import random { Rng }
+import ./drawn
 import ./parse
 
 type FieldSize = Int where 1 <= it <= 16
@@ -10,8 +11,10 @@ type Index = Int where 0 <= it < 5
 type Exponent = Int where 0 <= it <= 5
 type Multiple = Int where 1 <= it <= 3
 
-// A field that has no `align`, or one whose size is a multiple of the `align` that it gives.
-type Shape = natural(FieldSize) | aligned(Exponent, Multiple)
+type Width = small(FieldSize) | scaled(Exponent, Multiple)
+
+// A field with an exponent has an `align`: that power of two, or the largest that its size allows.
+type Shape { width: Width, exponent: Exponent? }
 type Waste = usual | bytes(Small) | percent(u8)
 
 // A function is reached by those of the records that it picks which have all its fields. Repeats in
@@ -28,21 +31,16 @@ type World {
 }
 
 fn Shape.size(self) -> Int {
-  match self {
-    :natural(size) => size
-    :aligned(exponent, multiple) => multiple << exponent
+  match @width {
+    :small(size) => size
+    :scaled(exponent, multiple) => multiple << exponent
   }
 }
 
-fn Shape.align(self) -> Int {
-  match self {
-    :natural(size) => size.gcd(8)
-    :aligned(exponent, _) => 1 << exponent
-  }
-}
+fn Shape.align(self) -> Int { @size().gcd(1 << (@exponent else 3)) }
 
 fn Shape.source(self) -> Text {
-  if self is :natural(_) { "{@size()}" } else { "{@size()} align {@align()}" }
+  if @exponent is none { "{@size()}" } else { "{@size()} align {@align()}" }
 }
 
 fn World.allowed(self, r: Int) -> Int {
@@ -57,6 +55,22 @@ fn distinct(indexes: [Index]) -> List<Index> { Set.of(indexes).keys() }
 
 fn World.reaching(self, function: Function) -> List<Index> {
   distinct(function.picks).filter(r => function.fields.all(f => @shapes[r][f] is not none))
+}
+
+// Returns the world with one size for each access, so that it's a valid program.
+fn World.with_unified_sizes(take self) -> World {
+  for function in @functions {
+    types = @reaching(function).map(r => Int(r))
+    for f in function.fields {
+      var widths = @shapes.map(shapes => shapes[f]?.width)
+      drawn.unify_sizes(edit widths, types)
+      for r, width in widths {
+        @shapes[r][f] = width.map(kept => Shape { width: kept, exponent: @shapes[r][f]?.exponent })
+      }
+    }
+  }
+
+  self
 }
 
 fn World.source(self) -> Text {
@@ -229,12 +243,16 @@ fn World.check_report(self) -> List<Printed> {
 }
 
 test "a compiler that follows the report reads the right bytes" (world: World) {
-  _ = world.check_report()
+  _ = world.with_unified_sizes().check_report()
 }
 
 fn random_shape(edit rng: Rng) -> Shape {
-  if rng.chance(0.7) { return :natural(rng.between(1, 16)) }
-  :aligned(rng.below(6), rng.between(1, 3))
+  if rng.chance(0.7) {
+    return Shape { width: :small(rng.between(1, 16)), exponent: none }
+  }
+
+  exponent = Exponent(rng.below(6))
+  Shape { width: :scaled(exponent, rng.between(1, 3)), exponent }
 }
 
 // Most records have most fields, so that the functions compete for offsets.
@@ -254,18 +272,18 @@ fn crowded_world(seed: Int) -> World {
     }
   }
 
-  for _ in 0..8 {
+  for _ in 0..24 {
     fields = List.filled_by(rng.between(1, 3), _ => Index(rng.below(5)))
     picks = List.filled_by(rng.between(2, 6), _ => Index(rng.below(5)))
     world.functions.push(Function { fields, picks, calls: rng.between(1, 16) })
   }
 
-  world
+  world.with_unified_sizes()
 }
 
 test "the report is right for crowded programs, which have waste and empty slots" {
   set_time_limit(120s)
-  records = List.filled_by(100, crowded_world).flat_map(world => world.check_report())
+  records = List.filled_by(600, crowded_world).flat_map(world => world.check_report())
   expect records.count(record => record.bytes_of("(unused)").size > 0) >= 50
   expect records.count(record => record.table.size > 1) >= 50
   expect records.count(record => record.slot_count() > record.table.size) >= 3

@@ -1,5 +1,6 @@
 // Compares the search with a plain version that tries every layout. The search can miss the best
 // layout, so this holds it to what it finds today.
+import ./drawn
 import ./layout { Span }
 import ./parse
 import ./program { Access, Field, Positive, Record }
@@ -18,7 +19,7 @@ fn random_program(seed: Int) -> Program {
   source
 }
 
-// Fields have different sizes, and now and then one name has two.
+// Fields have different sizes, and now and then one name has two, though never in one access.
 fn mixed_program(seed: Int) -> Program {
   var rng = random.new(seed), source = Program { header: 8, records: [], accesses: [] }
   usual_sizes = names.map(_ => 1 << rng.below(4))
@@ -32,7 +33,22 @@ fn mixed_program(seed: Int) -> Program {
   }
 
   add_accesses(edit source, 6, edit rng)
+  for access in source.accesses { unify_sizes(edit source.records, access) }
   source
+}
+
+fn unify_sizes(edit records: [Record], access: Access) {
+  var sizes =
+    records.map(record => record.fields.first_where(field => field.name == access.field)?.size)
+  drawn.unify_sizes(edit sizes, access.targets.map(target => Int(target.record)))
+  for i, edit record in records {
+    size = sizes[i] else continue
+    for edit field in record.fields {
+      if field.name == access.field {
+        field = Field { ..field, size, align: min(field.align, size) }
+      }
+    }
+  }
 }
 
 fn add_accesses(edit source: Program, count: Int, edit rng: Rng) {
@@ -125,9 +141,9 @@ test "finds the fewest lookups on 300 small programs, where greed alone sometime
   expect improved >= 10
 }
 
-test "finds the fewest lookups on 300 small programs with fields of mixed sizes" {
+test "finds the fewest lookups on 1,500 small programs with fields of mixed sizes" {
   set_time_limit(120s)
-  missed = List.filled_by(300, seed => seed).filter(seed => {
+  missed = List.filled_by(1500, seed => seed).filter(seed => {
     source = mixed_program(seed)
     choices = source.records.map(all_layouts)
     found = choose_offsets(source, effort: 1)
