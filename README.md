@@ -68,6 +68,8 @@ With no file, or `-`, it reads standard input. It exits with 1 for a mistake in 
     function step { x, spin } from { Body } calls 1000
 
 - A field is aligned to the largest of 1, 2, 4 and 8 that divides its size, unless it has an `align`.
+- A field has to have one size in all the types that a function reads it from, since the function is compiled once. Otherwise it's a mistake in the input, such as `id has size 8 in B but 4 in A, and f reads both`. That compares the first type in the `from` list with the first whose size differs, and points at the latter.
+- Only sizes have to match, and alignments may differ. One name may have different sizes in two types, so long as no function reads it from both.
 - A record's `waste` takes the place of `--waste`.
 - `calls` is how often a function runs, and is 1 if it's left out. The search keeps as many calls direct as it can.
 - A line ends at LF, at CR LF or at a CR alone, and one file may mix them. Each ends a comment, and counts as one line's end in a message.
@@ -106,7 +108,8 @@ A program with 100,000 types and 200,000 functions takes about 4 s and 280 MB.
 
 **Proved,** for any program, from its declarations as they were read to the plan that's handed to the printer:
 - Each field of each function has one access. It covers just the types in the function's `from` list, and in each of them it means the field of that name. No two records, or fields of one record, have the same name.
-- Looking up names fails just when a listed type isn't declared, or lacks one of the function's fields.
+- An access reads a field of one size in every type that reaches it.
+- Looking up names fails just when a listed type isn't declared, or lacks one of the function's fields, or when one of those fields has different sizes in two of the function's types.
 - A direct access has its field's offset in every type that reaches it.
 - Any other access that a type reaches has a table entry for each such type, and the entry is the field's offset.
 - An access only uses a table if its field's offsets differ among those types.
@@ -117,6 +120,7 @@ A program with 100,000 types and 200,000 functions takes about 4 s and 280 MB.
 
 **Only tested:**
 - Reading the text into declarations, which includes giving each field its alignment and each record its allowance. Just the arithmetic of a default alignment and of a percentage is proved.
+- Which mistake a message names, and where it points.
 - That the same lines get the same answer, whichever line ends they have. It's just proved that no CR reaches the parser.
 - Printing the report, with its costs and totals. Tests read the report back, build each record in a model of memory, run each access on each type that reaches it, and add up the totals again.
 - That every valid input gets a layout. No proof says that the search finds a sound one, or that the program never panics and always ends. Tests lay out random programs with explicit alignments, functions of several fields, and sizes and headers from the whole range.

@@ -48,6 +48,11 @@ fn main() -> u8 {
       and any parse.parse(_, _) returned parsed { identical(parsed, shown) }
   }
 
+  // No report has an access that would load too much of one type's field, or too little.
+  claim before report.render(shown, _) {
+    every access in shown.accesses { program.reads_one_size(access, shown.records) }
+  }
+
   options = cli.read<Options>("offsets") catch e { return cli.report(e) }
   input = io.reader_or_stdin(options.file?.path()).read_all() catch e {
     return report_error(2, "{e}")

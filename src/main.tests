@@ -231,3 +231,103 @@ test "the same lines get the same answer, whichever ends they have" (seed: u32) 
     expect run_command("--effort 0", mixed + unended) == run_command("--effort 0", plain + unended)
   })
 }
+
+test "an access to fields of different sizes is a mistake" with scenarios {
+  input = """
+    record A \{ id: 4, age: 4 }
+    record B \{ id: 8 }
+    function f \{ id } from \{ A, B }
+    """
+
+  stderr = "offsets: line 3, column 29: id has size 8 in B but 4 in A, and f reads both\n"
+  with_tool(() => {
+    expect run_command("", input) == CommandResult { exit_code: 1, stderr }
+  })
+}
+
+test "sizes are compared in the order of the `from` list" with scenarios {
+  input = """
+    function g \{ x, tag } from \{ D, C, B, A }
+    record A \{ x: 8, tag: 4 }
+    record B \{ x: 8, tag: 1 }
+    record C \{ x: 8, tag: 2 }
+    record D \{ x: 8, tag: 2 }
+    """
+
+  stderr = "offsets: line 1, column 36: tag has size 1 in B but 2 in D, and g reads both\n"
+  with_tool(() => {
+    expect run_command("", input) == CommandResult { exit_code: 1, stderr }
+  })
+}
+
+test "a name may have two sizes if no function reads both" with scenarios {
+  input = """
+    record A \{ x: 8, id: 4 }
+    record B \{ x: 8, id: 8 }
+    function both \{ x } from \{ A, B }
+    function small \{ id } from \{ A }
+    function large \{ id } from \{ B }
+    """
+
+  expected = """
+    record A: 20 bytes, address aligned to 8, waste 0 of 3 allowed
+        0   8  (header)
+       +8   8  x
+      +16   4  id
+
+    record B: 24 bytes, address aligned to 8, waste 0 of 4 allowed
+        0   8  (header)
+       +8   8  x
+      +16   8  id
+
+    function both: 2 types, 1 call
+      x  direct +8    1 load
+
+    function small: 1 type, 1 call
+      id  direct +16   1 load
+
+    function large: 1 type, 1 call
+      id  direct +16   1 load
+
+    accesses: 3 direct, 0 by table, 0 unreached
+    loads:    3 in all calls, against 3 if every access were direct
+    records:  44 bytes in 2 types, 0 wasted
+    tables:   0, with 0 entries in 0 slots
+
+    """
+
+  with_tool(() => {
+    expect run_command("", input) == CommandResult { stdout: expected }
+  })
+}
+
+test "an access may read fields of different alignments" with scenarios {
+  input = """
+    record A \{ v: 16 }
+    record B \{ v: 16 align 16 }
+    function f \{ v } from \{ A, B }
+    """
+
+  expected = """
+    record A: 24 bytes, address aligned to 8, waste 0 of 4 allowed
+      -16  16  v
+        0   8  (header)
+
+    record B: 24 bytes, address aligned to 16, waste 0 of 4 allowed
+      -16  16  v
+        0   8  (header)
+
+    function f: 2 types, 1 call
+      v  direct -16   1 load
+
+    accesses: 1 direct, 0 by table, 0 unreached
+    loads:    1 in all calls, against 1 if every access were direct
+    records:  48 bytes in 2 types, 0 wasted
+    tables:   0, with 0 entries in 0 slots
+
+    """
+
+  with_tool(() => {
+    expect run_command("", input) == CommandResult { stdout: expected }
+  })
+}

@@ -1,3 +1,4 @@
+import random
 import ./program { Access, Target }
 
 const defaults = Settings { header: 8, waste: :percent(25) }
@@ -80,4 +81,32 @@ test "refuses names that are repeated or unknown" {
   expect problem(`function f {} from { A }`) == "1:22: there's no record named A"
   expect problem("record A \{ x: 1 }\nfunction f \{ y } from \{ A }")
     == "2:25: A has no field y, which f needs"
+}
+
+// Every record has the three fields, in any order, and the function reads two of them.
+test "an access is refused just when its sizes differ, at the first type that differs" (seed: u32) {
+  var rng = random.new(seed)
+  sizes = List.filled_by(6, _ => List.filled_by(3, _ => if rng.chance(0.8) {
+    8
+  } else {
+    4 * rng.between(1, 4)
+  }))
+
+  types = rng.sample([0, 1, 2, 3, 4, 5], rng.between(0, 6))
+  function = "function g \{ f0, f1 } from \{ {types.map(r => "R{r}").join(", ")} }"
+  var text = copy function
+  for r, own in sizes {
+    fields = rng.sample([0, 1, 2], 3).map(f => "f{f}: {own[f]} align {1 << rng.below(3)}")
+    text.add("\nrecord R{r} \{ {fields.join(", ")} }")
+  }
+
+  mistakes = [0, 1].filter_map(f => {
+    first = try types.first()
+    other = try types.first_where(r => sizes[r][f] != sizes[first][f])
+    column = function.cut_text("R{other}").0.size + 1
+    "1:{column}: f{f} has size {sizes[other][f]} in R{other} "
+      + "but {sizes[first][f]} in R{first}, and g reads both"
+  })
+
+  expect if mistakes.is_empty() { problem(text) == "accepted" } else { mistakes.has(problem(text)) }
 }

@@ -35,6 +35,17 @@ pub spec fn has_distinct_fields(record: Record) -> Bool {
   }
 }
 
+// One load, of one width, takes just the access's field from whichever type reaches it.
+pub spec fn reads_one_size(access: Access, records: [Record]) -> Bool {
+  every a in access.targets {
+    every b in access.targets { size_of(a, records) == size_of(b, records) }
+  }
+}
+
+spec fn size_of(target: Target, records: [Record]) -> Positive? {
+  (try records.get(target.record)).fields.get(target.field)?.size
+}
+
 pub fn Record.field_bytes(self) -> Int { @fields.sum(field => Int(field.size)) }
 
 // Returns the largest of 1, 2, 4 and 8 that divides the size.

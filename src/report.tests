@@ -168,6 +168,7 @@ fn World.check_record(self, r: Int, printed: Printed) {
 // Runs the access on each type that reaches it, and returns how many loads that took.
 fn World.run_access(self, line: Str, field: Str, types: [Index], records: [Printed]) -> Int {
   expect line.words().first() == field
+  expect Set.of(types.map(r => records[r].bytes_of(field).size)).size <= 1
   starts = types.map(r => records[r].bytes_of(field)[0])
   match line.words().list() {
     [_, "unreached", "0", "loads"] if types.is_empty() => 0

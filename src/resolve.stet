@@ -20,7 +20,7 @@ pub spec fn uses_in(functions: [Function]) -> [(Function, Word)] {
 }
 
 // The access has a target for just the types in the `from` list, and each is the field of that
-// name.
+// name. They all have one size.
 pub spec fn is_access_of(
   access: Access,
   function: Function,
@@ -31,6 +31,7 @@ pub spec fn is_access_of(
     and access.field == field.text
     and access.calls == function.calls
     and every target in access.targets { is_field_named(target, field, records) }
+    and program.reads_one_size(access, records)
     and every index, record in records {
       (any target in access.targets { target.record == index }) == reaches(record, function)
     }
@@ -46,20 +47,40 @@ spec fn is_field_named(target: Target, name: Word, records: [Record]) -> Bool {
     and records[target.record].fields[target.field].name == name.text
 }
 
-// Every type in the `from` list is declared, and has every field that the function needs.
+// Every type in the `from` list is declared, and each field is in all of them, with one size.
 spec fn is_well_typed(function: Function, records: [Record]) -> Bool {
   every name in function.types { is_declared(name, records) }
-    and every field in function.fields { is_in_every_type(field, function, records) }
+    and every field in function.fields { is_readable(field, function, records) }
 }
 
 spec fn is_declared(name: Word, records: [Record]) -> Bool {
   any record in records { record.name == name.text }
 }
 
+spec fn is_readable(name: Word, function: Function, records: [Record]) -> Bool {
+  is_in_every_type(name, function, records) and has_one_size(name, function, records)
+}
+
 spec fn is_in_every_type(name: Word, function: Function, records: [Record]) -> Bool {
   every record in records {
     if reaches(record, function) {
       any field in record.fields { field.name == name.text }
+    }
+  }
+}
+
+spec fn has_one_size(name: Word, function: Function, records: [Record]) -> Bool {
+  every a in records {
+    every b in records {
+      if reaches(a, function) and reaches(b, function) { agree_on_size(name, a, b) }
+    }
+  }
+}
+
+spec fn agree_on_size(name: Word, a: Record, b: Record) -> Bool {
+  every in_a in a.fields {
+    every in_b in b.fields {
+      if in_a.name == name.text and in_b.name == name.text { in_a.size == in_b.size }
     }
   }
 }
@@ -86,11 +107,9 @@ pub fn accesses(scanner: Scanner, records: [Record], functions: [Function]) -> L
         is_access_of(access, function, function.fields[i], records)
       }
 
-      invariant every earlier in function.fields[..at] {
-        is_in_every_type(earlier, function, records)
-      }
+      invariant every earlier in function.fields[..at] { is_readable(earlier, function, records) }
 
-      own.push(find_access(scanner, function, field, types, proof_only(records), field_indexes))
+      own.push(find_access(scanner, function, field, types, records, field_indexes))
     }
 
     found.append(own)
@@ -151,16 +170,17 @@ fn find_access(
   function: Function,
   wanted: Word,
   types: [Listed],
-  records: ProofOnly<[Record]>,
+  records: [Record],
   indexes: [Indexes],
 ) -> Access {
+  proved require program.has_distinct_names(records)
   proved require are_types_of(types, function, records)
   proved require indexes.size == records.size
   proved require every i, record in records {
     is_index_of(indexes[i], record.fields, field => field.name)
   }
 
-  claim succeeds == is_in_every_type(wanted, function, records)
+  claim succeeds == is_readable(wanted, function, records)
   claim if succeeds { is_access_of(result, function, wanted, records) }
 
   var targets = List<Target>()
@@ -173,5 +193,33 @@ fn find_access(
     targets.push(Target { record: listed.record, field })
   }
 
+  sizes = targets.map(target => records[target.record].fields[target.field].size)
+  check_sizes(scanner, function, wanted, types, sizes)
   Access { function: function.name, field: wanted.text, calls: function.calls, targets }
+}
+
+// A function is compiled once, so it loads the same number of bytes from each of its types. `sizes`
+// has the field's size in each.
+fn check_sizes(
+  scanner: Scanner,
+  function: Function,
+  field: Word,
+  types: [Listed],
+  sizes: [Positive],
+) {
+  proved require sizes.size == types.size
+  claim succeeds == every size in sizes { size == sizes[0] }
+
+  if sizes.all(size => size == sizes[0]) { return }
+
+  written =
+    List.filled_by(types.size, i => (types[i].name, sizes[i])).sorted_by(((name, _)) => name.at)
+  (first, first_size) = written[0]
+  (other, other_size) =
+    written.first_where(((_, size)) => size != first_size) else panic("the sizes differ")
+  fail scanner.error_at(
+    other.at,
+    "{field.text} has size {other_size} in {other.text} but {first_size} in {first.text}, "
+      + "and {function.name} reads both",
+  )
 }
