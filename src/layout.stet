@@ -116,7 +116,7 @@ proof fn smaller_power_divides(small: Positive, large: Positive) {
   claim large % small == 0
 }
 
-fn are_disjoint(spans: [Span]) -> Bool {
+pub fn are_disjoint(spans: [Span]) -> Bool {
   proved require every span in spans { span.start < span.end }
   claim result == every i in 0..spans.size {
     every j in 0..i { are_apart(spans[i], spans[j]) }
