@@ -3,7 +3,7 @@
 // It makes sure that no part is missing, but not that the plan was a right one. So what's read here
 // is only a suggestion to the planner.
 import ./layout { Span }
-import ./program { Access, Number, Positive }
+import ./program { Access, Number, Positive, Record }
 import ./routes { Route, Table }
 
 pub data Place { offset: Int, size: Positive }
@@ -16,6 +16,24 @@ pub data Report { records: Map<Str, Version>, routes: Map<(Str, Str), Route> }
 
 pub fn Report.route_of(self, access: Access) -> Route? {
   @routes.get((access.function, access.field))
+}
+
+pub fn Report.place_of(self, record: Str, field: Str) -> Place? {
+  (try @records.get(record)).fields.get(field)
+}
+
+// Returns the offset that each of the record's fields had, or none if the record had other field
+// names or sizes.
+pub fn Version.offsets_for(self, record: Record) -> List<Int>? {
+  if @fields.size != record.fields.size { return none }
+  var offsets = List<Int>()
+  for field in record.fields {
+    place = try @fields.get(field.name)
+    if place.size != field.size { return none }
+    offsets.push(place.offset)
+  }
+
+  offsets
 }
 
 // Why a report can't be kept. It reads on from the file's name.

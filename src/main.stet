@@ -1,10 +1,12 @@
-// offsets [FILE] [--waste LIMIT] [--header BYTES] [--effort N]
+// offsets [FILE] [--waste LIMIT] [--header BYTES] [--effort N] [--keep FILE]
 //
-// Exits with 1 for a mistake in the input, 2 for a wrong option or input that can't be read, and 3
-// if output was lost.
+// Exits with 1 for a mistake in the input, 2 for a wrong option, input that can't be read or a
+// report that can't be kept, and 3 if output was lost.
 import cli
 import io
 import system
+import ./changes
+import ./earlier { Report }
 import ./parse
 import ./plan
 import ./program { Allowance, Number }
@@ -21,10 +23,15 @@ data Options {
   waste: Allowance = :percent(25),  // what a record may waste, in bytes or as a % of its fields
   header: Number = 8,               // the size of the table pointer at offset 0 of every record
   effort: Number = 1,               // how long to search for fewer lookups, or 0 not to
+  keep: cli.File?,                  // an earlier report, to change as little of as possible
 }
 
 Options is cli.Cli {
-  file as "FILE", waste as "--waste LIMIT", header as "--header BYTES", effort as "--effort N"
+  file as "FILE",
+  waste as "--waste LIMIT",
+  header as "--header BYTES",
+  effort as "--effort N",
+  keep as "--keep FILE"
 }
 
 fn report_error(exit_code: u8, message: Str) -> u8 {
@@ -54,6 +61,15 @@ fn main() -> u8 {
   }
 
   options = cli.read<Options>("offsets") catch e { return cli.report(e) }
+  var kept_text = "", kept: Report? = none
+  if options.keep is some(file) {
+    contents = io.read_text(file.path()) catch e { return report_error(2, "{e}") }
+    kept_text = parse.with_lf_ends(contents)
+    kept = earlier.read(kept_text, options.header) catch e {
+      return report_error(2, "\"{file.text()}\" {e.reason}")
+    }
+  }
+
   input = io.reader_or_stdin(options.file?.path()).read_all() catch e {
     return report_error(2, "{e}")
   }
@@ -64,7 +80,12 @@ fn main() -> u8 {
     return report_error(1, "line {e.line}, column {e.column}: {e.message}")
   }
 
-  output = report.render(source, plan.make(source, options.effort))
+  chosen = plan.make(source, options.effort)
+  var output = report.render(source, chosen)
+  if kept is some(before) {
+    output.add(report.render_changes(source, changes.compare(source, chosen, before)))
+  }
+
   io.with_stdout(add => add(output)) catch e {
     return report_error(3, "the output is incomplete: {e}")
   }

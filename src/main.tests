@@ -331,3 +331,147 @@ test "an access may read fields of different alignments" with scenarios {
     expect run_command("", input) == CommandResult { stdout: expected }
   })
 }
+
+// This is the report for examples/shapes.txt.
+const shapes_report = """
+  record Point: 24 bytes, address aligned to 8, waste 0 of 4 allowed
+     -8   8  color
+      0   8  (header)
+     +8   8  x
+
+  record Label: 24 bytes, address aligned to 8, waste 0 of 4 allowed
+     -8   8  color
+      0   8  (header)
+     +8   8  text
+    table[0] = +8  text
+
+  record Cursor: 25 bytes, address aligned to 8, waste 0 of 4 allowed
+      0   8  (header)
+     +8   8  x
+    +16   8  text
+    +24   1  blink
+    table[0] = +16  text
+
+  function move: 2 types, 1,000 calls
+    x  direct +8    1 load
+
+  function paint: 2 types, 100 calls
+    color  direct -8    1 load
+
+  function show: 2 types, 1 call
+    text  table[0]     3 loads
+
+  accesses: 2 direct, 1 by table, 0 unreached
+  loads:    1,103 in all calls, against 1,101 if every access were direct
+  records:  73 bytes in 3 types, 0 wasted
+  tables:   2, with 2 entries in 2 slots
+
+  """
+
+const shapes = """
+  record Point \{ x: 8, color: 8 }
+  record Label \{ color: 8, text: 8 }
+  record Cursor \{ x: 8, text: 8, blink: 1 }
+  function move \{ x } from \{ Point, Cursor } calls 1000
+  function paint \{ color } from \{ Point, Label } calls 100
+  function show \{ text } from \{ Label, Cursor }
+  """
+
+fn expect_kept(old_report: Str, input: Str, expected: Str, options: Str = "") {
+  with_tool(() => {
+    write_file("old.report", old_report)
+    expect run_command("--keep old.report {options}", input) == CommandResult { stdout: expected }
+  })
+}
+
+test "an input's own report changes nothing, whichever line ends it has" with scenarios {
+  old_report = shapes_report.replace("\n", each("\n", "\r\n", "\r"))
+  expect_kept(old_report, shapes, shapes_report + "changed:  nothing\n")
+}
+
+test "a new size, alignment or route is listed, and what has gone isn't" with scenarios {
+  old_report = """
+    record A: 12 bytes, address aligned to 8, waste 0 of 1 allowed
+        0   8  (header)
+       +8   4  id
+
+    record V: 24 bytes, address aligned to 8, waste 0 of 4 allowed
+        0   8  (header)
+       +8  16  v
+
+    record Gone: 16 bytes, address aligned to 8, waste 0 of 2 allowed
+        0   8  (header)
+       +8   8  z
+
+    function key: 1 type, 1 call
+      id  direct +8    1 load
+
+    function spin: 0 types, 1 call
+      v  unreached    0 loads
+
+    function lost: 1 type, 1 call
+      z  direct +8    1 load
+
+    accesses: 2 direct, 0 by table, 1 unreached
+    loads:    2 in all calls, against 2 if every access were direct
+    records:  52 bytes in 3 types, 0 wasted
+    tables:   0, with 0 entries in 0 slots
+
+    """
+
+  input = """
+    record A \{ id: 8 }
+    record V \{ v: 16 align 16 }
+    function key \{ id } from \{ A }
+    function spin \{ v } from \{ V }
+    """
+
+  expected = """
+    record A: 16 bytes, address aligned to 8, waste 0 of 2 allowed
+        0   8  (header)
+       +8   8  id
+
+    record V: 24 bytes, address aligned to 16, waste 0 of 4 allowed
+      -16  16  v
+        0   8  (header)
+
+    function key: 1 type, 1 call
+      id  direct +8    1 load
+
+    function spin: 1 type, 1 call
+      v  direct -16   1 load
+
+    accesses: 2 direct, 0 by table, 0 unreached
+    loads:    2 in all calls, against 2 if every access were direct
+    records:  40 bytes in 2 types, 0 wasted
+    tables:   0, with 0 entries in 0 slots
+    changed:  record A
+    changed:  record V
+    changed:  id in key, was direct +8
+    changed:  v in spin, was unreached
+
+    """
+
+  expect_kept(old_report, input, expected)
+}
+
+test "a report that can't be kept ends with 2, and is named" with scenarios {
+  (options, message) = each(
+    ("missing", `"missing": no such file or folder`),
+    ("binary", `"binary": it isn't UTF-8 text`),
+    ("empty", `"empty" isn't a whole report: it ends too soon`),
+    ("cut.report", `"cut.report" isn't a whole report: it ends too soon`),
+    ("overlap", `"overlap" has fields that overlap, in record Cursor`),
+    ("old.report --header 4", `"old.report" was made for --header 8, and not 4`),
+  )
+
+  with_tool(() => {
+    write_file("binary", [u8(0xff)])
+    write_file("empty", "")
+    write_file("cut.report", shapes_report.cut_text("function show").0)
+    write_file("overlap", shapes_report.replace("+24   1", "+23   1"))
+    write_file("old.report", shapes_report)
+    expect run_command("--keep {options}", input: each(shapes, "a mistake"))
+      == CommandResult { exit_code: 2, stderr: "offsets: {message}\n" }
+  })
+}

@@ -1,5 +1,6 @@
 // Prints a plan: each record's layout and table, the cost of every access, and the totals.
 import unicode
+import ./changes { Changes }
 import ./layout { Layout }
 import ./plan { Plan }
 import ./program { Access, Number, Program, Record }
@@ -27,6 +28,25 @@ pub fn render(source: Program, chosen: Plan) -> Text {
 
   add_totals(edit out, source, chosen)
   out
+}
+
+// Returns the lines that follow the totals, if an earlier report was kept.
+pub fn render_changes(source: Program, changed: Changes) -> Text {
+  var out = ""
+  for i, record in source.records {
+    match changed.records[i] {
+      :nothing => {}
+      :table => out.add("changed:  table of {record.name}\n")
+      :record => out.add("changed:  record {record.name}\n")
+    }
+  }
+
+  for i, access in source.accesses {
+    was = changed.accesses[i] else continue
+    out.add("changed:  {access.field} in {access.function}, was {describe(was)}\n")
+  }
+
+  if out.is_empty() { "changed:  nothing\n" } else { out }
 }
 
 type Row { offset: Int, size: Int, label: Str }
@@ -82,12 +102,7 @@ fn add_function(edit out: Text, accesses: [Access], taken: [Route], header: Numb
   var width = 0
   for access in accesses { width = max(width, unicode.display_width(access.field)) }
   for i, access in accesses {
-    way = match taken[i] {
-      :unreached => "unreached"
-      :direct(offset) => "direct {signed(offset)}"
-      :lookup(slot) => "table[{slot}]"
-    }
-
+    way = describe(taken[i])
     cost = taken[i].loads(header).with_noun("load")
     out.add("  {unicode.pad_end(access.field, width)}  {way.pad_end(11)}  {cost}\n")
   }
@@ -128,6 +143,14 @@ fn add_totals(edit out: Text, source: Program, chosen: Plan) {
 
   out.add("tables:   {tables.with_commas()}, with {entries.with_noun("entry", "entries")} ")
   out.add("in {slots.with_noun("slot")}\n")
+}
+
+fn describe(route: Route) -> Text {
+  match route {
+    :unreached => "unreached"
+    :direct(offset) => "direct {signed(offset)}"
+    :lookup(slot) => "table[{slot}]"
+  }
 }
 
 fn signed(offset: Int) -> Text {
