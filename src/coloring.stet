@@ -14,60 +14,104 @@ const max_candidates = 48
 // limit the time could grow with the square of its size.
 const max_rounds = 4
 
-// Pins the group's fields, which have to be loose. If no offset suits every demand, this takes the
-// one that serves the most calls, and tries again for the demands that it didn't touch.
+// Pins the group's loose fields. If no offset suits every demand, this takes the one that serves
+// the most calls, and tries again for the demands that it didn't touch.
 // `vary` may add to the offsets and reorder them. Of two that are equally good, the earlier wins.
 pub fn color(group: Group, edit frames: [Frame], vary: fn(edit List<Int>)) {
   var open = List.filled_by(group.demands.size, i => i)
+  open.retain(demand => is_open(group, group.demands[demand], frames))
   var costs = List.filled(group.members.size, Cost.unknown)
   for _ in 0..max_rounds {
+    if open.is_empty() { return }
     var offsets = candidates(group, open, frames)
     vary(edit offsets)
     best = best_trial(group, open, frames, offsets, edit costs) else return
     for demand in best.served {
-      for member in group.demands[demand].members {
-        target = group.members[member]
-        if frames[target.record].pins[target.field] is none {
-          frames[target.record].pin(target.field, best.offset)
-        }
-      }
+      pin_loose(group, group.demands[demand], best.offset, edit frames)
     }
 
-    open.retain(demand => is_untouched(group, group.demands[demand], frames))
-    if open.is_empty() { return }
+    open.retain(demand => not has_pin_at(group, group.demands[demand], best.offset, frames))
   }
 
   for demand in open.sorted_by(demand => -group.demands[demand].calls) {
-    serve_alone(group.demands[demand].members.map(member => group.members[member]), edit frames)
+    serve_alone(group, group.demands[demand], edit frames)
   }
 }
 
 // Pins one demand's loose fields if that makes them all agree, with no regard for other demands.
-fn serve_alone(targets: [Target], edit frames: [Frame]) {
-  pins = targets.filter_map(target => frames[target.record].pins[target.field])
-  if pins.any(pin => pin != pins[0]) { return }
+fn serve_alone(group: Group, demand: Demand, edit frames: [Frame]) {
+  if only_offset(group, demand, frames) is some(offset) {
+    return serve_at(group, demand, offset, edit frames)
+  }
 
-  loose = targets.filter(target => frames[target.record].pins[target.field] is none)
-  demand = Demand { members: List.filled_by(loose.size, i => i), calls: 1 }
-  group = Group { members: loose, demands: [demand] }
-  offsets: List<Int> = if pins.is_empty() { candidates(group, [0], frames) } else { [pins[0]] }
-  var costs = List.filled(loose.size, Cost.unknown)
-  best = best_trial(group, [0], frames, offsets, edit costs) else return
-  for target in loose { frames[target.record].pin(target.field, best.offset) }
+  alone = Group {
+    members: demand.members.map(member => group.members[member]),
+    demands: [Demand { members: List.filled_by(demand.members.size, i => i), calls: 1 }],
+  }
+
+  var costs = List.filled(demand.members.size, Cost.unknown)
+  best = best_trial(alone, [0], frames, candidates(alone, [0], frames), edit costs) else return
+  pin_loose(group, demand, best.offset, edit frames)
 }
 
-fn is_untouched(group: Group, demand: Demand, frames: [Frame]) -> Bool {
-  demand.members.all(member => {
+// Pins the demand's loose fields at this offset, if that serves it.
+pub fn serve_at(group: Group, demand: Demand, offset: Int, edit frames: [Frame]) {
+  if can_serve_at(group, demand, offset, frames) { pin_loose(group, demand, offset, edit frames) }
+}
+
+fn can_serve_at(group: Group, demand: Demand, offset: Int, frames: [Frame]) -> Bool {
+  demand.anchor.allows(offset)
+    and demand.members.all(member => cost_at(group.members[member], offset, frames) is not :refused)
+}
+
+fn pin_loose(group: Group, demand: Demand, offset: Int, edit frames: [Frame]) {
+  for member in demand.members {
     target = group.members[member]
-    frames[target.record].pins[target.field] is none
-  })
+    if pin_of(target, frames) is none { frames[target.record].pin(target.field, offset) }
+  }
 }
+
+// Whether the demand isn't served yet, and still may be.
+fn is_open(group: Group, demand: Demand, frames: [Frame]) -> Bool {
+  offset = only_offset(group, demand, frames) else return true
+  served_at(group, demand, frames) is none and can_serve_at(group, demand, offset, frames)
+}
+
+// Returns the offset that an anchor or a pin holds the demand to, or none if it's free.
+fn only_offset(group: Group, demand: Demand, frames: [Frame]) -> Int? {
+  if demand.anchor.required is some(offset) { return offset }
+  for member in demand.members {
+    if pin_of(group.members[member], frames) is some(offset) { return offset }
+  }
+
+  none
+}
+
+// Returns the offset at which the pins make the demand's access direct, if they do.
+pub fn served_at(group: Group, demand: Demand, frames: [Frame]) -> Int? {
+  group.agreed_offset(demand, target => pin_of(target, frames))
+}
+
+fn has_pin_at(group: Group, demand: Demand, offset: Int, frames: [Frame]) -> Bool {
+  demand.members.any(member => pin_of(group.members[member], frames) == offset)
+}
+
+pub fn pin_of(target: Target, frames: [Frame]) -> Int? { frames[target.record].pins[target.field] }
 
 // What one offset would do for a group's open demands.
 type Trial { offset: Int, served: List<Int>, lost_calls: Int, gap_growth: Int }
 
 // What is known about pinning one member at the offset that's being tried.
 type Cost = unknown | refused | grows(Int) | counted
+
+fn cost_at(target: Target, offset: Int, frames: [Frame]) -> Cost {
+  if pin_of(target, frames) is some(pin) {
+    return if pin == offset { :grows(0) } else { :refused }
+  }
+
+  growth = frames[target.record].cost_to_pin(target.field, offset) else return :refused
+  :grows(growth)
+}
 
 // Returns none if no offset serves any of the open demands. `costs` is scratch space.
 fn best_trial(
@@ -105,16 +149,14 @@ fn try_offset(
   var trial = Trial { offset, served: [], lost_calls: 0, gap_growth: 0 }
   for index in open {
     demand = group.demands[index]
-    var fits = true
+    var fits = demand.anchor.allows(offset)
     for member in demand.members {
+      if not fits { break }
       if costs[member] is :unknown {
-        target = group.members[member]
-        growth = frames[target.record].cost_to_pin(target.field, offset)
-        costs[member] = if growth is some(bytes) { :grows(bytes) } else { :refused }
+        costs[member] = cost_at(group.members[member], offset, frames)
       }
 
       fits = costs[member] is not :refused
-      if not fits { break }
     }
 
     if not fits {
@@ -132,20 +174,26 @@ fn try_offset(
   if trial.served.is_empty() { none } else { trial }
 }
 
-// Returns the offsets that are snug in some member's record, those that suit the most coming first.
+// Returns the offsets that are snug in some member's record, or that some demand is held to. Those
+// that suit the most come first.
 fn candidates(group: Group, open: [Int], frames: [Frame]) -> List<Int> {
-  var is_open = List.filled(group.members.size, false), align = 1
-  for demand in open {
-    for member in group.demands[demand].members {
+  var votes = Map<Int, Int>(), is_free = List.filled(group.members.size, false), align = 1
+  for index in open {
+    demand = group.demands[index]
+    if only_offset(group, demand, frames) is some(offset) {
+      votes.get_or_insert(offset, 0) += demand.members.size
+      continue
+    }
+
+    for member in demand.members {
       target = group.members[member]
-      is_open[member] = true
+      is_free[member] = true
       align = max(align, frames[target.record].fields[target.field].align)
     }
   }
 
-  var votes = Map<Int, Int>()
   for member, target in group.members {
-    if not is_open[member] { continue }
+    if not is_free[member] { continue }
     frame = frames[target.record]
     frame.each_snug_offset(target.field, align, offset => { votes.increment(offset) })
     own_align = frame.fields[target.field].align

@@ -4,16 +4,32 @@
 import graph { UnionFind }
 import ./program { Program, Target }
 
-// An access that several types reach. `members` are indexes into its group's members.
-pub data Demand { members: List<Int>, calls: Int }
+// What an earlier report asks of an access.
+pub data Anchor {
+  required: Int? = none,  // Kept records have the field here, so it can't be direct anywhere else.
+}
+
+pub fn Anchor.allows(self, offset: Int) -> Bool { @required is none or @required == offset }
+
+// An access that several types reach, or that has an anchor. `members` are indexes into its group's
+// members.
+pub data Demand { members: List<Int>, calls: Int, anchor: Anchor = Anchor {} }
 
 // Fields of one name, each in a different record, that are linked by the demands on them. Fields
 // that only share a name are in different groups.
 pub data Group { members: List<Target>, demands: List<Demand> }
 
+// Returns the offset at which the demand's access would be direct, given where each field is.
+pub fn Group.agreed_offset(self, demand: Demand, offset_of: fn(Target) -> Int?) -> Int? {
+  offset = try offset_of(@members[demand.members[0]])
+  agree = demand.members.all(member => offset_of(@members[member]) == offset)
+  if agree and demand.anchor.allows(offset) { offset } else { none }
+}
+
 pub data ConflictGraph { groups: List<Group>, groups_by_record: List<List<Int>> }
 
-pub fn build(source: Program) -> ConflictGraph {
+// `anchors` has one for each access, or is empty if there's no earlier report.
+pub fn build(source: Program, anchors: [Anchor] = []) -> ConflictGraph {
   // Number the fields of all the records in one series.
   var first_field = List<Int>(), field_count = 0
   for record in source.records {
@@ -32,15 +48,16 @@ pub fn build(source: Program) -> ConflictGraph {
   var groups = List<Group>(), groups_by_record = List.filled(source.records.size, List<Int>())
   var group_of_root = List<Int?>.filled(field_count, none)
   var member_of_field = List<Int?>.filled(field_count, none)
-  for access in source.accesses {
-    if access.targets.size < 2 { continue }
+  for i, access in source.accesses {
+    anchor = if anchors.is_empty() { Anchor {} } else { anchors[i] }
+    if access.targets.size < 2 and anchor == Anchor {} { continue }
     root = linked.find(number(access.targets[0], first_field))
     index = group_of_root[root] else groups.size
     group_of_root[root] = index
     if index == groups.size { groups.push(Group { members: [], demands: [] }) }
 
     edit group = groups[index]
-    var demand = Demand { members: [], calls: access.calls }
+    var demand = Demand { members: [], calls: access.calls, anchor }
     for target in access.targets {
       member = member_of_field[number(target, first_field)] else group.members.size
       member_of_field[number(target, first_field)] = member
@@ -59,6 +76,20 @@ pub fn build(source: Program) -> ConflictGraph {
 }
 
 fn number(target: Target, first_field: [Int]) -> Size { first_field[target.record] + target.field }
+
+// A demand that has an anchor, and its group.
+pub data Anchored { group: read Group, demand: read Demand }
+
+pub fn ConflictGraph.anchored_demands(self, groups: [Int]) -> List<Anchored> {
+  var found = List<Anchored>()
+  for group in groups {
+    for demand in @groups[group].demands {
+      if demand.anchor != Anchor {} { found.push(Anchored { group: @groups[group], demand }) }
+    }
+  }
+
+  found
+}
 
 // Returns the groups in the order to color them. Those in the most records come first, and get the
 // offsets nearest the address. Ties go breadth first, so that a chain is colored along its length.

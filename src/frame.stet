@@ -72,13 +72,14 @@ pub fn Frame.each_snug_offset(self, field: Int, align: Int, visit: fn(Int)) {
   }
 }
 
-// Returns an offset on each side that would put this loose field beyond the pins, with room before
+// Returns an offset on each side that would put this field beyond the pins, with room before
 // it for some of the other loose fields. `choose` is given how many have each shape, and says how
 // many of them to leave room for.
 pub fn Frame.outer_offsets(self, field: Int, choose: fn(Int) -> Int) -> [Int; 2] {
   var room = 0
   for index, shape in @shapes {
-    room += shape.size * choose(shape.loose_count - Int(@shape_of[field] == index))
+    is_counted = @pins[field] is none and @shape_of[field] == index
+    room += shape.size * choose(shape.loose_count - Int(is_counted))
   }
 
   Field { size, align, .. } = @fields[field]

@@ -46,7 +46,7 @@ fn main() -> u8 {
     }
   }
 
-  claim before plan.make(_, effort) {
+  claim before plan.make(_, effort, _) {
     any cli.read<Options>(_, _, _, _, _) returned asked { effort == asked.effort }
   }
 
@@ -80,7 +80,7 @@ fn main() -> u8 {
     return report_error(1, "line {e.line}, column {e.column}: {e.message}")
   }
 
-  chosen = plan.make(source, options.effort)
+  chosen = plan.make(source, options.effort, kept)
   var output = report.render(source, chosen)
   if kept is some(before) {
     output.add(report.render_changes(source, changes.compare(source, chosen, before)))

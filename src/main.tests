@@ -475,3 +475,114 @@ test "a report that can't be kept ends with 2, and is named" with scenarios {
       == CommandResult { exit_code: 2, stderr: "offsets: {message}\n" }
   })
 }
+
+test "records keep their offsets in any order, and a new one agrees with them" with scenarios {
+  input = """
+    record Caption \{ text: 8, color: 8, x: 8 }
+    record Cursor \{ blink: 1, text: 8, x: 8 }
+    record Label \{ color: 8, text: 8 }
+    record Point \{ color: 8, x: 8 }
+    function show \{ text } from \{ Label, Cursor, Caption } calls 5000
+    function paint \{ color } from \{ Point, Label, Caption } calls 100
+    function move \{ x } from \{ Point, Cursor, Caption } calls 1000
+    function edit \{ text } from \{ Cursor, Caption }
+    """
+
+  expected = """
+    record Caption: 32 bytes, address aligned to 8, waste 0 of 12 allowed
+       -8   8  color
+        0   8  (header)
+       +8   8  x
+      +16   8  text
+      table[0] = +16  text
+
+    record Cursor: 25 bytes, address aligned to 8, waste 0 of 8 allowed
+        0   8  (header)
+       +8   8  x
+      +16   8  text
+      +24   1  blink
+      table[0] = +16  text
+
+    record Label: 24 bytes, address aligned to 8, waste 0 of 8 allowed
+       -8   8  color
+        0   8  (header)
+       +8   8  text
+      table[0] = +8  text
+
+    record Point: 24 bytes, address aligned to 8, waste 0 of 8 allowed
+       -8   8  color
+        0   8  (header)
+       +8   8  x
+
+    function show: 3 types, 5,000 calls
+      text  table[0]     3 loads
+
+    function paint: 3 types, 100 calls
+      color  direct -8    1 load
+
+    function move: 3 types, 1,000 calls
+      x  direct +8    1 load
+
+    function edit: 2 types, 1 call
+      text  direct +16   1 load
+
+    accesses: 3 direct, 1 by table, 0 unreached
+    loads:    16,101 in all calls, against 6,101 if every access were direct
+    records:  105 bytes in 4 types, 0 wasted
+    tables:   3, with 3 entries in 3 slots
+    changed:  nothing
+
+    """
+
+  expect_kept(shapes_report, input, expected, "--waste 50%")
+}
+
+test "a lookup whose offsets now agree becomes direct, and its entries go" with scenarios {
+  input = """
+    record Point \{ x: 8, color: 8 }
+    record Label \{ color: 8, text: 8, x: 8 }
+    record Cursor \{ x: 8, text: 8, blink: 1 }
+    function move \{ x } from \{ Point, Cursor, Label } calls 1000
+    function paint \{ color } from \{ Point, Label } calls 100
+    function show \{ text } from \{ Label, Cursor }
+    """
+
+  expected = """
+    record Point: 24 bytes, address aligned to 8, waste 0 of 4 allowed
+       -8   8  color
+        0   8  (header)
+       +8   8  x
+
+    record Label: 32 bytes, address aligned to 8, waste 0 of 6 allowed
+       -8   8  color
+        0   8  (header)
+       +8   8  x
+      +16   8  text
+
+    record Cursor: 25 bytes, address aligned to 8, waste 0 of 4 allowed
+        0   8  (header)
+       +8   8  x
+      +16   8  text
+      +24   1  blink
+
+    function move: 3 types, 1,000 calls
+      x  direct +8    1 load
+
+    function paint: 2 types, 100 calls
+      color  direct -8    1 load
+
+    function show: 2 types, 1 call
+      text  direct +16   1 load
+
+    accesses: 3 direct, 0 by table, 0 unreached
+    loads:    1,101 in all calls, against 1,101 if every access were direct
+    records:  81 bytes in 3 types, 0 wasted
+    tables:   0, with 0 entries in 0 slots
+    changed:  record Label
+    changed:  table of Cursor
+    changed:  text in show, was table[0]
+
+    """
+
+  expect_kept(shapes_report.replace("\n", "\r\n"), input, expected)
+}

@@ -1,5 +1,7 @@
 // The whole answer for a program: its layouts, and how each access finds its field.
+import ./keep
 import ./search
+import ./earlier { Report }
 import ./layout { Layout }
 import ./program { Number, Program }
 import ./resolve { Function }
@@ -19,12 +21,17 @@ pub spec fn is_right(chosen: Plan, source: Program) -> Bool {
     }
 }
 
-// It can't read a clock or anything else, so the same input always gets the same plan.
-pub fn make(program: Program, effort: Number) -> Plan uses nothing {
+// It can't read a clock or anything else, so the same input always gets the same plan. It changes
+// as little as it can of the `kept` report.
+pub fn make(program: Program, effort: Number, kept: read Report? = none) -> Plan uses nothing {
   claim is_right(result, program)
 
   // Nothing is proved about how the offsets are chosen, so each layout is checked.
-  offsets = search.choose_offsets(program, effort)
+  offsets = match kept {
+    some(before) => keep.choose_offsets(program, before, effort)
+    none => search.choose_offsets(program, effort)
+  }
+
   var layouts = List<Layout>()
   for i, record in program.records {
     layouts.push(

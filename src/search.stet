@@ -4,8 +4,8 @@
 //
 // Between moves, every frame can be finished within its record's allowed waste.
 import random { Rng }
-import ./coloring
-import ./conflicts { ConflictGraph, Demand, Group }
+import ./coloring { pin_of, served_at }
+import ./conflicts { Anchor, ConflictGraph, Group }
 import ./frame { Frame }
 import ./program { Number, Program, Target }
 
@@ -33,8 +33,8 @@ type Outcome { offsets: List<List<Int>>, cost: (Int, Int) }
 
 // Returns the offset of each field of each record. With an effort of 0 it makes no moves. Each step
 // of effort goes on from the last, and the best outcome is kept, so more effort is never worse.
-pub fn choose_offsets(source: Program, effort: Number) -> List<List<Int>> {
-  graph = conflicts.build(source)
+pub fn choose_offsets(source: Program, effort: Number, anchors: [Anchor] = []) -> List<List<Int>> {
+  graph = conflicts.build(source, anchors)
   order = graph.coloring_order()
   var search = color_greedily(source, graph, order)
   var best = search.finish()
@@ -80,10 +80,9 @@ fn Search.finish(self) -> Outcome {
   offsets = @frames.map(frame => frame.finish())
   var calls = 0
   for group in @graph.groups {
-    placed = group.members.map(member => offsets[member.record][member.field])
     for demand in group.demands {
-      first = placed[demand.members[0]]
-      if demand.members.any(member => placed[member] != first) { calls += demand.calls }
+      offset = group.agreed_offset(demand, target => offsets[target.record][target.field])
+      if offset is none { calls += demand.calls }
     }
   }
 
@@ -126,7 +125,7 @@ fn Search.find_trouble(self, index: Int, edit rng: Rng) -> Int? {
     return rng.choice(group.members.filter(member => @waste[member.record] > 0))?.record
   }
 
-  lost = group.demands.filter(demand => not is_served(group, demand, @frames))
+  lost = group.demands.filter(demand => served_at(group, demand, @frames) is none)
   members = lost[rng.below(lost.size)].members[..]
   group.members[members[rng.below(members.size)]].record
 }
@@ -164,6 +163,7 @@ fn Search.recolor(edit self, picked: [Int], edit rng: Rng) {
   records.sort()
   records.dedup()
   @work_left -= records.sum(record => @frames[record].fields.size)
+  serve_anchored_at_random(@graph, picked, edit @frames, edit rng)
   for group in picked {
     color_at_random(@graph.groups[group], edit @frames, edit rng)
   }
@@ -172,6 +172,24 @@ fn Search.recolor(edit self, picked: [Int], edit rng: Rng) {
   for (member, _) in saved { @frames[member.record].unpin(member.field) }
   for (member, pin) in saved {
     if pin is some(offset) { @frames[member.record].pin(member.field, offset) }
+  }
+}
+
+// The coloring serves all the demands that it can at one offset, which may take a field from where
+// another demand is anchored. So some anchored demands are served alone first.
+fn serve_anchored_at_random(
+  graph: ConflictGraph,
+  groups: [Int],
+  edit frames: [Frame],
+  edit rng: Rng,
+) {
+  var anchored = graph.anchored_demands(groups)
+  if anchored.is_empty() { return }
+  rng.shuffle(edit anchored)
+  count = if rng.chance(0.5) { 0 } else { rng.between(1, anchored.size) }
+  for one in anchored[..count] {
+    offset = one.demand.anchor.required else continue
+    coloring.serve_at(one.group, one.demand, offset, edit frames)
   }
 }
 
@@ -212,12 +230,9 @@ fn Search.accept(edit self, groups: [Int], records: [Int]) -> Bool {
 }
 
 fn lost_calls_in(group: Group, frames: [Frame]) -> Int {
-  group.demands.sum(demand => if is_served(group, demand, frames) { 0 } else { demand.calls })
+  group.demands.sum(demand => if served_at(group, demand, frames) is none {
+    demand.calls
+  } else {
+    0
+  })
 }
-
-fn is_served(group: Group, demand: Demand, frames: [Frame]) -> Bool {
-  offset = pin_of(group.members[demand.members[0]], frames) else return false
-  demand.members.all(member => pin_of(group.members[member], frames) == offset)
-}
-
-fn pin_of(target: Target, frames: [Frame]) -> Int? { frames[target.record].pins[target.field] }

@@ -231,3 +231,19 @@ test "a sweep that runs out of work goes on from there, so every group gets a tu
     expect search.cost() == (5 - done, 0)
   }
 }
+
+// Serving all that can be served at +8 would take N2's x from +16, where `right` needs it.
+test "a cold link between two fresh records doesn't pull one away from its anchor" {
+  text = """
+    record N1 \{ x: 8, y: 8 } record N2 \{ x: 8, y: 8 }
+    function left \{ x } from \{ N1 } calls 10
+    function right \{ x } from \{ N2 } calls 10
+    function link \{ x } from \{ N1, N2 } calls {each(1, 11)}
+    """
+
+  source = parse.parse(text, parse.Settings { header: 8, waste: :bytes(0) })
+  found =
+    choose_offsets(source, effort: 1, [Anchor { required: 8 }, Anchor { required: 16 }, Anchor {}])
+  xs = found.map(offsets => offsets[0])
+  expect if source.accesses[2].calls == 1 { xs == [8, 16] } else { xs == [8, 8] or xs == [16, 16] }
+}

@@ -1,0 +1,60 @@
+// Chooses offsets for a program that has grown since an earlier report. The records that can keep
+// their offsets are set aside, and the search lays out the others to agree with them.
+import ./conflicts { Anchor }
+import ./earlier { Report }
+import ./layout
+import ./program { Access, Number, Program, Record, Target }
+import ./search
+
+// `fresh` holds the record's index among those that are laid out afresh.
+type Fate = kept(offsets: List<Int>) | fresh(index: Size)
+
+// Returns the offset of each field of each record.
+pub fn choose_offsets(source: Program, before: Report, effort: Number) -> List<List<Int>> {
+  var fates = List<Fate>(), rest = Program { header: source.header, records: [], accesses: [] }
+  for record in source.records {
+    if kept_offsets(record, source.header, before) is some(offsets) {
+      fates.push(:kept(offsets))
+    } else {
+      fates.push(:fresh(rest.records.size))
+      rest.records.push(record)
+    }
+  }
+
+  var anchors = List<Anchor>()
+  for access in source.accesses {
+    (narrowed, anchor) = narrow(access, fates) else continue
+    rest.accesses.push(narrowed)
+    anchors.push(anchor)
+  }
+
+  found = search.choose_offsets(rest, effort, anchors)
+  fates.map(fate => match fate {
+    :kept(offsets) => offsets
+    :fresh(index) => found[index]
+  })
+}
+
+fn kept_offsets(record: Record, header: Number, before: Report) -> List<Int>? {
+  offsets = try (try before.records.get(record.name)).offsets_for(record)
+  layout.checked(record, header, offsets)?.offsets
+}
+
+// Returns the access with just its fresh records, and an anchor that stands for the kept ones.
+// Returns none if no layout of the fresh records could change what the access costs.
+fn narrow(access: Access, fates: [Fate]) -> (Access, Anchor)? {
+  var targets = List<Target>(), required: Int? = none
+  for target in access.targets {
+    match fates[target.record] {
+      :fresh(index) => targets.push(Target { record: index, field: target.field })
+      :kept(offsets) => {
+        if required is some(offset) and offset != offsets[target.field] { return none }
+        required = offsets[target.field]
+      }
+    }
+  }
+
+  if targets.is_empty() { return none }
+  narrowed = Access { function: access.function, field: access.field, calls: access.calls, targets }
+  (narrowed, Anchor { required })
+}
