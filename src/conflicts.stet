@@ -7,6 +7,7 @@ import ./program { Program, Target }
 // What an earlier report asks of an access.
 pub data Anchor {
   required: Int? = none,  // Kept records have the field here, so it can't be direct anywhere else.
+  earlier: Int? = none,   // It was direct here, and has to be compiled again if it moves.
 }
 
 pub fn Anchor.allows(self, offset: Int) -> Bool { @required is none or @required == offset }

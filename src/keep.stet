@@ -4,6 +4,7 @@ import ./conflicts { Anchor }
 import ./earlier { Report }
 import ./layout
 import ./program { Access, Number, Program, Record, Target }
+import ./routes { Route }
 import ./search
 
 // `fresh` holds the record's index among those that are laid out afresh.
@@ -23,7 +24,7 @@ pub fn choose_offsets(source: Program, before: Report, effort: Number) -> List<L
 
   var anchors = List<Anchor>()
   for access in source.accesses {
-    (narrowed, anchor) = narrow(access, fates) else continue
+    (narrowed, anchor) = narrow(access, before.route_of(access), fates) else continue
     rest.accesses.push(narrowed)
     anchors.push(anchor)
   }
@@ -42,7 +43,7 @@ fn kept_offsets(record: Record, header: Number, before: Report) -> List<Int>? {
 
 // Returns the access with just its fresh records, and an anchor that stands for the kept ones.
 // Returns none if no layout of the fresh records could change what the access costs.
-fn narrow(access: Access, fates: [Fate]) -> (Access, Anchor)? {
+fn narrow(access: Access, was: Route?, fates: [Fate]) -> (Access, Anchor)? {
   var targets = List<Target>(), required: Int? = none
   for target in access.targets {
     match fates[target.record] {
@@ -56,5 +57,7 @@ fn narrow(access: Access, fates: [Fate]) -> (Access, Anchor)? {
 
   if targets.is_empty() { return none }
   narrowed = Access { function: access.function, field: access.field, calls: access.calls, targets }
-  (narrowed, Anchor { required })
+  var anchor = Anchor { required }
+  if was is some(:direct(offset)) and anchor.allows(offset) { anchor.earlier = offset }
+  (narrowed, anchor)
 }

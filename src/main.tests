@@ -586,3 +586,185 @@ test "a lookup whose offsets now agree becomes direct, and its entries go" with 
 
   expect_kept(shapes_report.replace("\n", "\r\n"), input, expected)
 }
+
+test "an earlier direct access is kept before any number of calls" with scenarios {
+  old_report = """
+    record A: 16 bytes, address aligned to 8, waste 0 of 2 allowed
+        0   8  (header)
+       +8   8  x
+
+    record B: 24 bytes, address aligned to 8, waste 0 of 4 allowed
+        0   8  (header)
+       +8   8  y
+      +16   8  x
+
+    record C: 24 bytes, address aligned to 8, waste 0 of 4 allowed
+       -8   8  x
+        0   8  (header)
+       +8   8  y
+
+    function cold: 1 type, 1 call
+      x  direct +8    1 load
+
+    function left: 2 types, 9 calls
+      y  direct +8    1 load
+
+    function far: 1 type, 1 call
+      x  direct +16   1 load
+
+    accesses: 3 direct, 0 by table, 0 unreached
+    loads:    11 in all calls, against 11 if every access were direct
+    records:  64 bytes in 3 types, 0 wasted
+    tables:   0, with 0 entries in 0 slots
+
+    """
+
+  input = """
+    record A \{ x: 8 }
+    record B \{ y: 8, x: 8 }
+    record C \{ y: 8, x: 8 }
+    record New \{ x: 8 }
+    function cold \{ x } from \{ A, New }
+    function left \{ y } from \{ B, C } calls 9
+    function far \{ x } from \{ B, New } calls 20
+    function hot \{ x } from \{ C, New } calls 1000
+    """
+
+  expected = """
+    record A: 16 bytes, address aligned to 8, waste 0 of 2 allowed
+        0   8  (header)
+       +8   8  x
+
+    record B: 24 bytes, address aligned to 8, waste 0 of 4 allowed
+        0   8  (header)
+       +8   8  y
+      +16   8  x
+      table[0] = +16  x
+
+    record C: 24 bytes, address aligned to 8, waste 0 of 4 allowed
+       -8   8  x
+        0   8  (header)
+       +8   8  y
+      table[0] = -8  x
+
+    record New: 16 bytes, address aligned to 8, waste 0 of 2 allowed
+        0   8  (header)
+       +8   8  x
+      table[0] = +8  x
+
+    function cold: 2 types, 1 call
+      x  direct +8    1 load
+
+    function left: 2 types, 9 calls
+      y  direct +8    1 load
+
+    function far: 2 types, 20 calls
+      x  table[0]     3 loads
+
+    function hot: 2 types, 1,000 calls
+      x  table[0]     3 loads
+
+    accesses: 2 direct, 2 by table, 0 unreached
+    loads:    3,070 in all calls, against 1,030 if every access were direct
+    records:  80 bytes in 4 types, 0 wasted
+    tables:   3, with 3 entries in 3 slots
+    changed:  table of B
+    changed:  table of C
+    changed:  x in far, was direct +16
+
+    """
+
+  expect_kept(old_report, input, expected)
+}
+
+test "a record that can no longer afford its offsets is laid out afresh" with scenarios {
+  old_report = """
+    record Point: 24 bytes, address aligned to 8, waste 0 of 8 allowed
+       -8   8  color
+        0   8  (header)
+       +8   8  x
+
+    record Label: 24 bytes, address aligned to 8, waste 0 of 8 allowed
+      -16   8  text
+       -8   8  color
+        0   8  (header)
+
+    record Cursor: 32 bytes, address aligned to 8, waste 7 of 8 allowed
+      -16   8  text
+       -8   7  (unused)
+       -1   1  blink
+        0   8  (header)
+       +8   8  x
+
+    function move: 2 types, 1,000 calls
+      x  direct +8    1 load
+
+    function paint: 2 types, 100 calls
+      color  direct -8    1 load
+
+    function show: 2 types, 1 call
+      text  direct -16   1 load
+
+    function flash: 1 type, 1 call
+      blink  direct -1    1 load
+
+    accesses: 4 direct, 0 by table, 0 unreached
+    loads:    1,102 in all calls, against 1,102 if every access were direct
+    records:  80 bytes in 3 types, 7 wasted
+    tables:   0, with 0 entries in 0 slots
+
+    """
+
+  input = """
+    record Point \{ x: 8, color: 8 }
+    record Label \{ color: 8, text: 8 }
+    record Cursor \{ x: 8, text: 8, blink: 1 }
+    function move \{ x } from \{ Point, Cursor } calls 1000
+    function paint \{ color } from \{ Point, Label } calls 100
+    function show \{ text } from \{ Label, Cursor }
+    function flash \{ blink } from \{ Cursor }
+    """
+
+  expected = """
+    record Point: 24 bytes, address aligned to 8, waste 0 of 4 allowed
+       -8   8  color
+        0   8  (header)
+       +8   8  x
+
+    record Label: 24 bytes, address aligned to 8, waste 0 of 4 allowed
+      -16   8  text
+       -8   8  color
+        0   8  (header)
+      table[0] = -16  text
+
+    record Cursor: 25 bytes, address aligned to 8, waste 0 of 4 allowed
+       -1   1  blink
+        0   8  (header)
+       +8   8  x
+      +16   8  text
+      table[0] = +16  text
+
+    function move: 2 types, 1,000 calls
+      x  direct +8    1 load
+
+    function paint: 2 types, 100 calls
+      color  direct -8    1 load
+
+    function show: 2 types, 1 call
+      text  table[0]     3 loads
+
+    function flash: 1 type, 1 call
+      blink  direct -1    1 load
+
+    accesses: 3 direct, 1 by table, 0 unreached
+    loads:    1,104 in all calls, against 1,102 if every access were direct
+    records:  73 bytes in 3 types, 0 wasted
+    tables:   2, with 2 entries in 2 slots
+    changed:  table of Label
+    changed:  record Cursor
+    changed:  text in show, was direct -16
+
+    """
+
+  expect_kept(old_report, input, expected)
+}

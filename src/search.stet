@@ -5,7 +5,7 @@
 // Between moves, every frame can be finished within its record's allowed waste.
 import random { Rng }
 import ./coloring { pin_of, served_at }
-import ./conflicts { Anchor, ConflictGraph, Group }
+import ./conflicts { Anchor, Anchored, ConflictGraph, Demand, Group }
 import ./frame { Frame }
 import ./program { Number, Program, Target }
 
@@ -18,18 +18,23 @@ const max_sweeps = 1000
 const large_group = 32
 const max_neighbors = 8
 
+// What some accesses cost. `moved` counts those that were direct in an earlier report and aren't at
+// that offset now, which matters more than any number of `calls` through tables.
+type Loss { moved: Int = 0, calls: Int = 0 }
+
+Loss is Ordered
+
 type Search {
   graph: read ConflictGraph,
   frames: List<Frame>,
-  waste: List<Int>,       // For each record.
-  lost_calls: List<Int>,  // For each group, the calls of the demands that it doesn't serve.
+  waste: List<Int>,    // For each record.
+  losses: List<Loss>,  // For each group.
   work_left: Int,
   turn: Int = 0,  // How far the current sweep has got.
 }
 
-// The offset of each field of each record. `cost` is the calls that go through tables, and then the
-// wasted bytes.
-type Outcome { offsets: List<List<Int>>, cost: (Int, Int) }
+// The offset of each field of each record. `cost` ends with the wasted bytes.
+type Outcome { offsets: List<List<Int>>, cost: (Loss, Int) }
 
 // Returns the offset of each field of each record. With an effort of 0 it makes no moves. Each step
 // of effort goes on from the last, and the best outcome is kept, so more effort is never worse.
@@ -40,7 +45,7 @@ pub fn choose_offsets(source: Program, effort: Number, anchors: [Anchor] = []) -
   var best = search.finish()
 
   // That order ignores calls, and moves seldom change which of two large groups has first choice.
-  if best.cost.0 > 0 {
+  if best.cost.0 != Loss {} {
     by_calls = order.sorted_by(group => -graph.groups[group].demands.sum(demand => demand.calls))
     other = color_greedily(source, graph, by_calls)
     best.keep_better(other.finish())
@@ -49,7 +54,7 @@ pub fn choose_offsets(source: Program, effort: Number, anchors: [Anchor] = []) -
 
   var rng = random.new(0)
   for _ in 0..effort {
-    if best.cost == (0, 0) { break }
+    if best.cost == (Loss {}, 0) { break }
     search.improve(order, edit rng)
     best.keep_better(search.finish())
   }
@@ -63,37 +68,55 @@ fn Outcome.keep_better(edit self, take other: Outcome) {
 
 fn color_greedily(source: Program, graph: ConflictGraph, order: [Int]) -> Search {
   var frames = source.records.map(record => Frame.new(record, source.header))
+  restore(most_wanted_first(graph, order), edit frames)
   for group in order {
     coloring.color(graph.groups[group], edit frames, (edit _) => {})
   }
 
   waste = frames.map(frame => frame.waste())
-  lost_calls = graph.groups.map(group => lost_calls_in(group, frames))
-  Search { graph, frames, waste, lost_calls, work_left: 0 }
+  losses = graph.groups.map(group => loss_by_pins(group, frames))
+  Search { graph, frames, waste, losses, work_left: 0 }
 }
 
-// Returns the lost calls and the wasted bytes, which are what moves try to lower. The finished
+// Serves each demand at its earlier offset, unless one before it is in the way.
+fn restore(anchored: [Anchored], edit frames: [Frame]) {
+  for one in anchored {
+    offset = one.demand.anchor.earlier else continue
+    coloring.serve_at(one.group, one.demand, offset, edit frames)
+  }
+}
+
+// Returns the anchored demands. Those that share an earlier offset with the most others in their
+// group come first, since they're likely to be restored by the same pins.
+fn most_wanted_first(graph: ConflictGraph, groups: [Int]) -> List<Anchored> {
+  var ranked = List<(Int, Anchored)>()
+  for group in groups {
+    anchored = graph.anchored_demands([group])
+    var votes = Map<Int?, Int>()
+    for one in anchored { votes.increment(one.demand.anchor.earlier) }
+    for one in anchored { ranked.push((votes[one.demand.anchor.earlier], one)) }
+  }
+
+  ranked.sort_by(((votes, one)) => (-votes, -one.demand.calls))
+  ranked.map(((_, one)) => one)
+}
+
+// Returns the loss and the wasted bytes, which are what moves try to lower. The finished
 // records may need fewer lookups, since loose fields can be packed at one offset too.
-fn Search.cost(self) -> (Int, Int) { (@lost_calls.sum(), @waste.sum()) }
+fn Search.cost(self) -> (Loss, Int) { (total(@losses), @waste.sum()) }
 
 fn Search.finish(self) -> Outcome {
   offsets = @frames.map(frame => frame.finish())
-  var calls = 0
-  for group in @graph.groups {
-    for demand in group.demands {
-      offset = group.agreed_offset(demand, target => offsets[target.record][target.field])
-      if offset is none { calls += demand.calls }
-    }
-  }
-
-  Outcome { offsets, cost: (calls, @waste.sum()) }
+  losses =
+    @graph.groups.map(group => loss_in(group, target => offsets[target.record][target.field]))
+  Outcome { offsets, cost: (total(losses), @waste.sum()) }
 }
 
 // Makes the moves for one step of effort.
 fn Search.improve(edit self, order: [Int], edit rng: Rng) {
   @work_left = max_work
   for _ in 0..max_sweeps {
-    if @work_left <= 0 or @cost() == (0, 0) { return }
+    if @work_left <= 0 or @cost() == (Loss {}, 0) { return }
     @sweep(order, edit rng)
   }
 }
@@ -118,14 +141,15 @@ fn Search.may_join(self, group: Int, edit rng: Rng) -> Bool {
   rng.below(@graph.groups[group].members.size) < large_group
 }
 
-// Returns one of the group's records that needs a table for it, or else one that wastes space.
+// Returns one of the group's records that has a part in its loss, or else one that wastes space.
 fn Search.find_trouble(self, index: Int, edit rng: Rng) -> Int? {
   group = @graph.groups[index]
-  if @lost_calls[index] == 0 {
+  if @losses[index] == Loss {} {
     return rng.choice(group.members.filter(member => @waste[member.record] > 0))?.record
   }
 
-  lost = group.demands.filter(demand => served_at(group, demand, @frames) is none)
+  lost =
+    group.demands.filter(demand => loss_of(demand, served_at(group, demand, @frames)) != Loss {})
   members = lost[rng.below(lost.size)].members[..]
   group.members[members[rng.below(members.size)]].record
 }
@@ -176,7 +200,8 @@ fn Search.recolor(edit self, picked: [Int], edit rng: Rng) {
 }
 
 // The coloring serves all the demands that it can at one offset, which may take a field from where
-// another demand is anchored. So some anchored demands are served alone first.
+// another demand is anchored. So the earlier direct ones are served alone first, and sometimes
+// others.
 fn serve_anchored_at_random(
   graph: ConflictGraph,
   groups: [Int],
@@ -186,6 +211,7 @@ fn serve_anchored_at_random(
   var anchored = graph.anchored_demands(groups)
   if anchored.is_empty() { return }
   rng.shuffle(edit anchored)
+  restore(anchored, edit frames)
   count = if rng.chance(0.5) { 0 } else { rng.between(1, anchored.size) }
   for one in anchored[..count] {
     offset = one.demand.anchor.required else continue
@@ -207,15 +233,15 @@ fn color_at_random(group: Group, edit frames: [Frame], edit rng: Rng) {
   })
 }
 
-// Records the new costs of these groups and their records, unless they're worse. Lookups count
+// Records the new costs of these groups and their records, unless they're worse. The loss counts
 // before waste, and a tie is accepted so that the search can drift.
 fn Search.accept(edit self, groups: [Int], records: [Int]) -> Bool {
-  lost = groups.map(group => lost_calls_in(@graph.groups[group], @frames))
-  lost_before = groups.sum(group => @lost_calls[group])
-  if lost.sum() > lost_before { return false }
+  losses = groups.map(group => loss_by_pins(@graph.groups[group], @frames))
+  loss_before = total(groups.map(group => @losses[group]))
+  if total(losses) > loss_before { return false }
 
   waste = records.map(record => @frames[record].waste())
-  if lost.sum() == lost_before and waste.sum() > records.sum(record => @waste[record]) {
+  if total(losses) == loss_before and waste.sum() > records.sum(record => @waste[record]) {
     return false
   }
 
@@ -224,15 +250,39 @@ fn Search.accept(edit self, groups: [Int], records: [Int]) -> Bool {
     if waste[i] > @frames[record].allowed_waste { return false }
   }
 
-  for i, group in groups { @lost_calls[group] = lost[i] }
+  for i, group in groups { @losses[group] = losses[i] }
   for i, record in records { @waste[record] = waste[i] }
   true
 }
 
-fn lost_calls_in(group: Group, frames: [Frame]) -> Int {
-  group.demands.sum(demand => if served_at(group, demand, frames) is none {
-    demand.calls
-  } else {
-    0
-  })
+fn loss_by_pins(group: Group, frames: [Frame]) -> Loss {
+  loss_in(group, target => pin_of(target, frames))
+}
+
+fn loss_in(group: Group, offset_of: fn(Target) -> Int?) -> Loss {
+  var loss = Loss {}
+  for demand in group.demands {
+    loss.add(loss_of(demand, group.agreed_offset(demand, offset_of)))
+  }
+
+  loss
+}
+
+// `direct_at` is none if the demand's access needs a table.
+fn loss_of(demand: Demand, direct_at: Int?) -> Loss {
+  Loss {
+    moved: Int(demand.anchor.earlier is some(offset) and direct_at != offset),
+    calls: if direct_at is none { demand.calls } else { 0 },
+  }
+}
+
+fn total(losses: [Loss]) -> Loss {
+  var sum = Loss {}
+  for loss in losses { sum.add(loss) }
+  sum
+}
+
+fn Loss.add(edit self, other: Loss) {
+  @moved += other.moved
+  @calls += other.calls
 }

@@ -1,9 +1,13 @@
 // Compares the search with a plain version that tries every layout. The search can miss the best
 // layout, so this holds it to what it finds today.
 import ./drawn
+import ./earlier { Report }
+import ./keep
 import ./layout { Span }
 import ./parse
+import ./plan
 import ./program { Access, Field, Positive, Record }
+import ./report
 
 const names: List<Text> = ["a", "b", "c", "d", "e"]
 
@@ -208,9 +212,9 @@ test "a move that saves a lookup is refused if a record would then waste too muc
   for edit frame in frames { frame.pin(0, 6) }
   expect frames.map(frame => frame.waste()) == [3, 5]
 
-  var search = Search { graph, frames, waste: [0, 0], lost_calls: [1], work_left: 0 }
+  var search = Search { graph, frames, waste: [0, 0], losses: [Loss { calls: 1 }], work_left: 0 }
   expect search.accept([0], [0, 1]) == (allowed == 3)
-  expect search.cost() == if allowed == 3 { (0, 8) } else { (1, 0) }
+  expect search.cost() == if allowed == 3 { (Loss {}, 8) } else { (Loss { calls: 1 }, 0) }
 }
 
 test "a sweep that runs out of work goes on from there, so every group gets a turn" {
@@ -228,7 +232,7 @@ test "a sweep that runs out of work goes on from there, so every group gets a tu
     // A sweep is charged for the 10 records and 5 groups, which leaves enough to start one turn.
     search.work_left = 16
     search.sweep(graph.coloring_order(), edit rng)
-    expect search.cost() == (5 - done, 0)
+    expect search.cost() == (Loss { calls: 5 - done }, 0)
   }
 }
 
@@ -246,4 +250,93 @@ test "a cold link between two fresh records doesn't pull one away from its ancho
     choose_offsets(source, effort: 1, [Anchor { required: 8 }, Anchor { required: 16 }, Anchor {}])
   xs = found.map(offsets => offsets[0])
   expect if source.accesses[2].calls == 1 { xs == [8, 16] } else { xs == [8, 8] or xs == [16, 16] }
+}
+
+const labels: List<Text> = List.filled_by(24, i => "n{i}")
+
+// Gives each record and function a name of its own, so that a report can tell them apart.
+fn with_names(take source: Program) -> Program {
+  for i, edit record in source.records { record.name = labels[i] }
+  for i, edit access in source.accesses { access.function = labels[i] }
+  source
+}
+
+// Returns a report for what the program may have grown from. Fewer types reached its functions,
+// half the records had other names, and some could waste more.
+fn report_before(source: Program, seed: Int) -> Text {
+  var rng = random.new(seed), before = copy source
+  for i, edit record in before.records {
+    if rng.chance(0.5) { record.name = labels[12 + i] }
+    if rng.chance(0.3) { record.allowed_waste += 8 }
+  }
+
+  for edit access in before.accesses { access.targets.retain(_ => rng.chance(0.5)) }
+  report.render(before, plan.make(before, effort: 0))
+}
+
+// Returns the earlier direct accesses that have moved, the calls through tables and the wasted
+// bytes, among the records that have been laid out so far.
+fn cost_of_growth(source: Program, before: Report, offsets: [List<Int>]) -> (Int, Int, Int) {
+  moved = source.accesses.count(access => {
+    before.route_of(access) is some(:direct(was)) and access.targets.any(target => {
+      target.record < offsets.size and offsets[target.record][target.field] != was
+    })
+  })
+
+  var waste = 0
+  for r, starts in offsets {
+    fields = source.records[r].fields[..]
+    end = List.filled_by(fields.size, i => starts[i] + fields[i].size).max() else 0
+    waste += max(end, 8) - min(starts.min() else 0, 0) - 8 - fields.sum(field => Int(field.size))
+  }
+
+  (moved, calls_by_table(source, offsets), waste)
+}
+
+fn can_grow_for_less(
+  source: Program,
+  before: Report,
+  choices: [List<List<Int>>],
+  edit done: List<List<Int>>,
+  cost: (Int, Int, Int),
+) -> Bool {
+  if cost_of_growth(source, before, done) >= cost { return false }
+  if done.size == choices.size { return true }
+  for choice in choices[done.size] {
+    done.push(choice)
+    is_better = can_grow_for_less(source, before, choices, edit done, cost)
+    _ = done.pop()
+    if is_better { return true }
+  }
+
+  false
+}
+
+test "finds the best way to grow 1,000 small programs, and more effort is never worse" {
+  set_time_limit(120s)
+  var missed = List<Int>(), with_moves = 0
+  for seed in 0..1000 {
+    source = with_names(if seed % 4 == 0 { random_program(seed) } else { mixed_program(seed) })
+    text = report_before(source, seed)
+    before = earlier.read(text, header: 8)
+
+    // A record has no choice if its earlier offsets are still one of its layouts.
+    choices = source.records.map(record => {
+      all = all_layouts(record)
+      had = record.fields.filter_map(field => before.place_of(record.name, field.name)?.offset)
+      if all.has(had) { [had] } else { all }
+    })
+
+    found = keep.choose_offsets(source, before, effort: 1)
+    for record, offsets in found { expect choices[record].has(offsets) }
+
+    var done = List<List<Int>>()
+    cost = cost_of_growth(source, before, found)
+    if can_grow_for_less(source, before, choices, edit done, cost) { missed.push(seed) }
+    expect cost <= cost_of_growth(source, before, keep.choose_offsets(source, before, effort: 0))
+    with_moves += Int(cost.0 > 0)
+  }
+
+  expect missed == []
+  expect with_moves >= 100
 }
