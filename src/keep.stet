@@ -1,10 +1,10 @@
-// Chooses offsets for a program that has grown since an earlier report. The records that can keep
-// their offsets are set aside, and the search lays out the others to agree with them.
+// Chooses offsets and slots for a program that has grown since an earlier report. The records that
+// can keep their offsets are set aside, and the search lays out the others to agree with them.
 import ./conflicts { Anchor }
 import ./earlier { Report }
-import ./layout
+import ./layout { Layout }
 import ./program { Access, Number, Program, Record, Target }
-import ./routes { Route }
+import ./routes { EarlierSlot, Route }
 import ./search
 
 // `fresh` holds the record's index among those that are laid out afresh.
@@ -60,4 +60,22 @@ fn narrow(access: Access, was: Route?, fates: [Fate]) -> (Access, Anchor)? {
   var anchor = Anchor { required }
   if was is some(:direct(offset)) and anchor.allows(offset) { anchor.earlier = offset }
   (narrowed, anchor)
+}
+
+// Returns the slots that accesses had, in the order that they get to keep them. First come those
+// whose entries were all in the earlier tables, since no two of those can need different ones.
+pub fn earlier_slots(source: Program, layouts: [Layout], before: Report) -> List<EarlierSlot> {
+  var unchanged = List<EarlierSlot>(), others = List<EarlierSlot>()
+  for i, access in source.accesses {
+    some(:lookup(slot)) = before.route_of(access) else continue
+    had_entries = access.targets.all(target => {
+      version = before.records.get(source.records[target.record].name)
+      version?.table.get(slot) == routes.offset_of(target, layouts)
+    })
+
+    edit list = if had_entries { unchanged } else { others }
+    list.push(EarlierSlot { access: i, slot })
+  }
+
+  unchanged + others.sorted_by(had => source.accesses[had.access].field)
 }

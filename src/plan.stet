@@ -39,7 +39,8 @@ pub fn make(program: Program, effort: Number, kept: read Report? = none) -> Plan
     )
   }
 
-  routing = routes.route_all(program.accesses, layouts)
+  slots = kept.map(before => keep.earlier_slots(program, layouts, before)) else []
+  routing = routes.route_all(program.accesses, layouts, slots)
   Plan { layouts, routing }
 }
 

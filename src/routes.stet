@@ -57,18 +57,45 @@ spec fn keeps_entries(before: [Table], after: [Table]) -> Bool {
   }
 }
 
-pub fn route_all(accesses: [Access], layouts: [Layout]) -> Routing {
+spec fn are_lookups_right(
+  routes: [Route],
+  accesses: [Access],
+  layouts: [Layout],
+  tables: [Table],
+) -> Bool {
+  routes.size == accesses.size and every i, access in accesses {
+    if routes[i] is :lookup(_) { is_right(routes[i], access, layouts, tables) }
+  }
+}
+
+// The slot that an access had in an earlier report. `access` is its index.
+pub data EarlierSlot { access: Size, slot: Size }
+
+// Each lookup in `earlier` keeps its slot, unless one before it has put another entry there.
+pub fn route_all(accesses: [Access], layouts: [Layout], earlier: [EarlierSlot] = []) -> Routing {
   claim result.routes.size == accesses.size and result.tables.size == layouts.size
   claim every i, access in accesses { is_right(result.routes[i], access, layouts, result.tables) }
 
-  // Taking one field name at a time means that no table has more slots than there are such names.
-  order = List.filled_by(accesses.size, i => i).sorted_by(i => accesses[i].field)
   var routes = List.filled(accesses.size, Route.unreached)
   var tables = List.filled(layouts.size, Table())
   var extents = List<Span?>.filled(layouts.size, none)
+  for had in earlier {
+    invariant are_lookups_right(routes, accesses, layouts, tables)
+
+    targets = accesses[had.access].targets[..]
+    if needs_table(targets, layouts) and is_usable(had.slot, targets, layouts, tables) {
+      enter(accesses[had.access], had.slot, layouts, edit tables, edit extents)
+      routes[had.access] = :lookup(had.slot)
+    }
+  }
+
+  // Taking one field name at a time means that no table has more slots than there are such names.
+  order = List.filled_by(accesses.size, i => i).sorted_by(i => accesses[i].field)
   for done, i in order {
+    invariant are_lookups_right(routes, accesses, layouts, tables)
     invariant every j in order[..done] { is_right(routes[j], accesses[j], layouts, tables) }
 
+    if routes[i] is :lookup(_) { continue }
     routes[i] = route(accesses[i], layouts, edit tables, edit extents)
   }
 
@@ -81,10 +108,34 @@ fn route(access: Access, layouts: [Layout], edit tables: [Table], edit extents: 
   claim keeps_entries(old tables, tables)
 
   first = access.targets.first() else return :unreached
-  offset = offset_of(first, layouts)
-  if access.targets.all(target => offset_of(target, layouts) == offset) { return :direct(offset) }
+  if not needs_table(access.targets, layouts) { return :direct(offset_of(first, layouts)) }
 
   slot = cheapest_slot(access.targets, layouts, tables, extents)
+  enter(access, slot, layouts, edit tables, edit extents)
+  :lookup(slot)
+}
+
+fn needs_table(targets: [Target], layouts: [Layout]) -> Bool {
+  first = targets.first() else return false
+  offset = offset_of(first, layouts)
+  targets.any(target => offset_of(target, layouts) != offset)
+}
+
+// Gives the access an entry in the table of each of its types. The slot has to be usable.
+fn enter(
+  access: Access,
+  slot: Size,
+  layouts: [Layout],
+  edit tables: [Table],
+  edit extents: [Span?],
+) {
+  proved require every target in access.targets {
+    tables.get(target.record)?.get(slot) is none or has_entry(target, slot, layouts, tables)
+  }
+
+  claim every target in access.targets { has_entry(target, slot, layouts, tables) }
+  claim keeps_entries(old tables, tables)
+
   for done, target in access.targets {
     invariant keeps_entries(old tables, tables)
     invariant every entered in access.targets[..done] { has_entry(entered, slot, layouts, tables) }
@@ -93,8 +144,6 @@ fn route(access: Access, layouts: [Layout], edit tables: [Table], edit extents: 
     tables[target.record][slot] = offset_of(target, layouts)
     extents[target.record] = extended(extents[target.record], slot)
   }
-
-  :lookup(slot)
 }
 
 // Returns the slot that leaves the targets' tables shortest, and then adds the fewest entries.
@@ -109,7 +158,7 @@ fn cheapest_slot(targets: [Target], layouts: [Layout], tables: [Table], extents:
   highest = used.map(extent => extent.end).max() else 0
   var usable = List<Size>()
   for slot in lowest..=highest {
-    if targets.all(target => can_enter(target, slot, layouts, tables)) { usable.push(slot) }
+    if is_usable(slot, targets, layouts, tables) { usable.push(slot) }
   }
 
   usable.min_by(slot => {
@@ -125,6 +174,10 @@ fn cheapest_slot(targets: [Target], layouts: [Layout], tables: [Table], extents:
 fn extended(extent: Span?, slot: Size) -> Span {
   before = extent else return Span { start: slot, end: slot + 1 }
   Span { start: min(before.start, slot), end: max(before.end, slot + 1) }
+}
+
+fn is_usable(slot: Size, targets: [Target], layouts: [Layout], tables: [Table]) -> Bool {
+  targets.all(target => can_enter(target, slot, layouts, tables))
 }
 
 // Whether the slot in the target's table is empty, or already has the entry that it needs.

@@ -68,3 +68,11 @@ test "a lookup lengthens the tables no more than any other slot would" (seed: u3
     }
   }
 }
+
+test "lookups keep their earlier slots in turn, and the rest then take the cheapest" {
+  layouts = [at([8, 16]), at([16, 8]), at([8, -8])]
+  accesses = [reads("x", [0, 1]), reads("y", [0, 1]), reads("x", [0, 2]), reads("x", [1, 2])]
+  earlier = [1, 0, 2].map(access => EarlierSlot { access, slot: 5 })
+  expect route_all(accesses, layouts, earlier).routes
+    == [:lookup(4), :lookup(5), :direct(8), :lookup(4)]
+}

@@ -1,0 +1,257 @@
+// Grows drawn programs an edit at a time, and holds each report to the one that it kept.
+import random { Rng }
+import ./changes
+import ./parse
+import ./plan
+import ./report
+
+// A record has the fields whose numbers are in `fields`. A field's size goes with its number.
+type DrawnRecord { name: Int, fields: List<Int>, align_4: Bool, waste: Int }
+
+// A function is reached by those of its `types` that exist and have its field.
+type DrawnFunction { name: Int, field: Int, types: List<Int>, calls: Int }
+
+type Design { sizes: List<Int>, records: List<DrawnRecord>, functions: List<DrawnFunction> }
+
+const field_count = 6
+const record_count = 10
+
+fn numbers(count: Int) -> List<Int> { List.filled_by(count, i => i) }
+fn drawn_size(edit rng: Rng) -> Int { [1, 2, 3, 4, 8, 8, 8, 12, 16][rng.below(9)] }
+
+fn drawn_record(name: Int, edit rng: Rng) -> DrawnRecord {
+  fields = rng.sample(numbers(field_count), rng.between(0, field_count))
+  DrawnRecord { name, fields, align_4: rng.chance(0.2), waste: 8 * Int(rng.chance(0.3)) }
+}
+
+fn drawn_function(name: Int, edit rng: Rng) -> DrawnFunction {
+  types = rng.sample(numbers(record_count), rng.between(2, 6))
+  DrawnFunction { name, field: rng.below(field_count), types, calls: rng.between(1, 9) }
+}
+
+fn Design.new(edit rng: Rng) -> Design {
+  Design {
+    sizes: List.filled_by(field_count, _ => drawn_size(edit rng)),
+    records: List.filled_by(record_count - 2, name => drawn_record(name, edit rng)),
+    functions: List.filled_by(24, name => drawn_function(name, edit rng)),
+  }
+}
+
+fn Design.change(edit self, edit rng: Rng) {
+  record = rng.below(@records.size)
+  function = rng.below(@functions.size)
+  match rng.below(9) {
+    0 => @sizes[rng.below(field_count)] = drawn_size(edit rng)
+    1 => @records[record].fields.push_unique(rng.below(field_count))
+    2 => _ = @records[record].fields.pop()
+    3 => @records[record].align_4 = not @records[record].align_4
+    4 => @records[record].waste = rng.below(9)
+    5 => {
+      name = rng.below(record_count)
+      @records.retain(other => other.name != name)
+      @records.push(drawn_record(name, edit rng))
+    }
+    6 => @records[record].name = numbers(record_count)
+        .first_where(name => @records.all(other => other.name != name))
+      else return
+    7 => @functions[function] = drawn_function(@functions[function].name, edit rng)
+    else => for edit one in @functions {
+      if rng.chance(0.3) { one.types.push_unique(rng.below(record_count)) }
+    }
+  }
+}
+
+// The declarations and the fields come in another order each time.
+fn Design.text(self, edit rng: Rng) -> Text {
+  var lines = List<Text>()
+  for record in @records {
+    var fields = record.fields.map(field => {
+      size = @sizes[field]
+      if record.align_4 { "f{field}: {size} align {size.gcd(4)}" } else { "f{field}: {size}" }
+    })
+
+    rng.shuffle(edit fields)
+    lines.push("record R{record.name} \{ {fields.join(", ")} } waste {record.waste}")
+  }
+
+  for one in @functions {
+    types = @records
+      .filter(record => one.types.has(record.name) and record.fields.has(one.field))
+      .map(record => "R{record.name}")
+      .join(", ")
+    lines.push("function g{one.name} \{ f{one.field} } from \{ {types} } calls {one.calls}")
+  }
+
+  rng.shuffle(edit lines)
+  lines.join("\n")
+}
+
+fn parsed(text: Str, header: Number) -> Program {
+  parse.parse(text, parse.Settings { header, waste: :bytes(0) })
+}
+
+// Returns what the command prints.
+fn run(source: Program, kept_text: Str, effort: Number) -> Text {
+  before = earlier.read(kept_text, source.header)
+  chosen = plan.make(source, effort, before)
+  report.render(source, chosen)
+    + report.render_changes(source, changes.compare(source, chosen, before))
+}
+
+// One edit of a program, and the reports from before it and after it.
+type Step { source: read Program, before: Report, after: Report, printed: Str }
+
+fn for_each_step(seed: Int, check: fn(Step)) {
+  var rng = random.new(seed), design = Design.new(edit rng)
+  header = [0, 4, 8, 8][rng.below(4)]
+  first_text = design.text(edit rng)
+  first = parsed(first_text, header)
+  var kept_text = report.render(first, plan.make(first, effort: 0))
+  for _ in 0..5 {
+    for _ in 0..rng.between(1, 3) { design.change(edit rng) }
+    text = design.text(edit rng)
+    source = parsed(text, header)
+    printed = run(source, kept_text, effort: Int(rng.chance(0.1)))
+    before = earlier.read(kept_text, header)
+    check(Step { source, before, after: earlier.read(printed, header), printed })
+    kept_text = printed
+  }
+}
+
+fn Step.types_of(self, access: Access) -> List<Str> {
+  access.targets.map(target => @source.records[target.record].name)
+}
+
+fn Step.lists(self, what: Str) -> Bool { @printed.contains("\nchanged:  {what}") }
+
+test "a record keeps its offsets, if it has the same fields and can afford them" (seed: u32) {
+  for_each_step(seed, step => {
+    for record in step.source.records {
+      had = step.before.records.get(record.name)?.fields else continue
+      if had.size != record.fields.size { continue }
+      var low = 0, high = Int(step.source.header), used = high, fits = true
+      for field in record.fields {
+        place = had.get(field.name) else earlier.Place { offset: 0, size: 1000 }
+        fits = fits and place.size == field.size and place.offset % field.align == 0
+        (low, high) = (min(low, place.offset), max(high, place.offset + place.size))
+        used += field.size
+      }
+
+      if fits and high - low - used <= record.allowed_waste {
+        expect step.after.records[record.name].fields == had
+      }
+    }
+  })
+}
+
+test "a lookup only loses its slot to one that kept it, and never if its entries were there" {
+  set_time_limit(120s)
+  var lost = 0, extended = 0
+  for seed in 0..800 {
+    for_each_step(seed, step => {
+      lookups =
+        step.source.accesses.filter(access => step.after.route_of(access) is some(:lookup(_)))
+      for access in lookups {
+        some(:lookup(slot)) = step.before.route_of(access) else continue
+        types = step.types_of(access)
+        had_entries = types.all(name => {
+          offset = step.after.records[name].fields[access.field].offset
+          step.before.records.get(name)?.table.get(slot) == offset
+        })
+
+        if step.after.route_of(access) == :lookup(slot) {
+          extended += Int(not had_entries)
+          continue
+        }
+
+        lost += 1
+        expect not had_entries and lookups.any(other => {
+          other.field != access.field
+            and step.before.route_of(other) == :lookup(slot)
+            and step.after.route_of(other) == :lookup(slot)
+            and step.types_of(other).any(name => types.has(name))
+        })
+      }
+    })
+  }
+
+  expect lost >= 20 and extended >= 20
+}
+
+test "a table has no entry that nothing reads" (seed: u32) {
+  for_each_step(seed, step => {
+    var wanted = Set<(Str, Size)>()
+    for access in step.source.accesses {
+      some(:lookup(slot)) = step.after.route_of(access) else continue
+      for name in step.types_of(access) { wanted.add((name, slot)) }
+    }
+
+    expect step.after.records.values().sum(version => version.table.size) == wanted.size
+  })
+}
+
+test "just what differs between the two reports is listed, in order" (seed: u32) {
+  for_each_step(seed, step => {
+    var expected = List<Text>()
+    for name, now in step.after.records {
+      was = step.before.records.get(name) else continue
+      if was.fields != now.fields or was.align != now.align {
+        expected.push("record {name}")
+      } else if was.table != now.table {
+        expected.push("table of {name}")
+      }
+    }
+
+    for access in step.source.accesses {
+      was = step.before.route_of(access) else continue
+      is_resized = step.types_of(access).any(name => {
+        size = step.after.records[name].fields[access.field].size
+        step.before.records.get(name)?.fields.get(access.field) is some(had) and had.size != size
+      })
+
+      if was == step.after.route_of(access) and not is_resized { continue }
+      expected.push(
+        "{access.field} in {access.function}, was " + match was {
+          :unreached => "unreached"
+          :direct(offset) => "direct {if offset > 0 { "+" } else { "" }}{offset}"
+          :lookup(slot) => "table[{slot}]"
+        }
+      )
+    }
+
+    if expected.is_empty() { expected.push("nothing") }
+    expect step.printed.lines().filter_map(line => line.strip_prefix("changed:  ")).join("\n")
+      == expected.join("\n")
+  })
+}
+
+test "old code that isn't listed finds its field, once what's listed is rebuilt" (seed: u32) {
+  for_each_step(seed, step => {
+    for access in step.source.accesses {
+      route = step.before.route_of(access) else continue
+      if step.lists("{access.field} in {access.function},") { continue }
+      for name in step.types_of(access) {
+        is_rebuilt = step.lists("record {name}\n") or not step.before.records.has(name)
+        has_new_table = is_rebuilt or step.lists("table of {name}\n")
+        fields = (if is_rebuilt { step.after } else { step.before }).records[name].fields
+        entries = (if has_new_table { step.after } else { step.before }).records[name].table
+        loaded: Int? = match route {
+          :unreached => none
+          :direct(offset) => offset
+          :lookup(slot) => entries.get(slot)
+        }
+
+        expect loaded == fields[access.field].offset
+      }
+    }
+  })
+}
+
+test "keeping an input's own report changes nothing, whatever the effort" (seed: u32) {
+  for_each_step(seed, step => {
+    own = step.printed.cut_text("changed:").0
+    for effort in [0, 1, 1000] {
+      expect run(step.source, step.printed, effort) == own + "changed:  nothing\n"
+    }
+  })
+}
