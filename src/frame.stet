@@ -32,9 +32,12 @@ pub type Frame {
   shape_of: List<Int>,  // For each field.
   loose_bytes: Int,
   sides: [Side; 2],
+  hints: [Int?],
 }
 
-pub fn Frame.new(record: Record, header: Number) -> Frame {
+// `hints` may suggest an offset for each field, as another way to finish the record than packing
+// it.
+pub fn Frame.new(record: Record, header: Number, hints: [Int?] = []) -> Frame {
   fields = record.fields[..]
   order = List.filled_by(fields.size, i => i).sorted_by(i => (-fields[i].align, -fields[i].size))
   var shapes = List<Shape>(), shape_of = List.filled(fields.size, 0)
@@ -52,6 +55,7 @@ pub fn Frame.new(record: Record, header: Number) -> Frame {
     shape_of,
     loose_bytes: record.field_bytes(),
     sides: [Side.new(header), Side.new(0)],
+    hints,
   }
 }
 
@@ -91,9 +95,7 @@ pub fn Frame.outer_offsets(self, field: Int, choose: fn(Int) -> Int) -> [Int; 2]
 pub fn Frame.cost_to_pin(self, field: Int, offset: Int) -> Int? {
   size = @fields[field].size
   place = place_at(offset, size)
-  if offset & (@fields[field].align - 1) != 0 or not @sides[place.side].is_free(place.span) {
-    return none
-  }
+  if not @has_room(field, offset) { return none }
 
   // Two bounds settle most cases without packing. At best, every loose byte fills a gap. At worst
   // none does, and one side is padded once.
@@ -107,8 +109,28 @@ pub fn Frame.cost_to_pin(self, field: Int, offset: Int) -> Int? {
 
   var sides = copy @sides
   sides[place.side].occupy(place.span)
-  if @pack(edit sides, skipped: field, visit: (_, _) => {}) > @allowed_waste { return none }
-  growth
+  if @pack(edit sides, skipped: field, visit: (_, _) => {}) <= @allowed_waste { return growth }
+  if @hints.is_empty() { return none }
+
+  var trial = copy self
+  trial.pin(field, offset)
+  if trial.with_hints_pinned().packed_waste() <= @allowed_waste { growth } else { none }
+}
+
+// Whether the field would be aligned here, and clear of the pins and the header.
+fn Frame.has_room(self, field: Int, offset: Int) -> Bool {
+  place = place_at(offset, @fields[field].size)
+  offset & (@fields[field].align - 1) == 0 and @sides[place.side].is_free(place.span)
+}
+
+// Packing is greedy, so it may not find the way that fields once filled the gaps between others.
+fn Frame.with_hints_pinned(take self) -> Frame {
+  for field, hint in @hints {
+    offset = hint else continue
+    if @pins[field] is none and @has_room(field, offset) { @pin(field, offset) }
+  }
+
+  self
 }
 
 pub fn Frame.pin(edit self, field: Int, offset: Int) {
@@ -132,12 +154,23 @@ pub fn Frame.unpin(edit self, field: Int) {
 
 // Returns the bytes that would be wasted if the record were finished now.
 pub fn Frame.waste(self) -> Int {
+  packed = @packed_waste()
+  if @hints.is_empty() { packed } else { min(packed, @with_hints_pinned().packed_waste()) }
+}
+
+fn Frame.packed_waste(self) -> Int {
   var sides = copy @sides
   @pack(edit sides, skipped: none, visit: (_, _) => {})
 }
 
-// Returns every field's offset.
+// Returns every field's offset. The hints are followed unless that wastes more.
 pub fn Frame.finish(self) -> List<Int> {
+  if @hints.is_empty() { return @packed_offsets() }
+  hinted = @with_hints_pinned()
+  if hinted.packed_waste() <= @packed_waste() { hinted.packed_offsets() } else { @packed_offsets() }
+}
+
+fn Frame.packed_offsets(self) -> List<Int> {
   var sides = copy @sides, packed = List.filled(@shapes.size, Deque<Int>())
   _ = @pack(edit sides, skipped: none, visit: (shape, run) => {
     size = @shapes[shape].size

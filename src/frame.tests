@@ -87,3 +87,19 @@ test "a pin is allowed just when the finished record would be sound" (
   for field in 0..5 { frame.unpin(field) }
   expect frame.finish() == unpinned
 }
+
+// Packing would put the 8 in the gap, and leave no room for the 12.
+test "a pin is allowed if the hints finish the record, and they're followed unless they waste more" {
+  record = record_of([4, 12, 8], 0)
+  expect Frame.new(record, 8).cost_to_pin(0, 20) is none
+
+  hints: List<Int?> = [none, 8, none]
+  var frame = Frame.new(record, 8, hints)
+  expect frame.cost_to_pin(0, 20) == 12
+  frame.pin(0, 20)
+  expect frame.waste() == 0 and frame.finish() == [20, 8, 24]
+
+  frame.unpin(0)
+  frame.pin(0, -4)
+  expect frame.waste() == 0 and frame.finish() == [-4, 16, 8]
+}

@@ -29,7 +29,8 @@ pub fn choose_offsets(source: Program, before: Report, effort: Number) -> List<L
     anchors.push(anchor)
   }
 
-  found = search.choose_offsets(rest, effort, anchors)
+  hints = hints_for(rest, anchors, before)
+  found = search.choose_offsets(rest, effort, anchors, hints)
   fates.map(fate => match fate {
     :kept(offsets) => offsets
     :fresh(index) => found[index]
@@ -60,6 +61,23 @@ fn narrow(access: Access, was: Route?, fates: [Fate]) -> (Access, Anchor)? {
   var anchor = Anchor { required }
   if was is some(:direct(offset)) and anchor.allows(offset) { anchor.earlier = offset }
   (narrowed, anchor)
+}
+
+// Suggests an offset for each field of each fresh record: where it was, or else where an earlier
+// direct access wants it.
+fn hints_for(fresh: Program, anchors: [Anchor], before: Report) -> List<List<Int?>> {
+  var hints = fresh.records.map(record => {
+    record.fields.map(field => before.place_of(record.name, field.name)?.offset)
+  })
+
+  for i, access in fresh.accesses {
+    for target in access.targets {
+      edit hint = hints[target.record][target.field]
+      if hint is none { hint = anchors[i].earlier }
+    }
+  }
+
+  hints
 }
 
 // Returns the slots that accesses had, in the order that they get to keep them. First come those

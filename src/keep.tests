@@ -255,3 +255,29 @@ test "keeping an input's own report changes nothing, whatever the effort" (seed:
     }
   })
 }
+
+// Keeps the report of a record A whose fields lie end to end in any order, with no room for waste.
+// Half of them are read directly, so the others fit the gaps exactly. `records` declares the new
+// records, given A's fields, and `types` now reach the functions. Returns what has changed.
+fn changes_to_full_record(seed: Int, types: Str, records: fn(Str) -> Text) -> List<Text> {
+  var rng = random.new(seed)
+  sizes = List.filled_by(12, _ => rng.between(1, 24))
+  fields = numbers(12).map(i => "f{i}: {sizes[i]} align 1").join(", ")
+  read = rng.sample(numbers(12), 6).map(i => "f{i}").join(", ")
+  start = -sizes[..4].sum()
+  offsets = numbers(12).map(i => start + sizes[..i].sum() + if i < 4 { 0 } else { 8 })
+
+  first_text = "record A \{ {fields} } function g \{ {read} } from \{ A }"
+  first = parsed(first_text, header: 8)
+  layouts: List<Layout> = [layout.checked(first.records[0], 8, offsets) else panic("it's sound")]
+  chosen = plan.Plan { layouts, routing: routes.route_all(first.accesses, layouts) }
+
+  text = "{records(fields)} function g \{ {read} } from \{ {types} }"
+  printed = run(parsed(text, header: 8), report.render(first, chosen), effort: 0)
+  printed.lines().filter_map(line => line.strip_prefix("changed:  ").map(what => "{what}"))
+}
+
+test "a record that gains a field keeps its direct accesses, though packing couldn't" (seed: u32) {
+  changed = changes_to_full_record(seed, "A", fields => "record A \{ added: 5, {fields} }")
+  expect changed == ["record A"]
+}

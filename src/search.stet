@@ -38,16 +38,22 @@ type Outcome { offsets: List<List<Int>>, cost: (Loss, Int) }
 
 // Returns the offset of each field of each record. With an effort of 0 it makes no moves. Each step
 // of effort goes on from the last, and the best outcome is kept, so more effort is never worse.
-pub fn choose_offsets(source: Program, effort: Number, anchors: [Anchor] = []) -> List<List<Int>> {
+// With an earlier report, each access has one of the `anchors`, and each record has `hints`.
+pub fn choose_offsets(
+  source: Program,
+  effort: Number,
+  anchors: [Anchor] = [],
+  hints: [List<Int?>] = [],
+) -> List<List<Int>> {
   graph = conflicts.build(source, anchors)
   order = graph.coloring_order()
-  var search = color_greedily(source, graph, order)
+  var search = color_greedily(source, graph, order, hints)
   var best = search.finish()
 
   // That order ignores calls, and moves seldom change which of two large groups has first choice.
   if best.cost.0 != Loss {} {
     by_calls = order.sorted_by(group => -graph.groups[group].demands.sum(demand => demand.calls))
-    other = color_greedily(source, graph, by_calls)
+    other = color_greedily(source, graph, by_calls, hints)
     best.keep_better(other.finish())
     if other.cost() < search.cost() { search = other }
   }
@@ -66,8 +72,18 @@ fn Outcome.keep_better(edit self, take other: Outcome) {
   if other.cost < @cost { self = other }
 }
 
-fn color_greedily(source: Program, graph: ConflictGraph, order: [Int]) -> Search {
-  var frames = source.records.map(record => Frame.new(record, source.header))
+fn color_greedily(
+  source: Program,
+  graph: ConflictGraph,
+  order: [Int],
+  hints: [List<Int?>] = [],
+) -> Search {
+  from source, graph, hints
+
+  var frames = List.filled_by(source.records.size, i => {
+    Frame.new(source.records[i], source.header, if hints.is_empty() { [] } else { hints[i][..] })
+  })
+
   restore(most_wanted_first(graph, order), edit frames)
   for group in order {
     coloring.color(graph.groups[group], edit frames, (edit _) => {})
