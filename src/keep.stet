@@ -2,6 +2,7 @@
 // can keep their offsets are set aside, and the search lays out the others to agree with them.
 import ./conflicts { Anchor }
 import ./earlier { Report }
+import ./hints
 import ./layout { Layout }
 import ./program { Access, Number, Program, Record, Target }
 import ./routes { EarlierSlot, Route }
@@ -29,8 +30,7 @@ pub fn choose_offsets(source: Program, before: Report, effort: Number) -> List<L
     anchors.push(anchor)
   }
 
-  hints = hints_for(rest, anchors, before)
-  found = search.choose_offsets(rest, effort, anchors, hints)
+  found = search.choose_offsets(rest, effort, anchors, hints.suggest(rest, anchors, before))
   fates.map(fate => match fate {
     :kept(offsets) => offsets
     :fresh(index) => found[index]
@@ -61,23 +61,6 @@ fn narrow(access: Access, was: Route?, fates: [Fate]) -> (Access, Anchor)? {
   var anchor = Anchor { required }
   if was is some(:direct(offset)) and anchor.allows(offset) { anchor.earlier = offset }
   (narrowed, anchor)
-}
-
-// Suggests an offset for each field of each fresh record: where it was, or else where an earlier
-// direct access wants it.
-fn hints_for(fresh: Program, anchors: [Anchor], before: Report) -> List<List<Int?>> {
-  var hints = fresh.records.map(record => {
-    record.fields.map(field => before.place_of(record.name, field.name)?.offset)
-  })
-
-  for i, access in fresh.accesses {
-    for target in access.targets {
-      edit hint = hints[target.record][target.field]
-      if hint is none { hint = anchors[i].earlier }
-    }
-  }
-
-  hints
 }
 
 // Returns the slots that accesses had, in the order that they get to keep them. First come those

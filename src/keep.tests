@@ -281,3 +281,10 @@ test "a record that gains a field keeps its direct accesses, though packing coul
   changed = changes_to_full_record(seed, "A", fields => "record A \{ added: 5, {fields} }")
   expect changed == ["record A"]
 }
+
+test "a copy of a record, or a new name for it, changes nothing" (seed: u32) {
+  copied =
+    changes_to_full_record(seed, "A, B", fields => "record A \{ {fields} } record B \{ {fields} }")
+  renamed = changes_to_full_record(seed, "B", fields => "record B \{ {fields} }")
+  expect copied == ["nothing"] and renamed == ["nothing"]
+}

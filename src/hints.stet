@@ -1,0 +1,58 @@
+// Suggests offsets for the records that are laid out afresh. Packing may not find how to fill the
+// gaps between the fields that have to stay put, though an earlier record shows a way.
+import ./conflicts { Anchor }
+import ./earlier { Report }
+import ./layout
+import ./program { Number, Positive, Program, Record }
+
+// The earlier records' offsets, by their fields' names and sizes. Both are in the order of the
+// names.
+type Models = Map<List<(Str, Positive)>, Set<List<Int>>>
+
+// Returns a hint for each field of each record. A record is modeled on an earlier one with the same
+// fields, if that suits its direct accesses. Otherwise a field's hint is where it was, or else
+// where an earlier direct access wants it.
+pub fn suggest(fresh: Program, anchors: [Anchor], before: Report) -> List<List<Int?>> {
+  var hints = fresh.records.map(record => List<Int?>.filled(record.fields.size, none))
+  for i, access in fresh.accesses {
+    offset = anchors[i].earlier else continue
+    for target in access.targets { hints[target.record][target.field] = offset }
+  }
+
+  models = models_in(before)
+  for i, record in fresh.records {
+    model = find_model(record, fresh.header, hints[i], models)
+    for at, field in record.fields {
+      own = before.place_of(record.name, field.name)?.offset
+      hints[i][at] = model.map(offsets => offsets[at]) else own else hints[i][at]
+    }
+  }
+
+  hints
+}
+
+fn models_in(before: Report) -> Models {
+  var models = Models()
+  for _, version in before.records {
+    fields = version.fields.entry_list().sorted_by(field => field.key)
+    edit alike = models.get_or_insert(fields.map(field => (field.key, field.value.size)), Set())
+    alike.add(fields.map(field => field.value.offset))
+  }
+
+  models
+}
+
+// Returns the offsets of an earlier record with the same fields, if they'd be sound for this one
+// and include all that are `wanted`.
+fn find_model(record: Record, header: Number, wanted: [Int?], models: Models) -> List<Int>? {
+  fields = record.fields[..]
+  by_name = List.filled_by(fields.size, i => i).sorted_by(i => fields[i].name)
+  var offsets = List.filled(fields.size, 0)
+  for model in try models.get(by_name.map(i => (fields[i].name, fields[i].size))) {
+    for at, field in by_name { offsets[field] = model[at] }
+    suits = by_name.all(field => wanted[field] is none or wanted[field] == offsets[field])
+    if suits and layout.checked(record, header, offsets) is not none { return offsets }
+  }
+
+  none
+}
