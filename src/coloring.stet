@@ -16,10 +16,14 @@ const max_rounds = 4
 
 // Pins the group's loose fields. If no offset suits every demand, this takes the one that serves
 // the most calls, and tries again for the demands that it didn't touch.
+// Only a group with anchors may have pins already, and the others are spared looking for them.
 // `vary` may add to the offsets and reorder them. Of two that are equally good, the earlier wins.
 pub fn color(group: Group, edit frames: [Frame], vary: fn(edit List<Int>)) {
   var open = List.filled_by(group.demands.size, i => i)
-  open.retain(demand => is_open(group, group.demands[demand], frames))
+  if group.has_anchors {
+    open.retain(demand => is_open(group, group.demands[demand], frames))
+  }
+
   var costs = List.filled(group.members.size, Cost.unknown)
   for _ in 0..max_rounds {
     if open.is_empty() { return }
@@ -60,8 +64,11 @@ pub fn serve_at(group: Group, demand: Demand, offset: Int, edit frames: [Frame])
 }
 
 fn can_serve_at(group: Group, demand: Demand, offset: Int, frames: [Frame]) -> Bool {
-  demand.anchor.allows(offset)
-    and demand.members.all(member => cost_at(group.members[member], offset, frames) is not :refused)
+  demand.anchor.allows(offset) and demand.members.all(member => {
+    target = group.members[member]
+    if pin_of(target, frames) is some(pin) { return pin == offset }
+    frames[target.record].cost_to_pin(target.field, offset) is not none
+  })
 }
 
 fn pin_loose(group: Group, demand: Demand, offset: Int, edit frames: [Frame]) {
@@ -104,15 +111,6 @@ type Trial { offset: Int, served: List<Int>, lost_calls: Int, gap_growth: Int }
 // What is known about pinning one member at the offset that's being tried.
 type Cost = unknown | refused | grows(Int) | counted
 
-fn cost_at(target: Target, offset: Int, frames: [Frame]) -> Cost {
-  if pin_of(target, frames) is some(pin) {
-    return if pin == offset { :grows(0) } else { :refused }
-  }
-
-  growth = frames[target.record].cost_to_pin(target.field, offset) else return :refused
-  :grows(growth)
-}
-
 // Returns none if no offset serves any of the open demands. `costs` is scratch space.
 fn best_trial(
   group: Group,
@@ -146,20 +144,29 @@ fn try_offset(
   edit costs: [Cost],
 ) -> Trial? {
   costs.fill(:unknown)
+  if group.has_anchors {
+    for member, target in group.members {
+      pin = pin_of(target, frames) else continue
+      costs[member] = if pin == offset { :grows(0) } else { :refused }
+    }
+  }
+
   var trial = Trial { offset, served: [], lost_calls: 0, gap_growth: 0 }
   for index in open {
     demand = group.demands[index]
-    var fits = demand.anchor.allows(offset)
+    var fits = true
     for member in demand.members {
-      if not fits { break }
       if costs[member] is :unknown {
-        costs[member] = cost_at(group.members[member], offset, frames)
+        target = group.members[member]
+        growth = frames[target.record].cost_to_pin(target.field, offset)
+        costs[member] = if growth is some(bytes) { :grows(bytes) } else { :refused }
       }
 
       fits = costs[member] is not :refused
+      if not fits { break }
     }
 
-    if not fits {
+    if not fits or not demand.anchor.allows(offset) {
       trial.lost_calls += demand.calls
       if trial.lost_calls > most_lost { return none }
       continue
@@ -180,7 +187,7 @@ fn candidates(group: Group, open: [Int], frames: [Frame]) -> List<Int> {
   var votes = Map<Int, Int>(), is_free = List.filled(group.members.size, false), align = 1
   for index in open {
     demand = group.demands[index]
-    if only_offset(group, demand, frames) is some(offset) {
+    if group.has_anchors and only_offset(group, demand, frames) is some(offset) {
       votes.get_or_insert(offset, 0) += demand.members.size
       continue
     }

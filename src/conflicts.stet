@@ -18,7 +18,7 @@ pub data Demand { members: List<Int>, calls: Int, anchor: Anchor = Anchor {} }
 
 // Fields of one name, each in a different record, that are linked by the demands on them. Fields
 // that only share a name are in different groups.
-pub data Group { members: List<Target>, demands: List<Demand> }
+pub data Group { members: List<Target>, demands: List<Demand>, has_anchors: Bool = false }
 
 // Returns the offset at which the demand's access would be direct, given where each field is.
 pub fn Group.agreed_offset(self, demand: Demand, offset_of: fn(Target) -> Int?) -> Int? {
@@ -71,6 +71,7 @@ pub fn build(source: Program, anchors: [Anchor] = []) -> ConflictGraph {
     }
 
     group.demands.push(demand)
+    if anchor != Anchor {} { group.has_anchors = true }
   }
 
   ConflictGraph { groups, groups_by_record }
@@ -84,6 +85,7 @@ pub data Anchored { group: read Group, demand: read Demand }
 pub fn ConflictGraph.anchored_demands(self, groups: [Int]) -> List<Anchored> {
   var found = List<Anchored>()
   for group in groups {
+    if not @groups[group].has_anchors { continue }
     for demand in @groups[group].demands {
       if demand.anchor != Anchor {} { found.push(Anchored { group: @groups[group], demand }) }
     }

@@ -91,11 +91,12 @@ pub fn Frame.outer_offsets(self, field: Int, choose: fn(Int) -> Int) -> [Int; 2]
 }
 
 // Returns how many bytes the gaps between pins would grow by if this loose field were pinned here.
-// Returns none if it wouldn't fit, or if the record would then waste too much.
-pub fn Frame.cost_to_pin(self, field: Int, offset: Int) -> Int? {
+// Returns none if it wouldn't fit, or if the record would then waste too much. This is the search's
+// hot path, and it's some 5% slower unless it and `pack` are inlined.
+pub inline fn Frame.cost_to_pin(self, field: Int, offset: Int) -> Int? {
   size = @fields[field].size
   place = place_at(offset, size)
-  if not @has_room(field, offset) { return none }
+  if not @has_room(field, place) { return none }
 
   // Two bounds settle most cases without packing. At best, every loose byte fills a gap. At worst
   // none does, and one side is padded once.
@@ -110,24 +111,26 @@ pub fn Frame.cost_to_pin(self, field: Int, offset: Int) -> Int? {
   var sides = copy @sides
   sides[place.side].occupy(place.span)
   if @pack(edit sides, skipped: field, visit: (_, _) => {}) <= @allowed_waste { return growth }
-  if @hints.is_empty() { return none }
+  if not @hints.is_empty() and @can_finish_by_hints(field, offset) { growth } else { none }
+}
 
+fn Frame.can_finish_by_hints(self, field: Int, offset: Int) -> Bool {
   var trial = copy self
   trial.pin(field, offset)
-  if trial.with_hints_pinned().packed_waste() <= @allowed_waste { growth } else { none }
+  trial.with_hints_pinned().packed_waste() <= @allowed_waste
 }
 
 // Whether the field would be aligned here, and clear of the pins and the header.
-fn Frame.has_room(self, field: Int, offset: Int) -> Bool {
-  place = place_at(offset, @fields[field].size)
-  offset & (@fields[field].align - 1) == 0 and @sides[place.side].is_free(place.span)
+fn Frame.has_room(self, field: Int, place: Place) -> Bool {
+  place.span.start & (@fields[field].align - 1) == 0 and @sides[place.side].is_free(place.span)
 }
 
 // Packing is greedy, so it may not find the way that fields once filled the gaps between others.
 fn Frame.with_hints_pinned(take self) -> Frame {
   for field, hint in @hints {
     offset = hint else continue
-    if @pins[field] is none and @has_room(field, offset) { @pin(field, offset) }
+    place = place_at(offset, @fields[field].size)
+    if @pins[field] is none and @has_room(field, place) { @pin(field, offset) }
   }
 
   self
@@ -189,7 +192,7 @@ fn Frame.packed_offsets(self) -> List<Int> {
 //
 // With no pins the waste is 0, since the side below starts aligned, and each shape leaves it
 // aligned for the next.
-fn Frame.pack(self, edit sides: [Side; 2], skipped: Int?, visit: fn(Int, Place)) -> Int {
+inline fn Frame.pack(self, edit sides: [Side; 2], skipped: Int?, visit: fn(Int, Place)) -> Int {
   for index, shape in @shapes {
     var left = shape.loose_count - Int(skipped is some(field) and @shape_of[field] == index)
     for side in [above, below] {
