@@ -157,7 +157,7 @@ fn cheapest_slot(targets: [Target], layouts: [Layout], tables: [Table], extents:
   lowest = used.map(extent => max(extent.start - 1, 0)).min() else 0
   highest = used.map(extent => extent.end).max() else 0
   var usable = List<Size>()
-  for slot in lowest..=highest {
+  for slot in slots_to_try(lowest, highest, targets, tables) {
     if is_usable(slot, targets, layouts, tables) { usable.push(slot) }
   }
 
@@ -169,6 +169,23 @@ fn cheapest_slot(targets: [Target], layouts: [Layout], tables: [Table], extents:
 
     (length, targets.count(target => not tables[target.record].has(slot)))
   }) else panic("the highest slot is free")
+}
+
+// Kept slots may be very far apart. But the cost changes evenly along a run of slots that no target
+// uses, so it's enough to try those that are at an entry or next to one.
+fn slots_to_try(lowest: Size, highest: Size, targets: [Target], tables: [Table]) -> List<Size> {
+  if highest - lowest <= 3 * targets.sum(target => tables[target.record].size) {
+    return List.filled_by(highest - lowest + 1, i => lowest + i)
+  }
+
+  var slots = List<Size>()
+  for target in targets {
+    for slot, _ in tables[target.record] { slots.extend([max(slot - 1, 0), slot, slot + 1]) }
+  }
+
+  slots.sort()
+  slots.dedup()
+  slots
 }
 
 fn extended(extent: Span?, slot: Size) -> Span {

@@ -76,3 +76,40 @@ test "lookups keep their earlier slots in turn, and the rest then take the cheap
   expect route_all(accesses, layouts, earlier).routes
     == [:lookup(4), :lookup(5), :direct(8), :lookup(4)]
 }
+
+test "a new lookup takes the first of the cheapest slots, however far apart the kept ones are" (
+  seed: u32,
+) {
+  // No two records agree on any field, so every access is a lookup.
+  layouts = List.filled_by(6, record => at(List.filled_by(5, field => 5 * record + field)))
+  var rng = random.new(seed)
+  accesses = List.filled_by(5, field => {
+    records = rng.sample([0, 1, 2, 3, 4, 5], rng.between(2, 3)).sorted()
+    Access {
+      function: "f",
+      field: "x",
+      calls: 1,
+      targets: records.map(record => Target { record, field }),
+    }
+  })
+
+  slots = rng.sample(List.filled_by(40, slot => slot), 4)
+  earlier = List.filled_by(4, access => EarlierSlot { access, slot: slots[access] })
+  before = route_all(accesses[..4], layouts, earlier).tables
+  wanted = accesses[4].targets.map(target => before[target.record].keys())
+  cheapest = List
+    .filled_by(41, slot => Size(slot))
+    .filter(slot => wanted.all(used => not used.has(slot)))
+    .min_by(slot => stored_slots(wanted.map(used => used + [slot])))
+  expect route_all(accesses, layouts, earlier).routes[4] == cheapest.map(slot => Route.lookup(slot))
+}
+
+test "the highest slot that a report may have doesn't slow the other lookups down" {
+  layouts = [at([8, 16]), at([16, 8]), at([24, 32]), at([32, 24])]
+  accesses = [reads("x", [0, 1]), reads("x", [2, 3]), reads("y", [1, 2])]
+  earlier = [
+    EarlierSlot { access: 0, slot: 0 },
+    EarlierSlot { access: 1, slot: program.max_number },
+  ]
+  expect route_all(accesses, layouts, earlier).routes[2] == :lookup(1)
+}
