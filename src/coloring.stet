@@ -106,7 +106,7 @@ fn has_pin_at(group: Group, demand: Demand, offset: Int, frames: [Frame]) -> Boo
 pub fn pin_of(target: Target, frames: [Frame]) -> Int? { frames[target.record].pins[target.field] }
 
 // What one offset would do for a group's open demands.
-type Trial { offset: Int, served: List<Int>, lost_calls: Int, gap_growth: Int }
+type Trial { offset: Int, served: List<Int>, lost_calls: Int, gap_growth: i128 }
 
 // What is known about pinning one member at the offset that's being tried.
 type Cost = unknown | refused | grows(Int) | counted

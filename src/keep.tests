@@ -288,3 +288,25 @@ test "a copy of a record, or a new name for it, changes nothing" (seed: u32) {
   renamed = changes_to_full_record(seed, "B", fields => "record B \{ {fields} }")
   expect copied == ["nothing"] and renamed == ["nothing"]
 }
+
+// No run would choose such an offset, but the file could be anyone's.
+test "an earlier offset may be so far out that the waste doesn't fit in 64 bits" {
+  far = (1 << 56) - (1 << 33)
+  old_report = """
+    function g: 1 type, 1 call
+      x  direct +{far}  1 load
+
+    accesses: 1 direct, 0 by table, 0 unreached
+    loads:    1 in all calls, against 1 if every access were direct
+    records:  0 bytes in 0 types, 0 wasted
+    tables:   0, with 0 entries in 0 slots
+    """
+
+  names = numbers(200).map(i => "R{i}")
+  records = names.map(name => "record {name} \{ x: 4294967288, y: 8 } waste 4294967295%\n").join("")
+  types = names.join(", ")
+  text = records + "function g \{ x } from \{ {types} } function h \{ y } from \{ {types} }"
+  printed = run(parsed(text, header: 8), old_report, effort: 1)
+  waste = "{200 * i128(far - 16)}".with_commas()
+  expect printed.contains(" in 200 types, {waste} wasted\n") and printed.ends_with("  nothing\n")
+}

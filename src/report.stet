@@ -126,10 +126,10 @@ fn add_totals(edit out: Text, source: Program, chosen: Plan) {
   out.add("loads:    {loads.with_commas()} in all calls, ")
   out.add("against {least.with_commas()} if every access were direct\n")
 
-  bytes = chosen.layouts.sum(placed => placed.extent.end - placed.extent.start)
-  waste = chosen.layouts.sum(placed => placed.waste)
-  out.add("records:  {bytes.with_noun("byte")} in {source.records.size.with_noun("type")}, ")
-  out.add("{waste.with_commas()} wasted\n")
+  bytes = chosen.layouts.sum(placed => i128(placed.extent.end - placed.extent.start))
+  waste = chosen.layouts.sum(placed => i128(placed.waste))
+  out.add("records:  {bytes.text().with_commas()} {if bytes == 1 { "byte" } else { "bytes" }} ")
+  out.add("in {source.records.size.with_noun("type")}, {waste.text().with_commas()} wasted\n")
 
   // A table only has to be stored from its first entry to its last.
   var tables = 0, entries = 0, slots = 0

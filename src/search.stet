@@ -34,7 +34,7 @@ type Search {
 }
 
 // The offset of each field of each record. `cost` ends with the wasted bytes.
-type Outcome { offsets: List<List<Int>>, cost: (Loss, Int) }
+type Outcome { offsets: List<List<Int>>, cost: (Loss, i128) }
 
 // Returns the offset of each field of each record. With an effort of 0 it makes no moves. Each step
 // of effort goes on from the last, and the best outcome is kept, so more effort is never worse.
@@ -119,13 +119,13 @@ fn most_wanted_first(graph: ConflictGraph, groups: [Int]) -> List<Anchored> {
 
 // Returns the loss and the wasted bytes, which are what moves try to lower. The finished
 // records may need fewer lookups, since loose fields can be packed at one offset too.
-fn Search.cost(self) -> (Loss, Int) { (total(@losses), @waste.sum()) }
+fn Search.cost(self) -> (Loss, i128) { (total(@losses), total_waste(@waste)) }
 
 fn Search.finish(self) -> Outcome {
   offsets = @frames.map(frame => frame.finish())
   losses =
     @graph.groups.map(group => loss_in(group, target => offsets[target.record][target.field]))
-  Outcome { offsets, cost: (total(losses), @waste.sum()) }
+  Outcome { offsets, cost: (total(losses), total_waste(@waste)) }
 }
 
 // Makes the moves for one step of effort.
@@ -257,7 +257,8 @@ fn Search.accept(edit self, groups: [Int], records: [Int]) -> Bool {
   if total(losses) > loss_before { return false }
 
   waste = records.map(record => @frames[record].waste())
-  if total(losses) == loss_before and waste.sum() > records.sum(record => @waste[record]) {
+  if total(losses) == loss_before
+      and total_waste(waste) > records.sum(record => i128(@waste[record])) {
     return false
   }
 
@@ -297,6 +298,9 @@ fn total(losses: [Loss]) -> Loss {
   for loss in losses { sum.add(loss) }
   sum
 }
+
+// An earlier report can ask for offsets so far out that an Int wouldn't hold this.
+fn total_waste(waste: [Int]) -> i128 { waste.sum(bytes => i128(bytes)) }
 
 fn Loss.add(edit self, other: Loss) {
   @moved += other.moved
