@@ -310,3 +310,41 @@ test "an earlier offset may be so far out that the waste doesn't fit in 64 bits"
   waste = "{200 * i128(far - 16)}".with_commas()
   expect printed.contains(" in 200 types, {waste} wasted\n") and printed.ends_with("  nothing\n")
 }
+
+// Returns the report with some offsets and slots changed, so that it describes a plan
+// that no run would make.
+fn forged(printed: Str, edit rng: Rng) -> Text {
+  var text = ""
+  for line in printed.lines() {
+    var words = line.words().map(word => "{word}")
+    for edit word in words {
+      if word.starts_with("table[") and rng.chance(0.3) {
+        word = "table[{[0, 1, 2, 1000, program.max_number][rng.below(5)]}]"
+      } else if (word.starts_with("+") or word.starts_with("-")) and rng.chance(0.1) {
+        word = "{rng.between(-100, 100) * [1, 1, 8, 1 << 48][rng.below(4)]}"
+      }
+    }
+
+    text.add("{if line.starts_with(" ") { " " } else { "" }}{words.join(" ")}\n")
+  }
+
+  text
+}
+
+// `make` panics if a layout fails the proved check, so a plan that it returns is right.
+test "a forged report is refused, or else gets a plan that can be kept in turn" {
+  set_time_limit(120s)
+  var accepted = 0
+  for seed in 0..100 {
+    var rng = random.new(seed)
+    for_each_step(seed, step => {
+      text = forged(step.printed, edit rng)
+      _ = earlier.read(text, step.source.header) catch _ { return }
+      accepted += 1
+      printed = run(step.source, text, effort: Int(rng.chance(0.1)))
+      expect run(step.source, printed, effort: 0).ends_with("\nchanged:  nothing\n")
+    })
+  }
+
+  expect accepted >= 100
+}
