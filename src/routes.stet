@@ -32,6 +32,10 @@ spec fn has_entry(target: Target, slot: Size, layouts: [Layout], tables: [Table]
   target.record < tables.size and lies_at(target, tables[target.record].get(slot), layouts)
 }
 
+spec fn has_room(target: Target, slot: Size, layouts: [Layout], tables: [Table]) -> Bool {
+  tables.get(target.record)?.get(slot) is none or has_entry(target, slot, layouts, tables)
+}
+
 // The route leads to the field in every type that can arrive, and only uses a table if it has to.
 pub spec fn is_right(route: Route, access: Access, layouts: [Layout], tables: [Table]) -> Bool {
   match route {
@@ -129,17 +133,14 @@ fn enter(
   edit tables: [Table],
   edit extents: [Span?],
 ) {
-  proved require every target in access.targets {
-    tables.get(target.record)?.get(slot) is none or has_entry(target, slot, layouts, tables)
-  }
-
+  proved require every target in access.targets { has_room(target, slot, layouts, tables) }
   claim every target in access.targets { has_entry(target, slot, layouts, tables) }
   claim keeps_entries(old tables, tables)
 
   for done, target in access.targets {
     invariant keeps_entries(old tables, tables)
     invariant every entered in access.targets[..done] { has_entry(entered, slot, layouts, tables) }
-    invariant every left in access.targets[done..] { can_enter(left, slot, layouts, tables) }
+    invariant every left in access.targets[done..] { has_room(left, slot, layouts, tables) }
 
     tables[target.record][slot] = offset_of(target, layouts)
     extents[target.record] = extended(extents[target.record], slot)
@@ -148,9 +149,7 @@ fn enter(
 
 // Returns the slot that leaves the targets' tables shortest, and then adds the fewest entries.
 fn cheapest_slot(targets: [Target], layouts: [Layout], tables: [Table], extents: [Span?]) -> Size {
-  claim every target in targets {
-    tables.get(target.record)?.get(result) is none or has_entry(target, result, layouts, tables)
-  }
+  claim every target in targets { has_room(target, result, layouts, tables) }
 
   // The slots just outside all the extents are free, so any that are further out would cost more.
   used = targets.filter_map(target => extents[target.record])
