@@ -2,7 +2,7 @@
 import ./earlier { Report }
 import ./layout { Layout }
 import ./plan { Plan }
-import ./program { Access, Program, Record }
+import ./program { Access, Program, Record, Target }
 import ./routes { Route, Table }
 
 // What has to be rebuilt for one record type. Rebuilding a record includes its table.
@@ -12,7 +12,67 @@ pub type Rebuild = nothing | table | record
 // if it has to be compiled again. What wasn't in the earlier report hasn't changed.
 pub data Changes { records: List<Rebuild>, accesses: List<Route?> }
 
+// Just what differs between the earlier report and the plan is listed.
+pub spec fn is_right(changed: Changes, source: Program, chosen: Plan, before: Report) -> Bool {
+  changed.records.size == source.records.size
+    and chosen.layouts.size == source.records.size
+    and chosen.routing.tables.size == source.records.size
+    and every i, record in source.records {
+      is_rebuild_for(
+        changed.records[i],
+        record,
+        chosen.layouts[i],
+        chosen.routing.tables[i],
+        before,
+      )
+    }
+    and changed.accesses.size == source.accesses.size
+    and chosen.routing.routes.size == source.accesses.size
+    and every i, access in source.accesses {
+      is_listing_for(changed.accesses[i], access, chosen.routing.routes[i], source.records, before)
+    }
+}
+
+spec fn is_rebuild_for(
+  rebuild: Rebuild,
+  record: Record,
+  placed: Layout,
+  entries: Table,
+  before: Report,
+) -> Bool {
+  version = before.records.get(record.name) else return rebuild is :nothing
+  is_same = earlier.had_offsets(version, record, placed.offsets) and version.align == placed.align
+  match rebuild {
+    :nothing => is_same and version.table == entries
+    :table => is_same and version.table != entries
+    :record => not is_same
+  }
+}
+
+spec fn is_listing_for(
+  listed: Route?,
+  access: Access,
+  route: Route,
+  records: [Record],
+  before: Report,
+) -> Bool {
+  was = before.routes.get((access.function, access.field)) else return listed is none
+  is_stale = was != route
+    or any target in access.targets { had_other_size(target, records, before) }
+  if is_stale { listed == was } else { listed is none }
+}
+
+spec fn had_other_size(target: Target, records: [Record], before: Report) -> Bool {
+  record = records.get(target.record) else return false
+  field = record.fields.get(target.field) else return false
+  before.records.get(record.name)?.fields.get(field.name) is some(place)
+    and place.size != field.size
+}
+
 pub fn compare(source: Program, chosen: Plan, before: Report) -> Changes {
+  proved require plan.is_right(chosen, source)
+  claim is_right(result, source, chosen, before)
+
   records = List.filled_by(source.records.size, i => {
     rebuild_for(source.records[i], chosen.layouts[i], chosen.routing.tables[i], before)
   })
@@ -41,4 +101,50 @@ fn stale_route(access: Access, route: Route, records: [Record], before: Report) 
   })
 
   if was != route or is_resized { was } else { none }
+}
+
+// Code that takes this route finds the field, in a record that has its earlier table and offsets
+// unless they're rebuilt or its type is new.
+spec fn finds_field(
+  route: Route,
+  target: Target,
+  rebuild: Rebuild,
+  source: Program,
+  chosen: Plan,
+  before: Report,
+) -> Bool {
+  record = source.records.get(target.record) else return false
+  field = record.fields.get(target.field) else return false
+  version = before.records.get(record.name)
+  offset = if version is some(had) and rebuild is not :record {
+    had.fields.get(field.name)?.offset
+  } else {
+    chosen.layouts.get(target.record)?.offsets.get(target.field)
+  }
+
+  loaded: Int? = match route {
+    :unreached => none
+    :direct(fixed) => fixed
+    :lookup(slot) if version is some(had) and rebuild is :nothing => had.table.get(slot)
+    :lookup(slot) => chosen.routing.tables.get(target.record)?.get(slot)
+  }
+
+  loaded is not none and loaded == offset
+}
+
+// The harm that the list rules out: code that isn't compiled again loads the wrong bytes.
+pub proof fn old_code_finds_its_field(
+  changed: Changes,
+  source: Program,
+  chosen: Plan,
+  before: Report,
+  at: Size,
+) {
+  require plan.is_right(chosen, source), is_right(changed, source, chosen, before)
+  require at < source.accesses.size, changed.accesses[at] is none
+  claim if before.route_of(source.accesses[at]) is some(compiled) {
+    every target in source.accesses[at].targets {
+      finds_field(compiled, target, changed.records[target.record], source, chosen, before)
+    }
+  }
 }

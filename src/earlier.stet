@@ -22,9 +22,25 @@ pub fn Report.place_of(self, record: Str, field: Str) -> Place? {
   (try @records.get(record)).fields.get(field)
 }
 
+// The record had just these field names and sizes, at these offsets.
+pub spec fn had_offsets(version: Version, record: Record, offsets: [Int]) -> Bool {
+  version.fields.size == record.fields.size
+    and offsets.size == record.fields.size
+    and every i, field in record.fields {
+      version.fields.get(field.name) is some(place)
+        and place.size == field.size
+        and place.offset == offsets[i]
+    }
+}
+
 // Returns the offset that each of the record's fields had, or none if the record had other field
 // names or sizes.
 pub fn Version.offsets_for(self, record: Record) -> List<Int>? {
+  claim if result is some(found) { had_offsets(self, record, found) }
+  claim every other: List<Int> {
+    if had_offsets(self, record, other) { result == other }
+  }
+
   if @fields.size != record.fields.size { return none }
   var offsets = List<Int>()
   for field in record.fields {

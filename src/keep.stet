@@ -11,10 +11,36 @@ import ./search
 // `fresh` holds the record's index among those that are laid out afresh.
 type Fate = kept(offsets: List<Int>) | fresh(index: Size)
 
+// The record had these offsets, and they still make a sound layout.
+spec fn can_keep(had: Layout, record: Record, header: Int, before: Report) -> Bool {
+  before.records.get(record.name) is some(version)
+    and earlier.had_offsets(version, record, had.offsets)
+    and layout.is_sound(had, record, header)
+}
+
+// `offsets` are the record's earlier ones, if it can keep those.
+pub spec fn keeps_if_sound(offsets: [Int]?, record: Record, header: Int, before: Report) -> Bool {
+  every had: Layout {
+    if can_keep(had, record, header, before) { offsets == had.offsets }
+  }
+}
+
 // Returns the offset of each field of each record.
 pub fn choose_offsets(source: Program, before: Report, effort: Number) -> List<List<Int>> {
+  claim result.size == source.records.size
+  claim every i, record in source.records {
+    keeps_if_sound(result[i], record, source.header, before)
+  }
+
   var fates = List<Fate>(), rest = Program { header: source.header, records: [], accesses: [] }
-  for record in source.records {
+  for done, record in source.records {
+    invariant fates.size == done and every i, fate in fates {
+      match fate {
+        :kept(offsets) => keeps_if_sound(offsets, source.records[i], source.header, before)
+        :fresh(_) => keeps_if_sound(none, source.records[i], source.header, before)
+      }
+    }
+
     if kept_offsets(record, source.header, before) is some(offsets) {
       fates.push(:kept(offsets))
     } else {
@@ -38,6 +64,8 @@ pub fn choose_offsets(source: Program, before: Report, effort: Number) -> List<L
 }
 
 fn kept_offsets(record: Record, header: Number, before: Report) -> List<Int>? {
+  claim keeps_if_sound(result, record, header, before)
+
   offsets = try (try before.records.get(record.name)).offsets_for(record)
   layout.checked(record, header, offsets)?.offsets
 }

@@ -7,6 +7,7 @@ import io
 import system
 import ./changes
 import ./earlier { Report }
+import ./keep
 import ./parse
 import ./plan
 import ./program { Allowance, Number }
@@ -53,6 +54,19 @@ fn main() -> u8 {
   claim before report.render(shown, chosen) {
     plan.is_right(chosen, shown)
       and any parse.parse(_, _) returned parsed { identical(parsed, shown) }
+  }
+
+  // What's listed is just what differs between the printed plan and the report that it kept.
+  claim before report.render_changes(shown, changed) {
+    any report.render(printed, chosen) returned _ {
+      identical(printed, shown) and any earlier.read(_, header) returned before {
+        header == shown.header
+          and changes.is_right(changed, shown, chosen, before)
+          and every i, record in shown.records {
+            keep.keeps_if_sound(chosen.layouts[i].offsets, record, header, before)
+          }
+      }
+    }
   }
 
   // No report has an access that would load too much of one type's field, or too little.

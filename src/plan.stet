@@ -15,6 +15,7 @@ pub spec fn is_right(chosen: Plan, source: Program) -> Bool {
     and every i, record in source.records {
       layout.is_sound(chosen.layouts[i], record, source.header)
     }
+    and chosen.routing.tables.size == source.records.size
     and chosen.routing.routes.size == source.accesses.size
     and every i, access in source.accesses {
       routes.is_right(chosen.routing.routes[i], access, chosen.layouts, chosen.routing.tables)
@@ -25,6 +26,11 @@ pub spec fn is_right(chosen: Plan, source: Program) -> Bool {
 // as little as it can of the `kept` report.
 pub fn make(program: Program, effort: Number, kept: read Report? = none) -> Plan uses nothing {
   claim is_right(result, program)
+  claim if kept is some(before) {
+    every i, record in program.records {
+      keep.keeps_if_sound(result.layouts[i].offsets, record, program.header, before)
+    }
+  }
 
   // Nothing is proved about how the offsets are chosen, so each layout is checked.
   offsets = match kept {
