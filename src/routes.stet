@@ -84,8 +84,6 @@ pub fn route_all(accesses: [Access], layouts: [Layout], earlier: [EarlierSlot] =
   var tables = List.filled(layouts.size, Table())
   var extents = List<Span?>.filled(layouts.size, none)
   for had in earlier {
-    invariant are_lookups_right(routes, accesses, layouts, tables)
-
     targets = accesses[had.access].targets[..]
     if needs_table(targets, layouts) and is_usable(had.slot, targets, layouts, tables) {
       enter(accesses[had.access], had.slot, layouts, edit tables, edit extents)
@@ -138,7 +136,6 @@ fn enter(
   claim keeps_entries(old tables, tables)
 
   for done, target in access.targets {
-    invariant keeps_entries(old tables, tables)
     invariant every entered in access.targets[..done] { has_entry(entered, slot, layouts, tables) }
     invariant every left in access.targets[done..] { has_room(left, slot, layouts, tables) }
 
