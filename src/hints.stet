@@ -5,6 +5,10 @@ import ./earlier { Report }
 import ./layout
 import ./program { Number, Positive, Program, Record }
 
+// How many layouts of the same fields are remembered. A record may try them all, so with no limit
+// the time could grow with the square of the number of types.
+const max_models = 256
+
 // The earlier records' offsets, by their fields' names and sizes. Both are in the order of the
 // names.
 type Models = Map<List<(Str, Positive)>, Set<List<Int>>>
@@ -36,7 +40,7 @@ fn models_in(before: Report) -> Models {
   for _, version in before.records {
     fields = version.fields.entry_list().sorted_by(field => field.key)
     edit alike = models.get_or_insert(fields.map(field => (field.key, field.value.size)), Set())
-    alike.add(fields.map(field => field.value.offset))
+    if alike.size < max_models { alike.add(fields.map(field => field.value.offset)) }
   }
 
   models
