@@ -22,6 +22,13 @@ echo 'record A { x: 8 } function f { x } from { A }' > in
 expect_exit 0 "$PROGRAM" in
 expect_text out 'x  direct +8'
 
+mv out old.report
+expect_exit 0 "$PROGRAM" in --keep old.report
+expect_text out 'changed:  nothing'
+
+expect_exit 2 "$PROGRAM" in --keep missing.report
+expect_text err missing.report
+
 echo 'function f { x } from { A }' > unknown
 expect_exit 1 "$PROGRAM" unknown
 expect_text err "there's no record named A"
