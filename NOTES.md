@@ -37,6 +37,7 @@ None. The owner has settled these, and README.md gives them under Limits:
 - A function with no fields has no accesses, and isn't printed.
 - A kept report is whole if its lines have a report's form and order, no name or slot is repeated, each record's rows add up to its size, and the totals count as many records, table entries and accesses as it has. Its other figures aren't compared.
 - The `changed:` lines of a kept report are ignored, and may be cut short. The last line of its totals needs no line end.
+- A kept report is refused if a slot in it is above 4,294,967,295, or an offset is further out than 2^56.
 - A kept report with no records suits any `--header`.
 - If the kept report and the input are both at fault, the report's fault is the one that's given.
-- Of two lookups that can't both keep a slot, and that both need a new entry in it, the one whose field's name sorts first keeps it, or else the one that's declared first.
+- Of two lookups that can't both keep a slot, and that both need a new entry in it, the one whose field's name sorts first keeps it.

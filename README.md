@@ -58,8 +58,47 @@ With more room, as in `tmp/offsets examples/shapes.txt --waste 50%`, all three a
 | `--waste LIMIT` | `25%` | The unused bytes that a record may have, as a number or as a percentage of its fields' bytes |
 | `--header BYTES` | `8` | The size of the table pointer at offset 0 of every record. Use 0 if the table travels beside the record, as in a fat pointer |
 | `--effort N` | `1` | How long to search for fewer lookups, and then less waste. Each 1 typically takes up to half a second, and 0 keeps the greedy coloring. More is never worse |
+| `--keep FILE` | | An earlier report, to change as little of as possible |
 
-With no file, or `-`, it reads standard input. It exits with 1 for a mistake in the input, 2 for a wrong option or a file that can't be read, and 3 if output was lost. If its reader goes away, as with `| head`, it ends quietly with 141.
+With no file, or `-`, it reads standard input. It exits with 1 for a mistake in the input, 2 for a wrong option, a file that can't be read or a report that can't be kept, and 3 if output was lost. If its reader goes away, as with `| head`, it ends quietly with 141.
+
+## When the program grows
+
+Any edit can reshuffle the plan. To keep compiled code working, save each report and pass it to the next run:
+
+    tmp/offsets examples/shapes.txt > v1.report
+    tmp/offsets examples/shapes2.txt --keep v1.report > v2.report
+
+In the second file, Label has gained an `x` and reaches `move`, and there's a new type:
+
+    record Label  { color: 8, text: 8, x: 8 }
+    record Pixel  { x: 8, color: 8 }
+
+    function move  { x }     from { Point, Cursor, Label, Pixel } calls 1000
+    function paint { color } from { Point, Label, Pixel } calls 100
+
+Point and Cursor keep their offsets, and Label and Pixel are laid out to agree with them. So `move` and `paint` needn't be compiled again. Label's `text` has to make way for `x`, and now agrees with Cursor's. The report ends with what has to be rebuilt:
+
+    changed:  record Label
+    changed:  table of Cursor
+    changed:  text in show, was table[0]
+
+| Line | What differs | What to rebuild |
+|-|-|-|
+| `record Label` | Its field names, sizes, offsets or address alignment | The record, with its table |
+| `table of Cursor` | Only its table, which it may have gained or lost | The table |
+| `text in show, was table[0]` | The route, or the field's size in a type that now reaches it | The function |
+| `nothing` | | |
+
+Records are matched by name, and accesses by the names of their function and field. Only those in both reports are listed, and the exit code is 0 either way.
+
+1. A record keeps all its offsets if it has the same field names and sizes, in any order, and the offsets still obey its alignments and allowed waste.
+2. The others are laid out afresh. The search first keeps as many earlier direct accesses at their offsets as it can, however seldom they're called. Then come fewer calls through tables, and then less waste.
+3. An access that still needs a table keeps its slot, unless another that kept that slot needs a different entry in one of its types. If the earlier tables had all its entries, it always keeps it.
+
+Every other rule stands. So a new type that can't afford an old offset sends that access through a table, a lookup whose offsets now agree becomes direct, and entries that nothing reads go. Since old choices are kept even where they've become costly, leaving out `--keep` may give a faster plan.
+
+The kept report may have any line ends, and may itself have been made with `--keep`. If it can't be read, isn't a whole report, has fields that overlap or was made for another `--header`, the tool names it, prints no report and exits with 2. Save the new report under another name, as the shell would empty the old one before it's read.
 
 ## The input
 
@@ -92,7 +131,9 @@ Each type has one table, which only has to be stored from its first entry to its
 3. A local search colors a few groups again, around each lookup or gap (src/search.stet).
 4. Accesses whose offsets still differ get table slots (src/routes.stet).
 
-A program with 100,000 types and 200,000 functions takes about 4 s and 280 MB.
+A program with 100,000 types and 200,000 functions takes about 4 s and 290 MB.
+
+With `--keep`, the report is read back (src/earlier.stet), and the records that keep their offsets are set aside (src/keep.stet). In the others, the fields of earlier direct accesses are pinned before step 2. Where packing can't fill the gaps between those, an earlier record may show how (src/hints.stet). Last, the plan is compared with the report (src/changes.stet). The same large program then takes 3 to 6 s and up to 510 MB, depending on how many of its records have changed.
 
 ## Limits
 
@@ -102,6 +143,7 @@ A program with 100,000 types and 200,000 functions takes about 4 s and 280 MB.
 - Tables may have empty slots between their entries, since an access reads the same slot in each of its types. That adds a third to a half on large random programs. But if one record needs n slots, each small record that shares lookups with it may need up to n too.
 - Very wide records may be slow. Eight types with 5,000 fields each take 6 to 12 s. Eight with 2,000 fields that nearly all differ in size take 20 s, and seconds more for each step of effort.
 - Very wide functions may take much memory: about 30 bytes for every pair of a field and a type in a function's lists.
+- A report doesn't say which types reached a function. So with `--keep`, a field's new size goes unseen if all the function's types were replaced too, and the access isn't listed for it.
 - Names have no combining marks or subscripts, which rules out most Hindi and Thai words, and `x₁`. The few subscripts that Unicode counts as letters, as in `xᵢ`, do pass.
 
 ## What's proved, checked and tested
@@ -116,6 +158,11 @@ A program with 100,000 types and 200,000 functions takes about 4 s and 280 MB.
 - A record's address alignment is a multiple of every field's and the header's, and is no more than the strictest of them needs.
 - The plan is made for the header that `--header` gives. `--waste` is passed to the parser, and `--effort` to the planner.
 
+With `--keep`, all that is proved whatever the kept report holds. So is this, from that report as it was read to the list that's handed to the printer:
+- A record keeps its offsets if it has the same field names and sizes, and those offsets still pass the check below.
+- The list has just the records, tables and accesses that differ, as described above, and gives each access's earlier route.
+- Once the listed records and tables are rebuilt, an earlier access that isn't listed loads from its field's offset in every type that now reaches it.
+
 **Checked on every run:** no two fields overlap, no field overlaps the header or lies across the address, each field's offset is aligned, and no record exceeds its allowed waste. It's proved that the check refuses just the layouts that break one of these rules, and that every layout in the plan has passed. For one that has, it's proved that its size and waste are exact, and that each field is aligned in memory at any address with the record's alignment. If the search ever chose one that didn't pass, the program would panic and print no report.
 
 **Only tested:**
@@ -127,4 +174,7 @@ A program with 100,000 types and 200,000 functions takes about 4 s and 280 MB.
 - That two runs give the same layouts, though the compiler does check that the search reads no clock, file or outside randomness.
 - What `--waste` and `--effort` do to the result, including that more effort is never worse, and the exit codes.
 - That it needs few tables. It's a heuristic, so it can miss the best layout, and more allowed waste now and then gives more lookups. It matches an exhaustive search on 1,800 small programs, 1,500 of them with fields of mixed sizes.
+- Reading a kept report, which ones are refused, and printing the `changed:` lines.
+- That keeping an input's own report changes nothing, and which lookups keep their slots. Tests edit drawn programs again and again, and hold each report to the one before.
+- That few earlier direct accesses move. The search matches an exhaustive one on 1,000 small programs that have grown, though it missed the best plan for 21 of 30,000 in a longer run. In tests, a copy of a type changes nothing, and a field that fits at one end of its record moves no direct access.
 - That tables are short. The proofs would allow any slots, and entries that nothing reads.
