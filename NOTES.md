@@ -1,7 +1,9 @@
 # Notes
 
 ## Open questions about the spec
-None. The owner has settled these, and README.md gives them under Limits:
+What should happen to an `ordered` record whose padding is more than its allowed waste, such as `record A { tag: 1, x: 8 } ordered` at the default 25%? Its offsets can't move (rule 13), and it can't exceed its allowance (rule 3). For now it's a mistake in the input, and the message gives the `waste` that it needs. The other choice is to exempt such records, which would change SPEC.md.
+
+The owner has settled these, and README.md gives them under Limits:
 - The header is at offset 0, and any size is accepted.
 - Waste is counted between a record's lowest byte and its highest.
 - The search may miss the best layout, and may now and then do worse with a larger allowance.
@@ -22,6 +24,7 @@ None. The owner has settled these, and README.md gives them under Limits:
 10. With `--keep`, once the listed records and tables are rebuilt, code compiled from the earlier report finds its field in every type that now reaches it, unless that access is listed.
 11. Keeping an input's own report, with the same `--waste` and `--header`, changes nothing, whatever the effort.
 12. Whatever the kept file holds, a printed plan obeys rules 1 to 9.
+13. In any report, an ordered record's first field starts at the header's end, and each later one at the end of the field before, rounded up to its own alignment. That holds whatever the other records, the functions, the effort and the kept report.
 
 ## Other rules
 - A function's fields are read once in each call, and no flow between functions is inferred: its `from` list has to have every type that can reach it.
@@ -31,6 +34,8 @@ None. The owner has settled these, and README.md gives them under Limits:
 - A field lies wholly on one side of the address, even with `--header 0`.
 - An `align` is a power of two that divides the field's size.
 - A percentage of waste is rounded down to whole bytes.
+- An ordered record's padding is waste, including any between the header and its first field.
+- With `--keep`, a record that can keep its offsets does, even if moving would let it agree with an ordered one.
 - Fewer calls through tables always count for more than less waste, within the allowances. With `--keep`, an earlier direct access that stays at its offset counts for more than either, even if its field has a new size.
 - Two fields that only share a name needn't share an offset, and two accesses to one name may be direct at different offsets.
 - A header is aligned as a field of its size would be, and a record's address to the strictest of its header and its fields.
