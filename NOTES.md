@@ -1,7 +1,7 @@
 # Notes
 
 ## Open questions about the spec
-What should happen to an `ordered` record whose padding is more than its allowed waste, such as `record A { tag: 1, x: 8 } ordered` at the default 25%? Its offsets can't move (rule 13), and it can't exceed its allowance (rule 3). For now it's a mistake in the input, and the message gives the `waste` that it needs. The other choice is to exempt such records, which would change SPEC.md.
+What should happen to an `ordered` record whose padding is more than its allowed waste, such as `record A { tag: 1, x: 8 } ordered` at the default 25%? Its offsets can't move (rule 13), and it can't exceed its allowance (rule 3). For now it's a mistake in the input, and the message says how many bytes it wastes. The other choice is to exempt such records, which would change SPEC.md.
 
 The owner has settled these, and README.md gives them under Limits:
 - The header is at offset 0, and any size is accepted.

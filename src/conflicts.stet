@@ -4,9 +4,9 @@
 import graph { UnionFind }
 import ./program { Program, Target }
 
-// What an earlier report asks of an access.
+// What an earlier report and the ordered records ask of an access.
 pub data Anchor {
-  required: Int? = none,  // Kept records have the field here, so it can't be direct anywhere else.
+  required: Int? = none,  // Kept or ordered records have it here, so it's only direct here.
   earlier: Int? = none,   // It was direct here, and has to be compiled again if it moves.
 }
 
@@ -29,7 +29,7 @@ pub fn Group.agreed_offset(self, demand: Demand, offset_of: fn(Target) -> Int?) 
 
 pub data ConflictGraph { groups: List<Group>, groups_by_record: List<List<Int>> }
 
-// `anchors` has one for each access, or is empty if there's no earlier report.
+// `anchors` has one for each access, or is empty if there's no earlier report or ordered record.
 pub fn build(source: Program, anchors: [Anchor] = []) -> ConflictGraph {
   // Number the fields of all the records in one series.
   var first_field = List<Int>(), field_count = 0

@@ -1,5 +1,6 @@
 // Chooses offsets and slots for a program that has grown since an earlier report. The records that
-// can keep their offsets are set aside, and the search lays out the others to agree with them.
+// can keep their offsets are set aside, as are the ordered ones, and the search lays out the others
+// to agree with them.
 import ./conflicts { Anchor }
 import ./earlier { Report }
 import ./hints
@@ -9,7 +10,7 @@ import ./routes { EarlierSlot, Route }
 import ./search
 
 // `fresh` holds the record's index among those that are laid out afresh.
-type Fate = kept(offsets: List<Int>) | fresh(index: Size)
+type Fate = fixed(offsets: List<Int>) | fresh(index: Size)
 
 // The record had these offsets, and they still make a sound layout.
 spec fn can_keep(had: Layout, record: Record, header: Int, before: Report) -> Bool {
@@ -36,13 +37,15 @@ pub fn choose_offsets(source: Program, before: Report, effort: Number) -> List<L
   for done, record in source.records {
     invariant fates.size == done and every i, fate in fates {
       match fate {
-        :kept(offsets) => keeps_if_sound(offsets, source.records[i], source.header, before)
+        :fixed(offsets) => keeps_if_sound(offsets, source.records[i], source.header, before)
         :fresh(_) => keeps_if_sound(none, source.records[i], source.header, before)
       }
     }
 
     if kept_offsets(record, source.header, before) is some(offsets) {
-      fates.push(:kept(offsets))
+      fates.push(:fixed(offsets))
+    } else if record.is_ordered {
+      fates.push(:fixed(layout.in_order(record, source.header).offsets))
     } else {
       fates.push(:fresh(rest.records.size))
       rest.records.push(record)
@@ -58,7 +61,7 @@ pub fn choose_offsets(source: Program, before: Report, effort: Number) -> List<L
 
   found = search.choose_offsets(rest, effort, anchors, hints.suggest(rest, anchors, before))
   fates.map(fate => match fate {
-    :kept(offsets) => offsets
+    :fixed(offsets) => offsets
     :fresh(index) => found[index]
   })
 }
@@ -70,14 +73,14 @@ fn kept_offsets(record: Record, header: Number, before: Report) -> List<Int>? {
   layout.checked(record, header, offsets)?.offsets
 }
 
-// Returns the access with just its fresh records, and an anchor that stands for the kept ones.
+// Returns the access with just its fresh records, and an anchor that stands for the fixed ones.
 // Returns none if no layout of the fresh records could change what the access costs.
 fn narrow(access: Access, was: Route?, fates: [Fate]) -> (Access, Anchor)? {
   var targets = List<Target>(), required: Int? = none
   for target in access.targets {
     match fates[target.record] {
       :fresh(index) => targets.push(Target { record: index, field: target.field })
-      :kept(offsets) => {
+      :fixed(offsets) => {
         if required is some(offset) and offset != offsets[target.field] { return none }
         required = offsets[target.field]
       }

@@ -14,6 +14,7 @@ pub spec fn is_sound(layout: Layout, record: Record, header: Int) -> Bool {
     and is_aligned(layout.offsets, record)
     and is_address_alignment(layout.align, record, header)
     and is_within_allowance(layout, record, header)
+    and (not record.is_ordered or is_in_order(layout.offsets, record, header))
 }
 
 pub spec fn has_no_overlap(offsets: [Int], record: Record, header: Int) -> Bool {
@@ -66,6 +67,29 @@ pub spec fn is_within_allowance(layout: Layout, record: Record, header: Int) -> 
     and layout.waste <= record.allowed_waste
 }
 
+// Each field is at the first multiple of its alignment from the end of the one before, or of the
+// header.
+pub spec fn is_in_order(offsets: [Int], record: Record, header: Int) -> Bool {
+  offsets.size == record.fields.size and every i, field in record.fields {
+    end = if i == 0 { header } else { offsets[i - 1] + record.fields[i - 1].size }
+    end <= offsets[i] < end + field.align and offsets[i] % field.align == 0
+  }
+}
+
+// A record's fields laid one after another, and the unused bytes that their alignments leave.
+pub data Struct { offsets: List<Int>, padding: Int }
+
+pub fn in_order(record: Record, header: Number) -> Struct {
+  var offsets = List<Int>(), end = Int(header)
+  for field in record.fields {
+    start = end.round_up(field.align)
+    offsets.push(start)
+    end = start + field.size
+  }
+
+  Struct { offsets, padding: end - header - record.field_bytes() }
+}
+
 // Returns the layout that has these offsets, or none if it would break a rule.
 pub fn checked(record: Record, header: Number, offsets: [Int]) -> Layout? {
   claim if result is some(layout) {
@@ -80,6 +104,7 @@ pub fn checked(record: Record, header: Number, offsets: [Int]) -> Layout? {
   }
 
   if offsets.size != record.fields.size { return none }
+  if record.is_ordered and offsets != in_order(record, header).offsets { return none }
   var spans = List<Span>(), extent = Span { start: 0, end: header }
   for i, field in record.fields {
     span = Span { start: offsets[i], end: offsets[i] + field.size }

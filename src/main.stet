@@ -18,7 +18,10 @@ import ./report
 //
 //   record Point { x: 8, y: 8 }
 //   record Body { x: 8, y: 8, spin: 16 align 16 } waste 50%
+//   record Stat { kind: 1, size: 8 } ordered waste 7
 //   function norm { x, y } from { Point, Body } calls 1000
+//
+// An ordered record keeps its fields in the order written, as a plain struct does.
 data Options {
   file: cli.FileOrDash?,
   waste: Allowance = :percent(25),  // what a record may waste, in bytes or as a % of its fields

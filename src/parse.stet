@@ -3,9 +3,11 @@
 //   # A field's size is in bytes.
 //   record Point { x: 8, y: 8 }
 //   record Body { x: 8, y: 8, spin: 16 align 16 } waste 50%
+//   record Stat { kind: 1, size: 8 } ordered waste 7
 //   function norm { x, y } from { Point, Body } calls 1000
 import scan { Scanner }
 import unicode
+import ./layout
 import ./program { Allowance, Field, Number, Program, Record }
 import ./resolve { Function, Word }
 
@@ -44,7 +46,7 @@ pub fn parse(text: Str, settings: Settings) -> Program fails scan.ParseError {
     keyword = read_word(edit scanner)
     if keyword.text == "record" {
       name = read_new_name(edit scanner, edit record_names, "record")
-      records.push(read_record(edit scanner, name.text, settings.waste))
+      records.push(read_record(edit scanner, name.text, settings))
     } else if keyword.text == "function" {
       name = read_new_name(edit scanner, edit function_names, "function")
       functions.push(read_function(edit scanner, name.text))
@@ -57,7 +59,7 @@ pub fn parse(text: Str, settings: Settings) -> Program fails scan.ParseError {
   Program { header: settings.header, records, accesses }
 }
 
-fn read_record(edit scanner: Scanner, name: Str, default_waste: Allowance) -> Record {
+fn read_record(edit scanner: Scanner, name: Str, settings: Settings) -> Record {
   claim if succeeds { result.name == name and program.has_distinct_fields(result) }
 
   var record = Record { name, fields: [], allowed_waste: 0 }, field_names = Set<Str>()
@@ -70,9 +72,27 @@ fn read_record(edit scanner: Scanner, name: Str, default_waste: Allowance) -> Re
     end_item(edit scanner)
   }
 
-  waste = if eat_keyword(edit scanner, "waste") { read_waste(edit scanner) } else { default_waste }
+  _ = scanner.skip_to_token()
+  after_fields = scanner.offset()
+  record.is_ordered = eat_keyword(edit scanner, "ordered")
+  waste = if eat_keyword(edit scanner, "waste") { read_waste(edit scanner) } else { settings.waste }
   record.allowed_waste = waste.in_bytes(record.field_bytes())
+  if record.is_ordered {
+    check_padding(scanner, after_fields, record, settings.header)
+  }
+
   record
+}
+
+// An ordered record has only one layout, so it has none if that wastes too much.
+fn check_padding(scanner: Scanner, at: Size, record: Record, header: Number) {
+  padding = layout.in_order(record, header).padding
+  if padding <= record.allowed_waste { return }
+  fail scanner.error_at(
+    at,
+    "{record.name} wastes {padding.with_noun("byte")} in this order, "
+      + "but its allowed waste is {record.allowed_waste.with_commas()}",
+  )
 }
 
 fn read_field(edit scanner: Scanner, name: Str) -> Field {

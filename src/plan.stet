@@ -35,6 +35,9 @@ pub fn make(program: Program, effort: Number, kept: read Report? = none) -> Plan
   // Nothing is proved about how the offsets are chosen, so each layout is checked.
   offsets = match kept {
     some(before) => keep.choose_offsets(program, before, effort)
+    none if program.records.any(record => record.is_ordered) => {
+      keep.choose_offsets(program, Report { records: Map(), routes: Map() }, effort)
+    }
     none => search.choose_offsets(program, effort)
   }
 

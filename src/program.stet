@@ -9,7 +9,8 @@ pub type Positive = Int where 1 <= it <= max_number
 pub data Field { name: Str, size: Positive, align: Positive }
   where align.is_power_of_two() and size % align == 0
 
-pub data Record { name: Str, fields: List<Field>, allowed_waste: Size }
+// An ordered record is laid out as a plain struct, with one field after another.
+pub data Record { name: Str, fields: List<Field>, allowed_waste: Size, is_ordered: Bool = false }
 
 // One field of one record type, as indexes into the program's records and that record's fields.
 pub data Target { record: Size, field: Size }

@@ -38,7 +38,7 @@ type Outcome { offsets: List<List<Int>>, cost: (Loss, i128) }
 
 // Returns the offset of each field of each record. With an effort of 0 it makes no moves. Each step
 // of effort goes on from the last, and the best outcome is kept, so more effort is never worse.
-// With an earlier report, each access has one of the `anchors`, and each record has `hints`.
+// If records were set aside, each access has one of the `anchors`, and each record has `hints`.
 pub fn choose_offsets(
   source: Program,
   effort: Number,
