@@ -1,4 +1,5 @@
-// A helper for the tests that draw programs.
+// Helpers for the tests that draw programs.
+import ./program { Field, Record }
 
 // Makes a drawn access valid, without taking any type from it. `sizes` has the field's size in each
 // record, and those in `types` come to share one. Sizes that were equal stay equal, so earlier
@@ -10,4 +11,24 @@ pub fn unify_sizes<T: Equal + Plain>(edit sizes: [T], types: [Int]) {
       if size == dropped { size = kept }
     }
   }
+}
+
+// Returns where a plain struct has these fields. It doesn't use the program's own rounding.
+pub fn struct_offsets(fields: [Field], header: Int) -> List<Int> {
+  var offsets = List<Int>(), at = header
+  for field in fields {
+    if at % field.align != 0 { at += field.align - at % field.align }
+    offsets.push(at)
+    at += field.size
+  }
+
+  offsets
+}
+
+// Marks the record as ordered. To keep it valid, this raises its allowance if it has to.
+pub fn make_ordered(edit record: Record, header: Int) {
+  record.is_ordered = true
+  last = record.fields.last() else return
+  end = struct_offsets(record.fields, header)[record.fields.size - 1] + last.size
+  record.allowed_waste = max(record.allowed_waste, end - header - record.field_bytes())
 }

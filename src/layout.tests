@@ -25,6 +25,15 @@ test "refuses each way of breaking a rule" {
   expect checked(sample(7), 0, [8, 16]) is none    // The way from the address to a is waste too.
 }
 
+test "an ordered record passes with its own offsets alone" {
+  record = Record { ..sample(99), is_ordered: true }
+  for a in -32..32 {
+    for b in -32..32 {
+      expect (checked(record, 3, [a, b]) is not none) == (a == 8 and b == 16)
+    }
+  }
+}
+
 test "a field can't lie across the address, even with no header" {
   record = Record { name: "R", fields: [Field { name: "a", size: 2, align: 1 }], allowed_waste: 0 }
   expect [-2, -1, 0].filter(offset => checked(record, 0, [offset]) is not none) == [-2, 0]

@@ -61,6 +61,14 @@ test "says where a mistake in the syntax is" {
     == "1:18: expected `from`, and then the records that reach f"
 }
 
+test "`ordered` is a whole word, and comes once, after a record's fields" {
+  text = "record A \{}ordered record B \{} # a comment\n ordered\n waste 1 record C \{}"
+  expect parse(text, defaults).records.map(record => record.is_ordered) == [true, true, false]
+  expect problem(`record A {} orderedwaste 1`) == "1:13: expected `record` or `function`"
+  expect problem(`record A {} ordered ordered`) == "1:21: expected `record` or `function`"
+  expect problem(`function f {} from {} ordered`) == "1:23: expected `record` or `function`"
+}
+
 test "refuses numbers that are out of range" {
   size = each("0", "-1", "4294967296", "99999999999999999999", "8x", "1.5")
   expect problem("record A \{ x: {size} }")

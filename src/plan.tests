@@ -198,6 +198,36 @@ test "every valid input gets a layout from the search" (seed: u32) {
   lay_out_random_source(seed, effort: 1)
 }
 
+test "an ordered record's offsets don't depend on the effort or the kept report" (seed: u32) {
+  set_time_limit(120s)
+  var rng = random.new(seed)
+  largest = [4, 16, 4096, max_number][rng.below(4)]
+  header = [0, 8, rng.between(0, largest)][rng.below(3)]
+  text = random_source(edit rng, largest)
+  unordered = parse.parse(text, parse.Settings { header, waste: :bytes(0) })
+  var printed = report.render(unordered, make(unordered, effort: 0))
+
+  // Other records are ordered each time, so they gain the word, keep it and lose it.
+  for _ in 0..3 {
+    var source = copy unordered
+    for edit record in source.records {
+      if rng.chance(0.4) { drawn.make_ordered(edit record, header) }
+    }
+
+    effort = Int(rng.chance(0.1))
+    plans = [make(source, effort), make(source, effort, earlier.read(printed, header))]
+    for chosen in plans {
+      for i, record in source.records {
+        if not record.is_ordered { continue }
+        expect chosen.layouts[i].offsets == drawn.struct_offsets(record.fields, header)
+      }
+
+      printed = report.render(source, chosen)
+      expect report.render(source, make(source, 1, earlier.read(printed, header))) == printed
+    }
+  }
+}
+
 // The search would end on too much waste here, if it kept every move that saves a lookup.
 test "a program gets a layout even where moves have to be refused for their waste" {
   text = """

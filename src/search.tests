@@ -71,6 +71,7 @@ fn add_accesses(edit source: Program, count: Int, edit rng: Rng) {
 
 // Returns each way to give a record's fields aligned bytes of their own, around an 8-byte header.
 fn all_layouts(record: Record) -> List<List<Int>> {
+  if record.is_ordered { return [drawn.struct_offsets(record.fields, header: 8)] }
   longest = 8 + record.fields.sum(field => Int(field.size)) + record.allowed_waste
   var partial: List<List<Span>> = [[Span { start: 0, end: 8 }]]
   for field in record.fields {
@@ -262,12 +263,13 @@ fn with_names(take source: Program) -> Program {
 }
 
 // Returns a report for what the program may have grown from. Fewer types reached its functions,
-// half the records had other names, and some could waste more.
+// half the records had other names, some could waste more, and none was ordered.
 fn report_before(source: Program, seed: Int) -> Text {
   var rng = random.new(seed), before = copy source
   for i, edit record in before.records {
     if rng.chance(0.5) { record.name = labels[12 + i] }
     if rng.chance(0.3) { record.allowed_waste += 8 }
+    record.is_ordered = false
   }
 
   for edit access in before.accesses { access.targets.retain(_ => rng.chance(0.5)) }
@@ -312,6 +314,13 @@ fn can_grow_for_less(
   false
 }
 
+// A record has no choice if its earlier offsets are still one of its layouts.
+fn choices_since(before: Report, record: Record) -> List<List<Int>> {
+  all = all_layouts(record)
+  had = record.fields.filter_map(field => before.place_of(record.name, field.name)?.offset)
+  if all.has(had) { [had] } else { all }
+}
+
 test "finds the best way to grow 1,000 small programs, and more effort is never worse" {
   set_time_limit(120s)
   var missed = List<Int>(), with_moves = 0
@@ -319,14 +328,7 @@ test "finds the best way to grow 1,000 small programs, and more effort is never 
     source = with_names(if seed % 4 == 0 { random_program(seed) } else { mixed_program(seed) })
     text = report_before(source, seed)
     before = earlier.read(text, header: 8)
-
-    // A record has no choice if its earlier offsets are still one of its layouts.
-    choices = source.records.map(record => {
-      all = all_layouts(record)
-      had = record.fields.filter_map(field => before.place_of(record.name, field.name)?.offset)
-      if all.has(had) { [had] } else { all }
-    })
-
+    choices = source.records.map(record => choices_since(before, record))
     found = keep.choose_offsets(source, before, effort: 1)
     for record, offsets in found { expect choices[record].has(offsets) }
 
@@ -339,4 +341,45 @@ test "finds the best way to grow 1,000 small programs, and more effort is never 
 
   expect missed == []
   expect with_moves >= 100
+}
+
+fn partly_ordered_program(seed: Int) -> Program {
+  var source = with_names(if seed % 4 == 0 { random_program(seed) } else { mixed_program(seed) })
+  for edit record in source.records[..1 + Int(seed % 3 == 0)] {
+    drawn.make_ordered(edit record, header: 8)
+  }
+
+  source
+}
+
+// Whether no layouts cost less than the plan's. Those have to be among the records' choices.
+fn is_best(chosen: plan.Plan, source: Program, before: Report) -> Bool {
+  choices = source.records.map(record => choices_since(before, record))
+  found = chosen.layouts.map(placed => placed.offsets)
+  for record, offsets in found { expect choices[record].has(offsets) }
+
+  var done = List<List<Int>>()
+  not can_grow_for_less(source, before, choices, edit done, cost_of_growth(source, before, found))
+}
+
+test "finds the best way to agree with the ordered records of 1,000 small programs" {
+  set_time_limit(120s)
+  missed = List.filled_by(1000, seed => seed).filter(seed => {
+    source = partly_ordered_program(seed)
+    not is_best(plan.make(source, effort: 1), source, Report { records: Map(), routes: Map() })
+  })
+
+  expect missed == []
+}
+
+test "finds the best way to grow 1,000 small programs in which records have become ordered" {
+  set_time_limit(120s)
+  missed = List.filled_by(1000, seed => seed).filter(seed => {
+    source = partly_ordered_program(seed)
+    text = report_before(source, seed)
+    before = earlier.read(text, header: 8)
+    not is_best(plan.make(source, effort: 1, before), source, before)
+  })
+
+  expect missed == []
 }
