@@ -6,8 +6,9 @@ import ./program { Program, Target }
 
 // What an earlier report and the ordered records ask of an access.
 pub data Anchor {
-  required: Int? = none,  // Kept or ordered records have it here, so it's only direct here.
-  earlier: Int? = none,   // It was direct here, and has to be compiled again if it moves.
+  required: Int? = none,     // Kept or ordered records have it here, so it's only direct here.
+  earlier: Int? = none,      // It was direct here, and has to be compiled again if it moves.
+  is_ordered: Bool = false,  // An ordered record reaches it.
 }
 
 pub fn Anchor.allows(self, offset: Int) -> Bool { @required is none or @required == offset }
@@ -96,11 +97,13 @@ pub fn ConflictGraph.anchored_demands(self, groups: [Int]) -> List<Anchored> {
 
 // Returns the groups in the order to color them. Those in the most records come first, and get the
 // offsets nearest the address. Ties go breadth first, so that a chain is colored along its length.
+// But groups that have to agree with an ordered record come before all, since they have no choice.
 pub fn ConflictGraph.coloring_order(self) -> List<Int> {
+  is_free = @groups.map(group => not group.demands.any(demand => demand.anchor.is_ordered))
   var order = List<Int>(), next = 0
   var is_queued = List.filled(@groups.size, false)
   var is_visited = List.filled(@groups_by_record.size, false)
-  for start in 0..@groups.size {
+  for start in List.filled_by(@groups.size, i => i).sorted_by(group => is_free[group]) {
     if not replace(edit is_queued[start], true) { order.push(start) }
     while next < order.size {
       for member in @groups[order[next]].members {
@@ -115,5 +118,6 @@ pub fn ConflictGraph.coloring_order(self) -> List<Int> {
   }
 
   order.sort_by_int(group => -@groups[group].members.size)
+  order.sort_by(group => is_free[group])
   order
 }

@@ -54,7 +54,8 @@ pub fn choose_offsets(source: Program, before: Report, effort: Number) -> List<L
 
   var anchors = List<Anchor>()
   for access in source.accesses {
-    (narrowed, anchor) = narrow(access, before.route_of(access), fates) else continue
+    (narrowed, anchor) =
+      narrow(access, before.route_of(access), source.records, fates) else continue
     rest.accesses.push(narrowed)
     anchors.push(anchor)
   }
@@ -75,7 +76,7 @@ fn kept_offsets(record: Record, header: Number, before: Report) -> List<Int>? {
 
 // Returns the access with just its fresh records, and an anchor that stands for the fixed ones.
 // Returns none if no layout of the fresh records could change what the access costs.
-fn narrow(access: Access, was: Route?, fates: [Fate]) -> (Access, Anchor)? {
+fn narrow(access: Access, was: Route?, records: [Record], fates: [Fate]) -> (Access, Anchor)? {
   var targets = List<Target>(), required: Int? = none
   for target in access.targets {
     match fates[target.record] {
@@ -89,7 +90,8 @@ fn narrow(access: Access, was: Route?, fates: [Fate]) -> (Access, Anchor)? {
 
   if targets.is_empty() { return none }
   narrowed = Access { function: access.function, field: access.field, calls: access.calls, targets }
-  var anchor = Anchor { required }
+  is_ordered = access.targets.any(target => records[target.record].is_ordered)
+  var anchor = Anchor { required, is_ordered }
   if was is some(:direct(offset)) and anchor.allows(offset) { anchor.earlier = offset }
   (narrowed, anchor)
 }

@@ -57,6 +57,32 @@ test "a long chain of records needs no table and no waste, in any order" {
   expect lookups(plan_of(lines.join("\n"), :bytes(0))) == 0
 }
 
+// Each link has two offsets to choose from, and no move could turn so long a chain around.
+test "a long chain agrees with an ordered record, wherever that joins it" {
+  link = each(0, 1, 100, 101, 199)
+  var text = ""
+  for i in 0..200 {
+    text.add("record R{i} \{ f{i}: 8, f{i + 1}: 8 }\n")
+    if i > 0 {
+      text.add("function get{i} \{ f{i} } from \{ R{i - 1}, R{i} } calls 5\n")
+    }
+  }
+
+  text.add("record O \{ f{link}: 8 } ordered function join \{ f{link} } from \{ O, R{link} }")
+  expect lookups(plan_of(text, :bytes(0))) == 0
+}
+
+test "a field that could go anywhere doesn't take the place that an ordered record needs" {
+  text = """
+    record A \{ x: 8, y: 8 } record B \{ x: 8, y: 8 } record O \{ y: 8 } ordered
+    function hot \{ x } from \{ A, B } calls 1000
+    function cold \{ y } from \{ A, O }
+    """
+
+  source = parse.parse(text, parse.Settings { header: 8, waste: :bytes(0) })
+  expect lookups(make(source, effort: 0)) == 0
+}
+
 // Class n extends class n / 2, and adds a field.
 test "single inheritance needs no table and no waste" {
   var text = ""
