@@ -6,9 +6,9 @@ import ./program { Program, Target }
 
 // What an earlier report and the ordered records ask of an access.
 pub data Anchor {
-  required: Int? = none,     // Kept or ordered records have it here, so it's only direct here.
-  earlier: Int? = none,      // It was direct here, and has to be compiled again if it moves.
-  is_ordered: Bool = false,  // An ordered record reaches it.
+  required: Int? = none,  // Kept or ordered records have it here, so it's only direct here.
+  earlier: Int? = none,   // It was direct here, and has to be compiled again if it moves.
+  ordered: Size? = none,  // The first ordered record that reaches it, in the whole program.
 }
 
 pub fn Anchor.allows(self, offset: Int) -> Bool { @required is none or @required == offset }
@@ -99,7 +99,7 @@ pub fn ConflictGraph.anchored_demands(self, groups: [Int]) -> List<Anchored> {
 // offsets nearest the address. Ties go breadth first, so that a chain is colored along its length.
 // But groups that have to agree with an ordered record come before all, since they have no choice.
 pub fn ConflictGraph.coloring_order(self) -> List<Int> {
-  is_free = @groups.map(group => not group.demands.any(demand => demand.anchor.is_ordered))
+  is_free = @groups.map(group => group.demands.all(demand => demand.anchor.ordered is none))
   var order = List<Int>(), next = 0
   var is_queued = List.filled(@groups.size, false)
   var is_visited = List.filled(@groups_by_record.size, false)

@@ -1,5 +1,5 @@
 // Suggests offsets for the records that are laid out afresh. Packing may not find how to fill the
-// gaps between the fields that have to stay put, though an earlier record shows a way.
+// gaps between the fields that have to stay put, though an earlier or ordered record shows a way.
 import ./conflicts { Anchor }
 import ./earlier { Report }
 import ./layout
@@ -59,4 +59,52 @@ fn find_model(record: Record, header: Number, wanted: [Int?], models: Models) ->
   }
 
   none
+}
+
+// Gives each fresh record the offsets that its fields have in the ordered record that it shares the
+// most calls with, unless it already has other hints. Anchors refer to `all_records`.
+pub fn follow_ordered(
+  edit hints: [List<Int?>],
+  fresh: Program,
+  anchors: [Anchor],
+  all_records: [Record],
+) {
+  var shared_calls = Map<Size, Map<Size, Int>>()
+  for i, access in fresh.accesses {
+    ordered = anchors[i].ordered else continue
+    for target in access.targets {
+      shared_calls.get_or_insert(target.record, Map()).get_or_insert(ordered, 0) += access.calls
+    }
+  }
+
+  var structs = Map<Size, OffsetsByField>()
+  for i, calls in shared_calls {
+    leader = calls.entry_list().max_by(entry => entry.value)?.key else panic("it shares an access")
+    if not structs.has(leader) {
+      structs[leader] = by_field(all_records[leader], fresh.header)
+    }
+
+    followed = fresh.records[i].fields.map(field => structs[leader].get((field.name, field.size)))
+    if is_part_of(hints[i], followed) { hints[i] = followed }
+  }
+}
+
+// The key is a field's name and size.
+type OffsetsByField = Map<(Str, Positive), Int>
+
+fn by_field(ordered: Record, header: Number) -> OffsetsByField {
+  var offsets = OffsetsByField()
+  for i, offset in layout.in_order(ordered, header).offsets {
+    offsets[(ordered.fields[i].name, ordered.fields[i].size)] = offset
+  }
+
+  offsets
+}
+
+fn is_part_of(hints: [Int?], others: [Int?]) -> Bool {
+  for i, hint in hints {
+    if hint is not none and hint != others[i] { return false }
+  }
+
+  true
 }

@@ -60,7 +60,9 @@ pub fn choose_offsets(source: Program, before: Report, effort: Number) -> List<L
     anchors.push(anchor)
   }
 
-  found = search.choose_offsets(rest, effort, anchors, hints.suggest(rest, anchors, before))
+  var suggested = hints.suggest(rest, anchors, before)
+  hints.follow_ordered(edit suggested, rest, anchors, source.records)
+  found = search.choose_offsets(rest, effort, anchors, suggested)
   fates.map(fate => match fate {
     :fixed(offsets) => offsets
     :fresh(index) => found[index]
@@ -90,8 +92,8 @@ fn narrow(access: Access, was: Route?, records: [Record], fates: [Fate]) -> (Acc
 
   if targets.is_empty() { return none }
   narrowed = Access { function: access.function, field: access.field, calls: access.calls, targets }
-  is_ordered = access.targets.any(target => records[target.record].is_ordered)
-  var anchor = Anchor { required, is_ordered }
+  ordered = access.targets.first_where(target => records[target.record].is_ordered)?.record
+  var anchor = Anchor { required, ordered }
   if was is some(:direct(offset)) and anchor.allows(offset) { anchor.earlier = offset }
   (narrowed, anchor)
 }

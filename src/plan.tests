@@ -83,6 +83,21 @@ test "a field that could go anywhere doesn't take the place that an ordered reco
   expect lookups(make(source, effort: 0)) == 0
 }
 
+// Half the fields are read, so the others have to fit the gaps between them exactly.
+test "a record with an ordered one's fields agrees with it, though packing couldn't" (seed: u32) {
+  var rng = random.new(seed)
+  var fields = List.filled_by(12, i => "f{i}: {rng.between(1, 24)} align 1")
+  var text = "record A \{ {fields.join(", ")} } ordered\n"
+  if rng.chance(0.5) { fields.push("added: 5") }
+  rng.shuffle(edit fields)
+  text.add("record B \{ {fields.join(", ")} }\n")
+
+  read = rng.sample(List.filled_by(12, i => "f{i}"), 6)
+  text.add("function g \{ {read.join(", ")} } from \{ A, B }")
+  source = parse.parse(text, parse.Settings { header: 8, waste: :bytes(0) })
+  expect lookups(make(source, effort: 0)) == 0
+}
+
 // Class n extends class n / 2, and adds a field.
 test "single inheritance needs no table and no waste" {
   var text = ""
