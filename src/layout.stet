@@ -71,17 +71,68 @@ pub spec fn is_within_allowance(layout: Layout, record: Record, header: Int) -> 
 // header.
 pub spec fn is_in_order(offsets: [Int], record: Record, header: Int) -> Bool {
   offsets.size == record.fields.size and every i, field in record.fields {
-    end = if i == 0 { header } else { offsets[i - 1] + record.fields[i - 1].size }
-    end <= offsets[i] < end + field.align and offsets[i] % field.align == 0
+    is_rounded_up(offsets[i], end_of_first(i, offsets, record, header), field.align)
   }
+}
+
+spec fn is_rounded_up(start: Int, least: Int, align: Positive) -> Bool {
+  least <= start < least + align and start % align == 0
+}
+
+// Where the header and the first `count` fields of an ordered record end.
+spec fn end_of_first(count: Int, offsets: [Int], record: Record, header: Int) -> Int {
+  require 0 <= count <= offsets.size, count <= record.fields.size
+
+  if count == 0 { header } else { offsets[count - 1] + record.fields[count - 1].size }
+}
+
+// There's only one way to lay the first `count` fields in order.
+pub proof fn order_is_unique(a: [Int], b: [Int], record: Record, header: Int, count: Int) {
+  require is_in_order(a, record, header), is_in_order(b, record, header), 0 <= count <= a.size
+  claim every i in 0..count { a[i] == b[i] }
+
+  if count > 0 { order_is_unique(a, b, record, header, count - 1) }
 }
 
 // A record's fields laid one after another, and the unused bytes that their alignments leave.
 pub data Struct { offsets: List<Int>, padding: Int }
 
+// Nothing lies beyond the last field, and the padding is all that's unused before its end.
+spec fn is_padding_exact(laid: Struct, record: Record, header: Int) -> Bool {
+  require laid.offsets.size == record.fields.size
+
+  end = end_of_first(record.fields.size, laid.offsets, record, header)
+  header <= end <= Int.max_value()
+    and every i, field in record.fields { laid.offsets[i] + field.size <= end }
+    and laid.padding == end - header - record.fields.sum(f => Int(f.size))
+}
+
 pub fn in_order(record: Record, header: Number) -> Struct {
+  claim is_in_order(result.offsets, record, header)
+  claim every other: List<Int> {
+    if is_in_order(other, record, header) { other == result.offsets }
+  } by {
+    order_is_unique(other, result.offsets, record, header, other.size)
+  }
+
+  claim has_no_overlap(result.offsets, record, header) and is_padding_exact(result, record, header)
+
   var offsets = List<Int>(), end = Int(header)
-  for field in record.fields {
+  for done, field in record.fields {
+    invariant offsets.size == done and end == end_of_first(done, offsets, record, header)
+    invariant every i in 0..done {
+      is_rounded_up(offsets[i], end_of_first(i, offsets, record, header), record.fields[i].align)
+    }
+
+    invariant header <= end
+    invariant every i in 0..done {
+      header <= offsets[i] and offsets[i] + record.fields[i].size <= end
+    }
+
+    invariant every i in 0..done {
+      every j in 0..i { offsets[j] + record.fields[j].size <= offsets[i] }
+    }
+
     start = end.round_up(field.align)
     offsets.push(start)
     end = start + field.size
@@ -179,4 +230,21 @@ pub proof fn fields_are_aligned_in_memory(
   require is_sound(layout, record, header), address % layout.align == 0
   claim every i, field in record.fields { (address + layout.offsets[i]) % field.align == 0 }
   claim if header is 4 | 8 { address % header == 0 }
+}
+
+// An ordered record has a layout just when it can afford its padding.
+pub proof fn only_padding_rules_out_order(record: Record, header: Number) {
+  require record.is_ordered
+  claim (checked(record, header, in_order(record, header).offsets) is not none)
+    == (in_order(record, header).padding <= record.allowed_waste)
+
+  Struct { offsets, padding } = in_order(record, header)
+  if checked(record, header, offsets) is some(placed) {
+    prove is_within_allowance(placed, record, header)
+    prove placed.waste == padding
+  } else if padding <= record.allowed_waste {
+    extent = Span { start: 0, end: end_of_first(offsets.size, offsets, record, header) }
+    align = address_alignment(record, header)
+    prove is_sound(Layout { offsets, extent, waste: padding, align }, record, header)
+  }
 }

@@ -86,6 +86,8 @@ fn read_record(edit scanner: Scanner, name: Str, settings: Settings) -> Record {
 
 // An ordered record has only one layout, so it has none if that wastes too much.
 fn check_padding(scanner: Scanner, at: Size, record: Record, header: Number) {
+  claim succeeds == (layout.in_order(record, header).padding <= record.allowed_waste)
+
   padding = layout.in_order(record, header).padding
   if padding <= record.allowed_waste { return }
   fail scanner.error_at(

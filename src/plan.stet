@@ -81,3 +81,23 @@ pub proof fn loads_the_named_field(
         == chosen.layouts[arriving].offsets[i]
   }
 }
+
+// The harm that ordering rules out: outside code that was built for a record in one plan finds a
+// field elsewhere in another, though the record's own fields are the same.
+pub proof fn ordered_fields_never_move(
+  chosen: Plan,
+  source: Program,
+  at: Size,
+  other_plan: Plan,
+  other: Program,
+  other_at: Size,
+) {
+  require is_right(chosen, source), is_right(other_plan, other), source.header == other.header
+  require at < source.records.size, other_at < other.records.size
+  require source.records[at].is_ordered, other.records[other_at].is_ordered
+  require source.records[at].fields == other.records[other_at].fields
+  claim chosen.layouts[at].offsets == other_plan.layouts[other_at].offsets
+
+  (here, there) = (chosen.layouts[at].offsets, other_plan.layouts[other_at].offsets)
+  layout.order_is_unique(here, there, source.records[at], source.header, here.size)
+}
