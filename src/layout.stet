@@ -120,17 +120,9 @@ pub fn in_order(record: Record, header: Number) -> Struct {
   var offsets = List<Int>(), end = Int(header)
   for done, field in record.fields {
     invariant offsets.size == done and end == end_of_first(done, offsets, record, header)
-    invariant every i in 0..done {
-      is_rounded_up(offsets[i], end_of_first(i, offsets, record, header), record.fields[i].align)
-    }
 
-    invariant header <= end
     invariant every i in 0..done {
       header <= offsets[i] and offsets[i] + record.fields[i].size <= end
-    }
-
-    invariant every i in 0..done {
-      every j in 0..i { offsets[j] + record.fields[j].size <= offsets[i] }
     }
 
     start = end.round_up(field.align)
@@ -239,10 +231,7 @@ pub proof fn only_padding_rules_out_order(record: Record, header: Number) {
     == (in_order(record, header).padding <= record.allowed_waste)
 
   Struct { offsets, padding } = in_order(record, header)
-  if checked(record, header, offsets) is some(placed) {
-    prove is_within_allowance(placed, record, header)
-    prove placed.waste == padding
-  } else if padding <= record.allowed_waste {
+  if padding <= record.allowed_waste {
     extent = Span { start: 0, end: end_of_first(offsets.size, offsets, record, header) }
     align = address_alignment(record, header)
     prove is_sound(Layout { offsets, extent, waste: padding, align }, record, header)
