@@ -5,14 +5,16 @@ import subprocess
 from pathlib import Path
 
 
-def check(name, records, functions, percent, effort=1, hot=(), keep=None):
+def check(name, records, functions, percent, effort=1, hot=(), keep=None, ordered=()):
     """Returns how many accesses use a table, and leaves the report in last.report.
 
     records maps a name to its fields' sizes, and a function is its fields and its records. One
     that reads a field in `hot` is called more than all the rest. `keep` names an earlier report.
+    The records that are named in `ordered` get that word, and room for any padding.
     """
     lines = [
         f"record {record} {{ {', '.join(f'{field}: {size}' for field, size in sizes.items())} }}"
+        + (" ordered waste 700%" if record in ordered else "")
         for record, sizes in records.items()
     ] + [
         f"function g{i} {{ {', '.join(fields)} }} from {{ {', '.join(types)} }}"
@@ -41,8 +43,14 @@ def check(name, records, functions, percent, effort=1, hot=(), keep=None):
         spans = sorted([(0, 8)] + [(offsets[record][f], size) for f, size in sizes.items()])
         gaps = [b[0] - a[0] - a[1] for a, b in zip(spans, spans[1:])]
         assert min(gaps) >= 0, f"{record} has an overlap"
-        assert sum(gaps) * 100 <= sum(sizes.values()) * percent, f"{record} wastes too much"
+        allowed = 700 if record in ordered else percent
+        assert sum(gaps) * 100 <= sum(sizes.values()) * allowed, f"{record} wastes too much"
         assert all(start % min(size & -size, 8) == 0 for start, size in spans), record
+        if record in ordered:
+            end = 8
+            for field, size in sizes.items():
+                assert offsets[record][field] == end + -end % min(size & -size, 8), record
+                end = offsets[record][field] + size
 
     lookups = 0
     for (fields, types), rows in zip(functions, paragraphs[len(records):]):
