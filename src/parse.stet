@@ -72,14 +72,15 @@ fn read_record(edit scanner: Scanner, name: Str, settings: Settings) -> Record {
     end_item(edit scanner)
   }
 
-  _ = scanner.skip_to_token()
-  after_fields = scanner.offset()
-  record.is_ordered = eat_keyword(edit scanner, "ordered")
+  // `eat_keyword` would also take the start of a word that goes on outside ASCII.
+  var ahead = copy scanner
+  mark = read_word(edit ahead)
+  record.is_ordered = mark.text == "ordered"
+  if record.is_ordered { scanner = ahead }
+
   waste = if eat_keyword(edit scanner, "waste") { read_waste(edit scanner) } else { settings.waste }
   record.allowed_waste = waste.in_bytes(record.field_bytes())
-  if record.is_ordered {
-    check_padding(scanner, after_fields, record, settings.header)
-  }
+  if record.is_ordered { check_padding(scanner, mark.at, record, settings.header) }
 
   record
 }

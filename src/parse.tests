@@ -65,6 +65,7 @@ test "`ordered` is a whole word, and comes once, after a record's fields" {
   text = "record A \{}ordered record B \{} # a comment\n ordered\n waste 1 record C \{}"
   expect parse(text, defaults).records.map(record => record.is_ordered) == [true, true, false]
   expect problem(`record A {} orderedwaste 1`) == "1:13: expected `record` or `function`"
+  expect problem(`record A {} orderedé`) == "1:13: expected `record` or `function`"
   expect problem(`record A {} ordered ordered`) == "1:21: expected `record` or `function`"
   expect problem(`function f {} from {} ordered`) == "1:23: expected `record` or `function`"
 }
