@@ -9,12 +9,12 @@ from programs import check, program
 
 random.seed(1)
 records, functions = program(50_000, 5_000, 8, 50_000)
-ordered = set(list(records)[::10])
-check("a tenth ordered:", records, functions, percent=25, ordered=ordered)
+first, second = (set(list(records)[start::10]) for start in range(2))
+roomy = first | second
+check("a tenth ordered:", records, functions, percent=25, ordered=first, roomy=roomy)
 os.rename("last.report", "old.report")
 
 # Those lose the word and others gain it. Only the latter may move.
-ordered = set(list(records)[1::10])
-check("another tenth:", records, functions, percent=25, keep="old.report", ordered=ordered)
+check("another:", records, functions, percent=25, keep="old.report", ordered=second, roomy=roomy)
 moved = set(re.findall("^changed:  record (.*)", Path("last.report").read_text(), re.MULTILINE))
-assert moved and moved <= ordered
+assert moved and moved <= second

@@ -5,16 +5,17 @@ import subprocess
 from pathlib import Path
 
 
-def check(name, records, functions, percent, effort=1, hot=(), keep=None, ordered=()):
+def check(name, records, functions, percent, effort=1, hot=(), keep=None, ordered=(), roomy=()):
     """Returns how many accesses use a table, and leaves the report in last.report.
 
     records maps a name to its fields' sizes, and a function is its fields and its records. One
     that reads a field in `hot` is called more than all the rest. `keep` names an earlier report.
-    The records that are named in `ordered` get that word, and room for any padding.
+    The records in `ordered` get that word, and those in `roomy` may waste enough for any padding.
     """
     lines = [
         f"record {record} {{ {', '.join(f'{field}: {size}' for field, size in sizes.items())} }}"
-        + (" ordered waste 700%" if record in ordered else "")
+        + (" ordered" if record in ordered else "")
+        + (" waste 700%" if record in roomy else "")
         for record, sizes in records.items()
     ] + [
         f"function g{i} {{ {', '.join(fields)} }} from {{ {', '.join(types)} }}"
@@ -43,7 +44,7 @@ def check(name, records, functions, percent, effort=1, hot=(), keep=None, ordere
         spans = sorted([(0, 8)] + [(offsets[record][f], size) for f, size in sizes.items()])
         gaps = [b[0] - a[0] - a[1] for a, b in zip(spans, spans[1:])]
         assert min(gaps) >= 0, f"{record} has an overlap"
-        allowed = 700 if record in ordered else percent
+        allowed = 700 if record in roomy else percent
         assert sum(gaps) * 100 <= sum(sizes.values()) * allowed, f"{record} wastes too much"
         assert all(start % min(size & -size, 8) == 0 for start, size in spans), record
         if record in ordered:
