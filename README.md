@@ -62,6 +62,27 @@ With more room, as in `tmp/offsets examples/shapes.txt --waste 50%`, all three a
 
 With no file, or `-`, it reads standard input. It exits with 1 for a mistake in the input, 2 for a wrong option, a file that can't be read or a report that can't be kept, and 3 if output was lost. If its reader goes away, as with `| head`, it ends quietly with 141.
 
+## Records that outside code reads
+
+A record that's marked `ordered` is a plain struct, with its fields in the order written:
+
+    record Stat { kind: 1, links: 2, mode: 4, size: 8, flag: 1 } ordered
+
+Its first field starts at the header's end, and each later one at the end of the field before. Each start is rounded up to the field's alignment, and nothing is added after the last:
+
+    record Stat: 25 bytes, address aligned to 8, waste 1 of 4 allowed
+        0   8  (header)
+       +8   1  kind
+       +9   1  (unused)
+      +10   2  links
+      +12   4  mode
+      +16   8  size
+      +24   1  flag
+
+The other records are laid out to agree with the ordered ones where they can, and an access whose offsets still differ uses a table.
+
+The padding is waste, and no record may exceed its allowance. So `record A { tag: 1, x: 8 } ordered` is a mistake in the input: `A wastes 7 bytes in this order, but its allowed waste is 2`. Write `ordered waste 7`, or raise `--waste`.
+
 ## When the program grows
 
 Any edit can reshuffle the plan. To keep compiled code working, save each report and pass it to the next run:
@@ -92,7 +113,7 @@ Point and Cursor keep their offsets, and Label and Pixel are laid out to agree w
 
 Records are matched by name, and accesses by the names of their function and field. Only those in both reports are listed, and the exit code is 0 either way.
 
-1. A record keeps all its offsets if it has the same field names and sizes, in any order, and the offsets still obey its alignments and allowed waste.
+1. A record keeps all its offsets if it has the same field names and sizes, in any order, and the offsets still obey its alignments and allowed waste. An ordered record gets its ordered offsets whatever it had, and one that has only lost the word keeps them like any other.
 2. The others are laid out afresh. The search first keeps as many earlier direct accesses at their offsets as it can, however seldom they're called. Then come fewer calls through tables, and then less waste.
 3. An access that still needs a table keeps its slot, unless another that kept that slot needs a different entry in one of its types. If the earlier tables had all its entries, it always keeps it.
 
@@ -104,12 +125,14 @@ The kept report may have any line ends, and may itself have been made with `--ke
 
     # A comment runs to the end of its line.
     record Body { x: 8, tag: 1, spin: 32 align 16 } waste 50%
+    record Stat { kind: 1, size: 8 } ordered waste 7
     function step { x, spin } from { Body } calls 1000
 
 - A field is aligned to the largest of 1, 2, 4 and 8 that divides its size, unless it has an `align`.
 - A field has to have one size in all the types that a function reads it from, since the function is compiled once. Otherwise it's a mistake in the input, such as `id has size 8 in B but 4 in A, and f reads both`. That compares the first type in the `from` list with the first whose size differs, and points at the latter.
 - Only sizes have to match, and alignments may differ. One name may have different sizes in two types, so long as no function reads it from both.
 - A record's `waste` takes the place of `--waste`.
+- `ordered` goes straight after the closing brace, before any `waste`. It's a valid name too.
 - `calls` is how often a function runs, and is 1 if it's left out. The search keeps as many calls direct as it can.
 - A line ends at LF, at CR LF or at a CR alone, and one file may mix them. Each ends a comment, and counts as one line's end in a message.
 - Names have letters of any script, the digits 0 to 9, `_`, `.` and `'`. Numbers go up to 4,294,967,295.
@@ -133,7 +156,9 @@ Each type has one table, which only has to be stored from its first entry to its
 
 A program with 100,000 types and 200,000 functions takes about 4 s and 290 MB.
 
-With `--keep`, the report is read back (src/earlier.stet), and the records that keep their offsets are set aside (src/keep.stet). In the others, the fields of earlier direct accesses are pinned before step 2. Where packing can't fill the gaps between those, an earlier record may show how (src/hints.stet). Last, the plan is compared with the report (src/changes.stet). The same large program then takes 3 to 6 s and up to 510 MB, depending on how many of its records have changed.
+With `--keep`, the report is read back (src/earlier.stet), and the records that keep their offsets are set aside (src/keep.stet). In the others, the fields of earlier direct accesses are pinned before step 2. Where packing can't fill the gaps between those, an earlier record may show how (src/hints.stet). Last, the plan is compared with the report (src/changes.stet). The same large program then takes 3 to 6 s and up to 530 MB, depending on how many of its records have changed.
+
+Ordered records are set aside in the same way, with or without `--keep`. The groups that have to agree with them are colored first, and they too may show how to fill gaps. With a tenth of its records ordered, the large program takes about 4 s and 340 MB.
 
 ## Limits
 
@@ -141,7 +166,7 @@ With `--keep`, the report is read back (src/earlier.stet), and the records that 
 - Waste is the unused bytes between a record's lowest byte and its highest, with its address always inside that range. Padding that an allocator adds outside the range isn't counted.
 - The search may miss the best layout, and may now and then do worse with a larger allowance.
 - Tables may have empty slots between their entries, since an access reads the same slot in each of its types. That adds a third to a half on large random programs. But if one record needs n slots, each small record that shares lookups with it may need up to n too.
-- Very wide records may be slow. Eight types with 5,000 fields each take 6 to 12 s. Eight with 2,000 fields that nearly all differ in size take 20 s, and seconds more for each step of effort.
+- Very wide records may be slow. Eight types with 5,000 fields each take 6 to 12 s, or up to two minutes if one is ordered and the rest have to fit around it. Eight with 2,000 fields that nearly all differ in size take 20 s, and seconds more for each step of effort.
 - Very wide functions may take much memory: about 30 bytes for every pair of a field and a type in a function's lists.
 - A report doesn't say which types reached a function. So with `--keep`, a field's new size goes unseen if all the function's types were replaced too, and the access isn't listed for it.
 - Names have no combining marks or subscripts, which rules out most Hindi and Thai words, and `x₁`. The few subscripts that Unicode counts as letters, as in `xᵢ`, do pass.
@@ -156,6 +181,8 @@ With `--keep`, the report is read back (src/earlier.stet), and the records that 
 - Any other access that a type reaches has a table entry for each such type, and the entry is the field's offset.
 - An access only uses a table if its field's offsets differ among those types.
 - A record's address alignment is a multiple of every field's and the header's, and is no more than the strictest of them needs.
+- An ordered record's fields are at just the offsets given above. So they're the same in any two plans that give it the same fields and header.
+- An ordered record has a layout that passes the check below just when its padding is within its allowed waste.
 - The plan is made for the header that `--header` gives. `--waste` is passed to the parser, and `--effort` to the planner.
 
 With `--keep`, all that is proved whatever the kept report holds. So is this, from that report as it was read to the list that's handed to the printer:
@@ -163,10 +190,10 @@ With `--keep`, all that is proved whatever the kept report holds. So is this, fr
 - The list has just the records, tables and accesses that differ, as described above, and gives each access's earlier route.
 - Once the listed records and tables are rebuilt, an earlier access that isn't listed loads from its field's offset in every type that now reaches it.
 
-**Checked on every run:** no two fields overlap, no field overlaps the header or lies across the address, each field's offset is aligned, and no record exceeds its allowed waste. It's proved that the check refuses just the layouts that break one of these rules, and that every layout in the plan has passed. For one that has, it's proved that its size and waste are exact, and that each field is aligned in memory at any address with the record's alignment. If the search ever chose one that didn't pass, the program would panic and print no report.
+**Checked on every run:** no two fields overlap, no field overlaps the header or lies across the address, each field's offset is aligned, an ordered record has its ordered offsets, and no record exceeds its allowed waste. It's proved that the check refuses just the layouts that break one of these rules, and that every layout in the plan has passed. For one that has, it's proved that its size and waste are exact, and that each field is aligned in memory at any address with the record's alignment. If the search ever chose one that didn't pass, the program would panic and print no report.
 
 **Only tested:**
-- Reading the text into declarations, which includes giving each field its alignment and each record its allowance. Just the arithmetic of a default alignment and of a percentage is proved.
+- Reading the text into declarations, which includes giving each field its alignment and each record its allowance, seeing which records are ordered, and refusing those that waste too much. Just the arithmetic of a default alignment, a percentage and an ordered record's padding is proved.
 - Which mistake a message names, and where it points.
 - That the same lines get the same answer, whichever line ends they have. It's just proved that no CR reaches the parser.
 - Printing the report, with its costs and totals. Tests read the report back, build each record in a model of memory, run each access on each type that reaches it, and add up the totals again.
@@ -174,6 +201,7 @@ With `--keep`, all that is proved whatever the kept report holds. So is this, fr
 - That two runs give the same layouts, though the compiler does check that the search reads no clock, file or outside randomness.
 - What `--waste` and `--effort` do to the result, including that more effort is never worse, and the exit codes.
 - That it needs few tables. It's a heuristic, so it can miss the best layout, and more allowed waste now and then gives more lookups. It matches an exhaustive search on 1,800 small programs, 1,500 of them with fields of mixed sizes.
+- That other records agree with ordered ones where they can. The search matches an exhaustive one on 1,000 small programs with ordered records, with and without `--keep`. In a longer run it missed the best plan for 12 of 10,000 without, and 2 with. In tests, a record that has an ordered one's fields, or one more, needs no table to share a function with it.
 - Reading a kept report, which ones are refused, and printing the `changed:` lines.
 - That keeping an input's own report changes nothing, and which lookups keep their slots. Tests edit drawn programs again and again, and hold each report to the one before.
 - That few earlier direct accesses move. The search matches an exhaustive one on 1,000 small programs that have grown, though it missed the best plan for 21 of 30,000 in a longer run. In tests, a copy of a type changes nothing, and a field that fits at one end of its record moves no direct access.

@@ -1,6 +1,6 @@
 // Chooses offsets and slots for a program that has grown since an earlier report. The records that
 // can keep their offsets are set aside, as are the ordered ones, and the search lays out the others
-// to agree with them.
+// to agree with them. A program that has ordered records and no report comes with an empty one.
 import ./conflicts { Anchor }
 import ./earlier { Report }
 import ./hints
