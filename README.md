@@ -173,24 +173,31 @@ Ordered records are set aside in the same way, with or without `--keep`. The gro
 
 ## What's proved, checked and tested
 
+**Checked on every run.** A record's layout is *sound* if:
+- No field overlaps another or the header, or lies across the address.
+- Each field's offset is aligned.
+- The record doesn't exceed its allowed waste.
+- If the record is ordered, its fields are at just the offsets given above.
+
+It's proved that the check accepts just the sound layouts, and that every layout in a plan has passed it. It isn't proved that the planner always chooses sound ones, even for an ordered record. If it ever didn't, the program would panic and print no report.
+
 **Proved,** for any program, from its declarations as they were read to the plan that's handed to the printer:
-- Each field of each function has one access. It covers just the types in the function's `from` list, and in each of them it means the field of that name. No two records, or fields of one record, have the same name.
+- No two records, or fields of one record, have the same name.
+- Each field of each function has one access. It covers just the types in the function's `from` list, and in each of them it means the field of that name.
 - An access reads a field of one size in every type that reaches it.
 - Looking up names fails just when a listed type isn't declared, or lacks one of the function's fields, or when one of those fields has different sizes in two of the function's types.
 - A direct access has its field's offset in every type that reaches it.
 - Any other access that a type reaches has a table entry for each such type, and the entry is the field's offset.
 - An access only uses a table if its field's offsets differ among those types.
-- A record's address alignment is a multiple of every field's and the header's, and is no more than the strictest of them needs.
-- An ordered record's fields are at just the offsets given above. So they're the same in any two plans that give it the same fields and header.
-- An ordered record has a layout that passes the check below just when its padding is within its allowed waste.
+- A record's size and waste are exact.
+- A record's address alignment is the least that suits its header and all its fields. At any such address, every field is aligned in memory.
+- An ordered record has one sound layout if its padding is within its allowed waste, and none otherwise. So its offsets are the same in any two plans that give it the same header, and the same fields in the same order.
 - The plan is made for the header that `--header` gives. `--waste` is passed to the parser, and `--effort` to the planner.
 
-With `--keep`, all that is proved whatever the kept report holds. So is this, from that report as it was read to the list that's handed to the printer:
-- A record keeps its offsets if it has the same field names and sizes, and those offsets still pass the check below.
+With `--keep`, all that holds whatever is in the kept report. This is proved too, from that report as it was read to the list of changes that's handed to the printer:
+- A record keeps its offsets if it has the same field names and sizes, and those offsets are still sound.
 - The list has just the records, tables and accesses that differ, as described above, and gives each access's earlier route.
-- Once the listed records and tables are rebuilt, an earlier access that isn't listed loads from its field's offset in every type that now reaches it.
-
-**Checked on every run:** no two fields overlap, no field overlaps the header or lies across the address, each field's offset is aligned, an ordered record has its ordered offsets, and no record exceeds its allowed waste. It's proved that the check refuses just the layouts that break one of these rules, and that every layout in the plan has passed. For one that has, it's proved that its size and waste are exact, and that each field is aligned in memory at any address with the record's alignment. If the search ever chose one that didn't pass, the program would panic and print no report.
+- Once the listed records and tables are rebuilt, old code for an access that's in both reports and isn't listed loads from its field's offset, in every type that now reaches it. That doesn't say that it loads the right number of bytes, since a new size can go unseen (see Limits).
 
 **Only tested:**
 - Reading the text into declarations, which includes giving each field its alignment and each record its allowance, seeing which records are ordered, and refusing those that waste too much. Just the arithmetic of a default alignment, a percentage and an ordered record's padding is proved.
@@ -200,8 +207,8 @@ With `--keep`, all that is proved whatever the kept report holds. So is this, fr
 - That every valid input gets a layout. No proof says that the search finds a sound one, or that the program never panics and always ends. Tests lay out random programs with explicit alignments, functions of several fields, and sizes and headers from the whole range.
 - That two runs give the same layouts, though the compiler does check that the search reads no clock, file or outside randomness.
 - What `--waste` and `--effort` do to the result, including that more effort is never worse, and the exit codes.
-- That it needs few tables. It's a heuristic, so it can miss the best layout, and more allowed waste now and then gives more lookups. It matches an exhaustive search on 1,800 small programs, 1,500 of them with fields of mixed sizes.
-- That other records agree with ordered ones where they can. The search matches an exhaustive one on 1,000 small programs with ordered records, with and without `--keep`. In a longer run it missed the best plan for 12 of 10,000 without, and 2 with. In tests, a record that has an ordered one's fields, or one more, needs no table to share a function with it.
+- That it needs few tables, and gives them to the least called accesses. It's a heuristic, so it can miss the best layout, and more allowed waste now and then gives more lookups. It matches an exhaustive search on 1,800 small programs, 1,500 of them with fields of mixed sizes.
+- That other records agree with ordered ones where they can. The search matches an exhaustive one on 1,000 small programs with ordered records, with and without `--keep`. In a longer run it missed the best plan for 12 of 10,000 without, and 2 with. In tests, a record that has an ordered one's fields, or one more, needs no table to share a function with it. But agreeing with an ordered record for one call can send a much busier access through a table (see REVIEWS.md).
 - Reading a kept report, which ones are refused, and printing the `changed:` lines.
 - That keeping an input's own report changes nothing, and which lookups keep their slots. Tests edit drawn programs again and again, and hold each report to the one before.
 - That few earlier direct accesses move. The search matches an exhaustive one on 1,000 small programs that have grown, though it missed the best plan for 21 of 30,000 in a longer run. In tests, a copy of a type changes nothing, and a field that fits at one end of its record moves no direct access.
