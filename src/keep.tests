@@ -5,11 +5,12 @@ import ./parse
 import ./plan
 import ./report
 
-// A record has the fields whose numbers are in `fields`. A field's size goes with its number.
-type DrawnRecord { name: Int, fields: List<Int>, align_4: Bool, waste: Int }
+// A record has the fields whose numbers are in `fields`. A field's size goes with its number, and
+// is twice that if it's `doubled`.
+type DrawnRecord { name: Int, fields: List<Int>, align_4: Bool, waste: Int, doubled: Int? = none }
 
-// A function is reached by those of its `types` that exist and have its field.
-type DrawnFunction { name: Int, field: Int, types: List<Int>, calls: Int }
+// A function is reached by those of its `types` that exist and have its field, at its size.
+type DrawnFunction { name: Int, field: Int, types: List<Int>, calls: Int, is_doubled: Bool = false }
 
 type Design { sizes: List<Int>, records: List<DrawnRecord>, functions: List<DrawnFunction> }
 
@@ -40,7 +41,7 @@ fn Design.new(edit rng: Rng) -> Design {
 fn Design.change(edit self, edit rng: Rng) {
   record = rng.below(@records.size)
   function = rng.below(@functions.size)
-  match rng.below(9) {
+  match rng.below(10) {
     0 => @sizes[rng.below(field_count)] = drawn_size(edit rng)
     1 => @records[record].fields.push_unique(rng.below(field_count))
     2 => _ = @records[record].fields.pop()
@@ -55,6 +56,16 @@ fn Design.change(edit self, edit rng: Rng) {
         .first_where(name => @records.all(other => other.name != name))
       else return
     7 => @functions[function] = drawn_function(@functions[function].name, edit rng)
+    8 => {
+      field = rng.below(field_count)
+      for edit one in @records {
+        if rng.chance(0.5) { one.doubled = field }
+      }
+
+      for edit one in @functions {
+        if one.field == field or one.is_doubled { one.is_doubled = rng.chance(0.5) }
+      }
+    }
     else => for edit one in @functions {
       if rng.chance(0.3) { one.types.push_unique(rng.below(record_count)) }
     }
@@ -66,7 +77,7 @@ fn Design.text(self, edit rng: Rng) -> Text {
   var lines = List<Text>()
   for record in @records {
     var fields = record.fields.map(field => {
-      size = @sizes[field]
+      size = @sizes[field] * if record.doubled == field { 2 } else { 1 }
       if record.align_4 { "f{field}: {size} align {size.gcd(4)}" } else { "f{field}: {size}" }
     })
 
@@ -77,6 +88,7 @@ fn Design.text(self, edit rng: Rng) -> Text {
   for one in @functions {
     types = @records
       .filter(record => one.types.has(record.name) and record.fields.has(one.field))
+      .filter(record => (record.doubled == one.field) == one.is_doubled)
       .map(record => "R{record.name}")
       .join(", ")
     lines.push("function g{one.name} \{ f{one.field} } from \{ {types} } calls {one.calls}")
@@ -99,13 +111,19 @@ fn run(source: Program, kept_text: Str, effort: Number) -> Text {
 }
 
 // One edit of a program, and the reports from before it and after it.
-type Step { source: read Program, before: Report, after: Report, printed: Str }
+type Step {
+  old_source: read Program,
+  source: read Program,
+  before: Report,
+  after: Report,
+  printed: Str,
+}
 
 fn for_each_step(seed: Int, check: fn(Step)) {
   var rng = random.new(seed), design = Design.new(edit rng)
   header = [0, 4, 8, 8][rng.below(4)]
-  first_text = design.text(edit rng)
-  first = parsed(first_text, header)
+  var old_text = design.text(edit rng)
+  first = parsed(old_text, header)
   var kept_text = report.render(first, plan.make(first, effort: 0))
   for _ in 0..5 {
     for _ in 0..rng.between(1, 3) { design.change(edit rng) }
@@ -113,13 +131,35 @@ fn for_each_step(seed: Int, check: fn(Step)) {
     source = parsed(text, header)
     printed = run(source, kept_text, effort: Int(rng.chance(0.1)))
     before = earlier.read(kept_text, header)
-    check(Step { source, before, after: earlier.read(printed, header), printed })
+    old_source = parsed(old_text, header)
+    check(Step { old_source, source, before, after: earlier.read(printed, header), printed })
+    old_text = text
     kept_text = printed
   }
 }
 
 fn Step.types_of(self, access: Access) -> List<Str> {
   access.targets.map(target => @source.records[target.record].name)
+}
+
+// How many bytes the function reads, going by the program and not by its report.
+fn bytes_read(source: Program, function: Str) -> Int {
+  access =
+    source.accesses.first_where(one => one.function == function) else panic("none is removed")
+  target = access.targets.first() else return 0
+  source.records[target.record].fields[target.field].size
+}
+
+fn Step.reads_another_size(self, access: Access) -> Bool {
+  bytes_read(@old_source, access.function) != bytes_read(@source, access.function)
+}
+
+// Whether a type that now reaches the access had its field at another size.
+fn Step.has_resized_type(self, access: Access) -> Bool {
+  @types_of(access).any(name => {
+    size = @after.records[name].fields[access.field].size
+    @before.records.get(name)?.fields.get(access.field) is some(had) and had.size != size
+  })
 }
 
 fn Step.lists(self, what: Str) -> Bool { @printed.contains("\nchanged:  {what}") }
@@ -204,11 +244,7 @@ test "just what differs between the two reports is listed, in order" (seed: u32)
 
     for access in step.source.accesses {
       was = step.before.route_of(access) else continue
-      is_resized = step.types_of(access).any(name => {
-        size = step.after.records[name].fields[access.field].size
-        step.before.records.get(name)?.fields.get(access.field) is some(had) and had.size != size
-      })
-
+      is_resized = step.has_resized_type(access) or step.reads_another_size(access)
       if was == step.after.route_of(access) and not is_resized { continue }
       expected.push(
         "{access.field} in {access.function}, was " + match was {
@@ -245,6 +281,23 @@ test "old code that isn't listed finds its field, once what's listed is rebuilt"
       }
     }
   })
+}
+
+test "old code that isn't listed reads as many bytes as its field has now" {
+  set_time_limit(120s)
+  var only_by_size = 0
+  for seed in 0..500 {
+    for_each_step(seed, step => {
+      for access in step.source.accesses {
+        if not step.reads_another_size(access) { continue }
+        expect step.lists("{access.field} in {access.function},")
+        has_same_route = step.before.route_of(access) == step.after.route_of(access)
+        only_by_size += Int(has_same_route and not step.has_resized_type(access))
+      }
+    })
+  }
+
+  expect only_by_size >= 20
 }
 
 test "keeping an input's own report changes nothing, whatever the effort" (seed: u32) {

@@ -170,7 +170,14 @@ fn World.run_access(self, line: Str, field: Str, types: [Index], records: [Print
   expect line.words().first() == field
   expect Set.of(types.map(r => records[r].bytes_of(field).size)).size <= 1
   starts = types.map(r => records[r].bytes_of(field)[0])
-  match line.words().list() {
+
+  // The line has a size just if the records don't settle it.
+  (way, stated) = line.cut_text(", size ")
+  sizes = Set.of(records.map(record => record.bytes_of(field).size).filter(size => size > 0))
+  expect (stated is not none) == (sizes.size > 1 and not types.is_empty())
+  if stated is some(size) { expect size == "{records[types[0]].bytes_of(field).size}" }
+
+  match way.words().list() {
     [_, "unreached", "0", "loads"] if types.is_empty() => 0
     [_, "direct", offset, "1", "load"] => {
       expect starts.size > 0 and starts.all(start => start == number(offset))
