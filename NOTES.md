@@ -25,6 +25,7 @@ The owner has settled these, and README.md gives them under Limits:
 11. Keeping an input's own report, with the same `--waste` and `--header`, changes nothing, whatever the effort.
 12. Whatever the kept file holds, a printed plan obeys rules 1 to 9.
 13. In any report, an ordered record's first field starts at the header's end, and each later one at the end of the field before, rounded up to its own alignment. That holds whatever the other records, the functions, the effort and the kept report.
+14. With `--keep`, an access that's in both reports and isn't listed reads as many bytes as before. The one exception is an older report that leaves the size unsettled.
 
 ## Other rules
 - A function's fields are read once in each call, and no flow between functions is inferred: its `from` list has to have every type that can reach it.
@@ -43,6 +44,8 @@ The owner has settled these, and README.md gives them under Limits:
 - A kept report is whole if its lines have a report's form and order, no name or slot is repeated, each record's rows add up to its size, and the totals count as many records, table entries and accesses as it has. Its other figures aren't compared.
 - The `changed:` lines of a kept report are ignored, and may be cut short. The last line of its totals needs no line end.
 - A kept report is refused if a slot in it is above 4,294,967,295, or an offset is further out than 2^56.
+- A kept report isn't whole if an access's size is anything but digits, from 1 to 4,294,967,295, or if an unreached access has one.
+- An access that's unreached in both reports reads nothing, and is never listed.
 - A kept report with no records suits any `--header`.
 - If the kept report and the input are both at fault, the report's fault is the one that's given.
 - Of two lookups that can't both keep a slot, and that both need a new entry in it, the one whose field's name sorts first keeps it.

@@ -108,10 +108,12 @@ Point and Cursor keep their offsets, and Label and Pixel are laid out to agree w
 |-|-|-|
 | `record Label` | Its field names, sizes, offsets or address alignment | The record, with its table |
 | `table of Cursor` | Only its table, which it may have gained or lost | The table |
-| `text in show, was table[0]` | The route, or the field's size in a type that now reaches it | The function |
+| `text in show, was table[0]` | The route, the number of bytes that it reads, or the field's size in a type that now reaches it | The function |
 | `nothing` | | |
 
 Records are matched by name, and accesses by the names of their function and field. Only those in both reports are listed, and the exit code is 0 either way.
+
+A report settles how many bytes each access reads. If a field's name has several sizes among the records, every direct or table access to it ends with its own, as in `id  direct +8    1 load, size 8`. Otherwise it reads the only size that the name has.
 
 1. A record keeps all its offsets if it has the same field names and sizes, in any order, and the offsets still obey its alignments and allowed waste. An ordered record gets its ordered offsets whatever it had, and one that has only lost the word keeps them like any other.
 2. The others are laid out afresh. The search first keeps as many earlier direct accesses at their offsets as it can, however seldom they're called. Then come fewer calls through tables, and then less waste.
@@ -168,7 +170,7 @@ Ordered records are set aside in the same way, with or without `--keep`. The gro
 - Tables may have empty slots between their entries, since an access reads the same slot in each of its types. That adds a third to a half on large random programs. But if one record needs n slots, each small record that shares lookups with it may need up to n too.
 - Very wide records may be slow. Eight types with 5,000 fields each take 6 to 12 s, or up to two minutes if one is ordered and the rest have to fit around it. Eight with 2,000 fields that nearly all differ in size take 20 s, and seconds more for each step of effort.
 - Very wide functions may take much memory: about 30 bytes for every pair of a field and a type in a function's lists.
-- A report doesn't say which types reached a function. So with `--keep`, a field's new size goes unseen if all the function's types were replaced too, and the access isn't listed for it.
+- A report from before accesses had sizes can still be kept, but doesn't settle the size of an access whose field's name has several in it. Such an access is only listed if its route differs, or if a type that now reaches it had the field at another size. So its new size can go unseen if other types reach it now.
 - Names have no combining marks or subscripts, which rules out most Hindi and Thai words, and `x₁`. The few subscripts that Unicode counts as letters, as in `xᵢ`, do pass.
 
 ## What's proved, checked and tested
@@ -197,7 +199,7 @@ It's proved that the check accepts just the sound layouts, and that every layout
 With `--keep`, all that holds whatever is in the kept report. This is proved too, from that report as it was read to the list of changes that's handed to the printer:
 - A record keeps its offsets if it has the same field names and sizes, and those offsets are still sound.
 - The list has just the records, tables and accesses that differ, as described above, and gives each access's earlier route.
-- Once the listed records and tables are rebuilt, old code for an access that's in both reports and isn't listed loads from its field's offset, in every type that now reaches it. That doesn't say that it loads the right number of bytes, since a new size can go unseen (see Limits).
+- Once the listed records and tables are rebuilt, old code for an access that's in both reports and isn't listed loads from its field's offset, in every type that now reaches it. If the kept report settles how many bytes that code reads, the field has just that size in each of those types.
 
 **Only tested:**
 - Reading the text into declarations, which includes giving each field its alignment and each record its allowance, seeing which records are ordered, and refusing those that waste too much. Just the arithmetic of a default alignment, a percentage and an ordered record's padding is proved.
@@ -210,6 +212,7 @@ With `--keep`, all that holds whatever is in the kept report. This is proved too
 - That it needs few tables, and gives them to the least called accesses. It's a heuristic, so it can miss the best layout, and more allowed waste now and then gives more lookups. It matches an exhaustive search on 1,800 small programs, 1,500 of them with fields of mixed sizes.
 - That other records agree with ordered ones where they can. The search matches an exhaustive one on 1,000 small programs with ordered records, with and without `--keep`. In a longer run it missed the best plan for 12 of 10,000 without, and 2 with. In tests, a record that has an ordered one's fields, or one more, needs no table to share a function with it. But agreeing with an ordered record for one call can send a much busier access through a table (see REVIEWS.md).
 - Reading a kept report, which ones are refused, and printing the `changed:` lines.
+- That a report settles each access's size, and that the right size is read back from it. Tests compare each edited program with the one before.
 - That keeping an input's own report changes nothing, and which lookups keep their slots. Tests edit drawn programs again and again, and hold each report to the one before.
 - That few earlier direct accesses move. The search matches an exhaustive one on 1,000 small programs that have grown, though it missed the best plan for 21 of 30,000 in a longer run. In tests, a copy of a type changes nothing, and a field that fits at one end of its record moves no direct access.
 - That tables are short. The proofs would allow any slots, and entries that nothing reads.

@@ -59,6 +59,8 @@ spec fn is_listing_for(
   was = before.routes.get((access.function, access.field)) else return listed is none
   is_stale = was != route
     or any target in access.targets { had_other_size(target, records, before) }
+    or (before.sizes.get((access.function, access.field)) is some(size)
+      and any target in access.targets { program.size_of(target, records) != size })
   if is_stale { listed == was } else { listed is none }
 }
 
@@ -94,10 +96,12 @@ fn rebuild_for(record: Record, placed: Layout, entries: Table, before: Report) -
 // Returns the access's earlier route, unless code that was compiled for it is still right.
 fn stale_route(access: Access, route: Route, records: [Record], before: Report) -> Route? {
   was = try before.route_of(access)
+  size_read = before.size_of(access)
   is_resized = access.targets.any(target => {
     record = records[target.record]
     field = record.fields[target.field]
-    before.place_of(record.name, field.name) is some(place) and place.size != field.size
+    (size_read is some(size) and size != field.size)
+      or (before.place_of(record.name, field.name) is some(place) and place.size != field.size)
   })
 
   if was != route or is_resized { was } else { none }
@@ -145,6 +149,24 @@ pub proof fn old_code_finds_its_field(
   claim if before.route_of(source.accesses[at]) is some(compiled) {
     every target in source.accesses[at].targets {
       finds_field(compiled, target, changed.records[target.record], source, chosen, before)
+    }
+  }
+}
+
+// The other harm that it rules out: such code loads too much of its field, or too little.
+pub proof fn old_code_reads_as_many_bytes(
+  changed: Changes,
+  source: Program,
+  chosen: Plan,
+  before: Report,
+  at: Size,
+) {
+  require is_right(changed, source, chosen, before)
+  require at < source.accesses.size, changed.accesses[at] is none
+  claim if before.route_of(source.accesses[at]) is not none
+      and before.size_of(source.accesses[at]) is some(compiled) {
+    every target in source.accesses[at].targets {
+      program.size_of(target, source.records) == compiled
     }
   }
 }

@@ -3,7 +3,7 @@
 // It makes sure that no part is missing, but not that the plan was a right one. So what's read here
 // is only a suggestion to the planner.
 import ./layout { Span }
-import ./program { Access, Number, Positive, Record }
+import ./program { Access, Number, Positive, Record, SizesByName }
 import ./routes { Route, Table }
 
 pub data Place { offset: Int, size: Positive }
@@ -11,11 +11,21 @@ pub data Place { offset: Int, size: Positive }
 // One record type as it was. `fields` is by name, and `align` is for the record's address.
 pub data Version { fields: Map<Str, Place>, align: Positive, table: Table }
 
-// Records are found by name, and routes by the names of their function and field.
-pub data Report { records: Map<Str, Version>, routes: Map<(Str, Str), Route> }
+// Records are found by name, and accesses by the names of their function and field.
+pub data Report {
+  records: Map<Str, Version> = Map(),
+  routes: Map<(Str, Str), Route> = Map(),
+  sizes: Map<(Str, Str), Positive> = Map(),
+}
 
 pub fn Report.route_of(self, access: Access) -> Route? {
   @routes.get((access.function, access.field))
+}
+
+// Returns how many bytes the access read. That's none if it was unreached, or if the report is from
+// before accesses had sizes and its records don't settle this one.
+pub fn Report.size_of(self, access: Access) -> Positive? {
+  @sizes.get((access.function, access.field))
 }
 
 pub fn Report.place_of(self, record: Str, field: Str) -> Place? {
@@ -59,10 +69,19 @@ pub data Unusable { reason: Text }
 pub fn read(text: Str, header: Number) -> Report fails Unusable {
   proved require not text.has('\r')
 
-  var report = Report { records: Map(), routes: Map() }, function_names = Set<Str>()
+  var report = Report {}, function_names = Set<Str>()
   var lines = Lines { all: text.trim_prefix("\u{feff}").lines() }
   while lines.skip_to("record") { read_record(edit lines, edit report, header) }
-  while lines.skip_to("function") { read_function(edit lines, edit report, edit function_names) }
+
+  var sizes = SizesByName.new()
+  for _, version in report.records {
+    for name, place in version.fields { sizes.add(name, place.size) }
+  }
+
+  while lines.skip_to("function") {
+    read_function(edit lines, edit report, edit function_names, sizes)
+  }
+
   read_totals(edit lines, report)
 
   // What that run said had changed is of no use now, so it may be cut short.
@@ -115,7 +134,7 @@ fn read_record(edit lines: Lines, edit report: Report, header: Number) {
   report.records[name] = version
 }
 
-fn read_function(edit lines: Lines, edit report: Report, edit names: Set<Str>) {
+fn read_function(edit lines: Lines, edit report: Report, edit names: Set<Str>, sizes: SizesByName) {
   [_, label, _, "type," | "types,", _, "call" | "calls"] =
     lines.next_words() else fail lines.damaged()
   name = label.strip_suffix(":") else fail lines.damaged()
@@ -126,11 +145,18 @@ fn read_function(edit lines: Lines, edit report: Report, edit names: Set<Str>) {
     route: Route = match words {
       [_, "unreached", "0", "loads"] => :unreached
       [_, "direct", offset, "1", "load"] => :direct(lines.offset(offset))
+      [_, "direct", offset, "1", "load,", "size", _] => :direct(lines.offset(offset))
       [_, slot, "2" | "3", "loads"] => :lookup(lines.slot(slot))
+      [_, slot, "2" | "3", "loads,", "size", _] => :lookup(lines.slot(slot))
       else => fail lines.damaged()
     }
 
     if report.routes.put((name, words[0]), route) is not none { fail lines.damaged() }
+    if route is :unreached { continue }
+    report.sizes[(name, words[0])] = match words {
+      [.., "size", digits] => lines.access_size(digits)
+      else => sizes.only_size(words[0]) else continue
+    }
   }
 }
 
@@ -194,6 +220,10 @@ fn Lines.offset(self, word: Str) -> Int {
 fn Lines.slot(self, word: Str) -> Number {
   digits = word.strip_prefix("table[")?.strip_suffix("]") else fail @damaged()
   program.parse_number(digits) else fail @damaged()
+}
+
+fn Lines.access_size(self, digits: Str) -> Positive {
+  Positive.of(program.parse_number(digits) else fail @damaged()) else fail @damaged()
 }
 
 fn Lines.damaged(self) -> Unusable { not_whole("line {@next} is cut short or out of place") }

@@ -17,7 +17,7 @@ const sample = """
     text  table[0]     3 loads
 
   function paint: 1 type, 1 call
-    color  direct -8    1 load
+    color  direct -8    1 load, size 8
     text   direct +8    1 load
 
   function idle: 0 types, 1 call
@@ -50,6 +50,27 @@ test "reads each record's fields, alignment and table, and each access's route" 
     == ["show text", "paint color", "paint text", "idle text"]
   expect report.routes.values() == [:lookup(0), :direct(-8), :direct(8), :unreached]
 }
+
+test "an access's size is the one on its line, or else the only one that its name has" {
+  sizes_in = read(sample, header: 8).sizes.map((names, size) => "{names.0} {names.1} {size}")
+  expect sizes_in == ["show text 8", "paint color 8", "paint text 8"]
+
+  stated = sample.replace("3 loads", "3 loads, size 4294967295")
+  expect read(stated, header: 8).sizes.values() == [4294967295, 8, 8]
+
+  unsettled =
+    sample.replace("1000  (unused)", "1004  (unused)").replace("+1008     8", "+1012     4")
+  expect read(unsettled, header: 8).sizes.map((names, _) => names.1) == ["color"]
+}
+
+test "an access's size has to be a positive number" {
+  size = each("0", "-8", "+8", "8,", "1,024", "8.5", "eight", "", "8 8", "4294967296")
+  expect refusal(sample.replace("size 8", "size {size}"))
+    == "isn't a whole report: line 18 is cut short or out of place"
+  expect refusal(sample.replace("3 loads", "3 loads, size {size}")) is not none
+}
+
+expect refusal(sample.replace("0 loads", "0 loads, size 8")) is not none
 
 test "a report that's cut short is refused just if its totals haven't ended" {
   totals_end = sample.cut_text("\nchanged:").0.size

@@ -286,13 +286,15 @@ test "old code that isn't listed finds its field, once what's listed is rebuilt"
 test "old code that isn't listed reads as many bytes as its field has now" {
   set_time_limit(120s)
   var only_by_size = 0
-  for seed in 0..500 {
+  for seed in 0..1000 {
     for_each_step(seed, step => {
       for access in step.source.accesses {
+        was = step.before.route_of(access) else continue
         if not step.reads_another_size(access) { continue }
         expect step.lists("{access.field} in {access.function},")
-        has_same_route = step.before.route_of(access) == step.after.route_of(access)
-        only_by_size += Int(has_same_route and not step.has_resized_type(access))
+        only_by_size += Int(
+          was == step.after.route_of(access) and not step.has_resized_type(access)
+        )
       }
     })
   }

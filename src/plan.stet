@@ -36,7 +36,7 @@ pub fn make(program: Program, effort: Number, kept: read Report? = none) -> Plan
   offsets = match kept {
     some(before) => keep.choose_offsets(program, before, effort)
     none if program.records.any(record => record.is_ordered) => {
-      keep.choose_offsets(program, Report { records: Map(), routes: Map() }, effort)
+      keep.choose_offsets(program, Report {}, effort)
     }
     none => search.choose_offsets(program, effort)
   }

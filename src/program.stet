@@ -43,11 +43,31 @@ pub spec fn reads_one_size(access: Access, records: [Record]) -> Bool {
   }
 }
 
-spec fn size_of(target: Target, records: [Record]) -> Positive? {
+pub spec fn size_of(target: Target, records: [Record]) -> Positive? {
   (try records.get(target.record)).fields.get(target.field)?.size
 }
 
 pub fn Record.field_bytes(self) -> Int { @fields.sum(field => Int(field.size)) }
+
+// Returns how many bytes the access reads, or none if no type reaches it.
+pub fn Access.bytes_read(self, records: [Record]) -> Positive? {
+  target = try @targets.first()
+  records[target.record].fields[target.field].size
+}
+
+// The size that each field name has among some records, or none where it has several.
+pub type SizesByName { sizes: Map<Str, Positive?> }
+
+pub fn SizesByName.new() -> SizesByName { SizesByName { sizes: Map() } }
+
+pub fn SizesByName.add(edit self, name: Str, size: Positive) {
+  from name
+
+  edit only = @sizes.get_or_insert(name, size)
+  if only != size { only = none }
+}
+
+pub fn SizesByName.only_size(self, name: Str) -> Positive? { try @sizes.get(name) }
 
 // Returns the largest of 1, 2, 4 and 8 that divides the size.
 pub fn natural_alignment(size: Positive) -> Positive {

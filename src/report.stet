@@ -3,12 +3,13 @@ import unicode
 import ./changes { Changes }
 import ./layout { Layout }
 import ./plan { Plan }
-import ./program { Access, Number, Program, Record }
+import ./program { Access, Number, Program, Record, SizesByName }
 import ./routes { Route, Table }
 
 pub fn render(source: Program, chosen: Plan) -> Text {
-  var out = ""
+  var out = "", sizes = SizesByName.new()
   for i, record in source.records {
+    for field in record.fields { sizes.add(field.name, field.size) }
     add_layout(edit out, record, source.header, chosen.layouts[i])
     add_table(edit out, record, chosen.layouts[i], chosen.routing.tables[i])
     out.add("\n")
@@ -17,12 +18,8 @@ pub fn render(source: Program, chosen: Plan) -> Text {
   // A function's accesses are next to each other.
   var next = 0
   for accesses in source.accesses.chunks_by(access => access.function) {
-    add_function(
-      edit out,
-      accesses,
-      chosen.routing.routes[next..next + accesses.size],
-      source.header,
-    )
+    taken = chosen.routing.routes[next..next + accesses.size]
+    add_function(edit out, accesses, taken, source, sizes)
     next += accesses.size
   }
 
@@ -94,7 +91,14 @@ fn add_table(edit out: Text, record: Record, placed: Layout, entries: Table) {
   }
 }
 
-fn add_function(edit out: Text, accesses: [Access], taken: [Route], header: Number) {
+// An access ends with its size, unless the records settle that.
+fn add_function(
+  edit out: Text,
+  accesses: [Access],
+  taken: [Route],
+  source: Program,
+  sizes: SizesByName,
+) {
   first = accesses[0]
   out.add("function {first.function}: {first.targets.size.with_noun("type")}, ")
   out.add("{first.calls.with_noun("call")}\n")
@@ -103,8 +107,13 @@ fn add_function(edit out: Text, accesses: [Access], taken: [Route], header: Numb
   for access in accesses { width = max(width, unicode.display_width(access.field)) }
   for i, access in accesses {
     way = describe(taken[i])
-    cost = taken[i].loads(header).with_noun("load")
-    out.add("  {unicode.pad_end(access.field, width)}  {way.pad_end(11)}  {cost}\n")
+    cost = taken[i].loads(source.header).with_noun("load")
+    out.add("  {unicode.pad_end(access.field, width)}  {way.pad_end(11)}  {cost}")
+    if sizes.only_size(access.field) is none and access.bytes_read(source.records) is some(size) {
+      out.add(", size {size}")
+    }
+
+    out.add("\n")
   }
 
   out.add("\n")

@@ -366,7 +366,7 @@ test "finds the best way to agree with the ordered records of 1,000 small progra
   set_time_limit(120s)
   missed = List.filled_by(1000, seed => seed).filter(seed => {
     source = partly_ordered_program(seed)
-    not is_best(plan.make(source, effort: 1), source, Report { records: Map(), routes: Map() })
+    not is_best(plan.make(source, effort: 1), source, Report {})
   })
 
   expect missed == []
