@@ -1318,3 +1318,41 @@ test "an ordered record that can't afford its padding is a mistake" with scenari
 test "the help shows `ordered`" with scenarios {
   with_tool(() => { expect run_command("--help").stdout.contains("} ordered") })
 }
+
+// This needs no table, but only if x and y are next to the header, though speed has more calls.
+// `others` are more types that reach getx and gety.
+fn points(count: Int, others: Str = "") -> Text {
+  names = List.filled_by(count, i => "P{i + 1}")
+  names.map(name => "record {name} \{ x: 8, y: 8 }\n").join("") + """
+    record X \{ x: 8 }
+    record Y \{ y: 8 }
+    record A \{ x: 8, y: 8, speed: 8 }
+    record B \{ x: 8, y: 8, speed: 8 }
+    function getx \{ x } from \{ X, A, B, {names.join(", ")}, {others} } calls 1000000
+    function gety \{ y } from \{ Y, A, B, {names.join(", ")}, {others} } calls 1000000
+    function step \{ speed } from \{ A, B } calls 2000000
+
+    """
+}
+
+fn expect_totals(input: Str, loads: Int, tables: Int) {
+  with_tool(() => {
+    totals = run_command("", input).stdout.lines().last_items(3).map(line => "{line}")
+    expect totals[0].cut_text(" in all").0 == "loads:    {loads.with_commas()}"
+    expect totals[2].cut_text(", with").0 == "tables:   {tables}"
+  })
+}
+
+test "an unrelated program doesn't send a hot access through a table" with scenarios {
+  unrelated = """
+    record U \{ a: 8 }
+    record V \{ b: 8 }
+    record W \{ c: 8 }
+    record All \{ a: 8, b: 8, c: 8 }
+    function fa \{ a } from \{ U, All }
+    function fb \{ b } from \{ V, All }
+    function fc \{ c } from \{ W, All } calls 2000000
+    """
+
+  expect_totals(points(each(300, 10_000)) + unrelated, loads: 6_000_004, tables: 2)
+}
