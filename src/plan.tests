@@ -1,7 +1,7 @@
 import random { Rng }
 import ./drawn
 import ./parse
-import ./program { Allowance, max_number }
+import ./program { Access, Allowance, Target, max_number }
 import ./report
 
 fn plan_of(text: Str, waste: Allowance) -> Plan {
@@ -344,6 +344,50 @@ test "more effort never gives a worse plan" (seed: u32) {
     costs = List.filled_by(3, effort => cost_of(make(source, effort), source))
     expect costs == costs.sorted().reversed()
   }
+}
+
+// Returns one program with the records and accesses of them all.
+fn joined(programs: [Program]) -> Program {
+  var whole = Program { header: programs[0].header, records: [], accesses: [] }
+  for one in programs {
+    for access in one.accesses {
+      targets = access.targets.map(target => Target {
+        ..target,
+        record: whole.records.size + target.record,
+      })
+
+      whole.accesses.push(Access { ..access, targets })
+    }
+
+    whole.records.extend(one.records)
+  }
+
+  whole
+}
+
+test "at effort 0, programs that share no record get the same layouts together as apart" (
+  seed: u32,
+) {
+  var rng = random.new(seed)
+  settings = parse.Settings { header: 4 * rng.below(3), waste: :bytes(rng.below(2)) }
+  texts = List.filled_by(8, _ => {
+    if rng.chance(0.5) { similar_records(edit rng) } else { random_source(edit rng, largest: 16) }
+  })
+
+  var programs = texts.map(text => parse.parse(text, settings))
+  for edit one in programs[..4 * rng.below(2)] {
+    for edit record in one.records {
+      if rng.chance(0.2) { drawn.make_ordered(edit record, settings.header) }
+    }
+  }
+
+  rng.shuffle(edit programs)
+  apart = programs.map(one => make(one, effort: 0))
+  whole = joined(programs)
+  together = make(whole, effort: 0)
+  expect cost_of(together, whole).0
+    == List.filled_by(8, i => cost_of(apart[i], programs[i]).0).sum()
+  expect together.layouts == apart.flat_map(chosen => chosen.layouts)
 }
 
 // d has to touch the header, and so c has to lie beyond b, which no access asks for.
