@@ -26,6 +26,7 @@ The owner has settled these, and README.md gives them under Limits:
 12. Whatever the kept file holds, a printed plan obeys rules 1 to 9.
 13. In any report, an ordered record's first field starts at the header's end, and each later one at the end of the field before, rounded up to its own alignment. That holds whatever the other records, the functions, the effort and the kept report.
 14. With `--keep`, an access that's in both reports and isn't listed reads as many bytes as before. The one exception is an older report that leaves the size unsettled.
+15. At `--effort 0` without `--keep`, programs that share no record take no more loads together than apart.
 
 ## Other rules
 - A function's fields are read once in each call, and no flow between functions is inferred: its `from` list has to have every type that can reach it.

@@ -28,7 +28,17 @@ pub fn Group.agreed_offset(self, demand: Demand, offset_of: fn(Target) -> Int?) 
   if agree and demand.anchor.allows(offset) { offset } else { none }
 }
 
-pub data ConflictGraph { groups: List<Group>, groups_by_record: List<List<Int>> }
+// Records that groups link, however indirectly, make one part. How a part is laid out can't change
+// what another costs. A part has the number of its first record.
+pub data ConflictGraph {
+  groups: List<Group>,
+  groups_by_record: List<List<Int>>,
+  part_of_record: List<Size>,
+}
+
+pub fn ConflictGraph.part_of_group(self, group: Int) -> Size {
+  @part_of_record[@groups[group].members[0].record]
+}
 
 // `anchors` has one for each access, or is empty if there's no earlier report or ordered record.
 pub fn build(source: Program, anchors: [Anchor] = []) -> ConflictGraph {
@@ -75,7 +85,17 @@ pub fn build(source: Program, anchors: [Anchor] = []) -> ConflictGraph {
     if anchor != Anchor {} { group.has_anchors = true }
   }
 
-  ConflictGraph { groups, groups_by_record }
+  part_of_record = find_parts(groups, source.records.size)
+  ConflictGraph { groups, groups_by_record, part_of_record }
+}
+
+fn find_parts(groups: [Group], record_count: Size) -> List<Size> {
+  var linked = UnionFind.new()
+  for group in groups {
+    for member in group.members { _ = linked.union(group.members[0].record, member.record) }
+  }
+
+  linked.labels(record_count)
 }
 
 fn number(target: Target, first_field: [Int]) -> Size { first_field[target.record] + target.field }

@@ -19,6 +19,7 @@ test "a shared type links two accesses, and a shared name doesn't" {
   expect found.groups[1].demands
     == [Demand { members: [0, 1], calls: 5 }, Demand { members: [1, 2], calls: 1 }]
   expect found.groups_by_record == [[1], [1], [1], [0], [0]]
+  expect found.part_of_record == [0, 0, 0, 3, 3]
   expect found.coloring_order() == [1, 0]
 }
 
@@ -30,5 +31,5 @@ test "a chain is colored along its length" {
     function h \{ b } from \{ B, C }
     """)
 
-  expect found.coloring_order() == [0, 2, 1]
+  expect found.coloring_order() == [0, 2, 1] and found.part_of_record == [0, 0, 0, 0]
 }

@@ -365,9 +365,7 @@ fn joined(programs: [Program]) -> Program {
   whole
 }
 
-test "at effort 0, programs that share no record get the same layouts together as apart" (
-  seed: u32,
-) {
+test "at effort 0, programs that share no record cost no more together than apart" (seed: u32) {
   var rng = random.new(seed)
   settings = parse.Settings { header: 4 * rng.below(3), waste: :bytes(rng.below(2)) }
   texts = List.filled_by(8, _ => {
@@ -382,12 +380,10 @@ test "at effort 0, programs that share no record get the same layouts together a
   }
 
   rng.shuffle(edit programs)
-  apart = programs.map(one => make(one, effort: 0))
+  apart = programs.map(one => cost_of(make(one, effort: 0), one))
   whole = joined(programs)
-  together = make(whole, effort: 0)
-  expect cost_of(together, whole).0
-    == List.filled_by(8, i => cost_of(apart[i], programs[i]).0).sum()
-  expect together.layouts == apart.flat_map(chosen => chosen.layouts)
+  (calls, waste) = cost_of(make(whole, effort: 0), whole)
+  expect calls == apart.sum(cost => cost.0) and waste <= apart.sum(cost => cost.1)
 }
 
 // d has to touch the header, and so c has to lie beyond b, which no access asks for.

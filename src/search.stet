@@ -1,6 +1,7 @@
 // Chooses every field's offset. It colors the conflict graph greedily, and then makes moves: it
 // uncolors a few groups around a lookup or a gap, colors them in another order, and keeps the
-// result unless it's worse.
+// result unless it's worse. Wherever it chooses between two colorings, each part of the graph
+// chooses for itself.
 //
 // Between moves, every frame can be finished within its record's allowed waste.
 import random { Rng }
@@ -33,8 +34,11 @@ type Search {
   turn: Int = 0,  // How far the current sweep has got.
 }
 
-// The offset of each field of each record. `cost` ends with the wasted bytes.
-type Outcome { offsets: List<List<Int>>, cost: (Loss, i128) }
+// A loss, and then the wasted bytes.
+type Cost = (Loss, i128)
+
+// The offset of each field of each record, and what each part of the graph costs.
+type Outcome { offsets: List<List<Int>>, costs: List<Cost> }
 
 // Returns the offset of each field of each record. With an effort of 0 it makes no moves. Each step
 // of effort goes on from the last, and the best outcome is kept, so more effort is never worse.
@@ -51,25 +55,51 @@ pub fn choose_offsets(
   var best = search.finish()
 
   // That order ignores calls, and moves seldom change which of two large groups has first choice.
-  if best.cost.0 != Loss {} {
+  if best.costs.any(cost => cost.0 != Loss {}) {
     by_calls = order.sorted_by(group => -graph.groups[group].demands.sum(demand => demand.calls))
     other = color_greedily(source, graph, by_calls, hints)
-    best.keep_better(other.finish())
-    if other.cost() < search.cost() { search = other }
+    best.keep_better(other.finish(), graph)
+    search.keep_better(other)
   }
 
   var rng = random.new(0)
   for _ in 0..effort {
-    if best.cost == (Loss {}, 0) { break }
+    if best.costs.all(cost => cost == (Loss {}, 0)) { break }
     search.improve(order, edit rng)
-    best.keep_better(search.finish())
+    best.keep_better(search.finish(), graph)
   }
 
   best.offsets
 }
 
-fn Outcome.keep_better(edit self, take other: Outcome) {
-  if other.cost < @cost { self = other }
+fn Outcome.keep_better(edit self, take other: Outcome, graph: ConflictGraph) {
+  for record, part in graph.part_of_record {
+    if other.costs[part] < @costs[part] { swap(edit @offsets[record], edit other.offsets[record]) }
+  }
+
+  for part, edit cost in @costs { cost = min(cost, other.costs[part]) }
+}
+
+fn Search.keep_better(edit self, take other: Search) {
+  own_costs = costs_by_part(@graph, @losses, @waste)
+  other_costs = costs_by_part(@graph, other.losses, other.waste)
+  for record, part in @graph.part_of_record {
+    if other_costs[part] >= own_costs[part] { continue }
+    swap(edit @frames[record], edit other.frames[record])
+    @waste[record] = other.waste[record]
+  }
+
+  for group, loss in other.losses {
+    part = @graph.part_of_group(group)
+    if other_costs[part] < own_costs[part] { @losses[group] = loss }
+  }
+}
+
+fn costs_by_part(graph: ConflictGraph, losses: [Loss], waste: [Int]) -> List<Cost> {
+  var costs = List<Cost>.filled(graph.part_of_record.size, (Loss {}, 0))
+  for group, loss in losses { costs[graph.part_of_group(group)].0.add(loss) }
+  for record, part in graph.part_of_record { costs[part].1 += waste[record] }
+  costs
 }
 
 fn color_greedily(
@@ -125,7 +155,7 @@ fn Search.finish(self) -> Outcome {
   offsets = @frames.map(frame => frame.finish())
   losses =
     @graph.groups.map(group => loss_in(group, target => offsets[target.record][target.field]))
-  Outcome { offsets, cost: (total(losses), total_waste(@waste)) }
+  Outcome { offsets, costs: costs_by_part(@graph, losses, @waste) }
 }
 
 // Makes the moves for one step of effort.
