@@ -1356,3 +1356,13 @@ test "an unrelated program doesn't send a hot access through a table" with scena
 
   expect_totals(points(each(300, 10_000)) + unrelated, loads: 6_000_004, tables: 2)
 }
+
+test "one call on an ordered record doesn't send a million through a table" with scenarios {
+  logged = """
+    record C \{ x: 8, y: 8, id: 8 }
+    record Handle \{ id: 8 } {each("ordered", "")}
+    function log \{ id } from \{ C, Handle }
+    """
+
+  expect_totals(points(each(100, 10_000), others: "C") + logged, loads: 4_000_003, tables: 2)
+}
