@@ -386,6 +386,105 @@ test "at effort 0, programs that share no record cost no more together than apar
   expect calls == apart.sum(cost => cost.0) and waste <= apart.sum(cost => cost.1)
 }
 
+// `heirs` has the class itself, and all that descend from it.
+type Class { lineage: List<Int>, fields: List<Text>, own_count: Int, heirs: List<Text> = [] }
+
+// Each class adds fields of mixed sizes to an earlier one's, unless it's one of the first few.
+fn random_classes(count: Int, edit rng: Rng) -> List<Class> {
+  roots = [1, 1, 5][rng.below(3)]
+  var classes = List<Class>()
+  for i in 0..count {
+    own = List.filled_by(rng.between(1, 3), j => "f{i}_{j}: {1 << rng.below(4)}")
+    var class = Class { lineage: [i], fields: own, own_count: own.size }
+    if i >= roots {
+      parent = classes[rng.below(i)]
+      class.lineage.extend(parent.lineage)
+      class.fields.extend(parent.fields)
+    }
+
+    classes.push(class)
+    for ancestor in class.lineage { classes[ancestor].heirs.push("C{i}") }
+  }
+
+  classes
+}
+
+// Each class has a function that reads its own fields, from all its heirs.
+fn hierarchy(classes: [Class], edit rng: Rng) -> Text {
+  var text = ""
+  for i, class in classes {
+    own = class.fields[..class.own_count].map(field => field.cut(':').0).join(", ")
+    calls = rng.between(1, 1000)
+    text.add("record C{i} \{ {class.fields.join(", ")} }\n")
+    text.add("function m{i} \{ {own} } from \{ {class.heirs.join(", ")} } calls {calls}\n")
+  }
+
+  text
+}
+
+// Returns some ordered records, and functions of one call that each shares with a class.
+fn handles(count: Int, classes: [Class], edit rng: Rng) -> (Text, Text) {
+  var records = "", functions = ""
+  for i in 0..count {
+    class = rng.below(classes.size)
+    fields = rng.sample(classes[class].fields, rng.between(1, classes[class].fields.size))
+    read = fields[rng.below(fields.size)].cut(':').0
+    records.add("record O{i} \{ {fields.join(", ")} } ordered waste 700%\n")
+    functions.add("function log{i} \{ {read} } from \{ C{class}, O{i} }\n")
+  }
+
+  (records, functions)
+}
+
+const defaults = parse.Settings { header: 8, waste: :percent(25) }
+
+fn calls_by_table(text: Str, effort: Number, kept: read Report? = none) -> Int {
+  source = parse.parse(text, defaults)
+  cost_of(make(source, effort, kept), source).0
+}
+
+test "functions on ordered records add no more calls through tables than their own" (seed: u32) {
+  set_time_limit(120s)
+  var rng = random.new(seed)
+  classes = random_classes(rng.between(2, 300), edit rng)
+  text = hierarchy(classes, edit rng)
+  count = rng.between(1, 15)
+  (records, functions) = handles(count, classes, edit rng)
+  expect calls_by_table(text + records + functions, effort: 0)
+    <= calls_by_table(text, effort: 0) + count
+}
+
+// These records have no more choice than ordered ones.
+test "new functions on kept records add no more calls through tables than their own" (seed: u32) {
+  set_time_limit(120s)
+  var rng = random.new(seed)
+  classes = random_classes(rng.between(2, 300), edit rng)
+  text = hierarchy(classes, edit rng)
+  count = rng.between(1, 15)
+  (records, functions) = handles(count, classes, edit rng)
+  first = parse.parse(records, defaults)
+  printed = report.render(first, make(first, effort: 0))
+  grown = text + records.replace(" ordered", "") + functions
+  expect calls_by_table(grown, effort: 0, earlier.read(printed, header: 8))
+    <= calls_by_table(text, effort: 0) + count
+}
+
+test "2,000 classes that need no table only use them for 100 calls on ordered records" {
+  set_time_limit(120s)
+  var tried = 0
+  for seed in 0..12 {
+    var rng = random.new(seed)
+    classes = random_classes(2000, edit rng)
+    text = hierarchy(classes, edit rng)
+    if calls_by_table(text, effort: 1) > 0 { continue }
+    tried += 1
+    (records, functions) = handles(100, classes, edit rng)
+    expect calls_by_table(text + records + functions, effort: 1) <= 100
+  }
+
+  expect tried >= 5
+}
+
 // d has to touch the header, and so c has to lie beyond b, which no access asks for.
 test "fields agree further out, if they can't next to the header" {
   text = """
