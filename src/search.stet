@@ -40,6 +40,9 @@ type Cost = (Loss, i128)
 // The offset of each field of each record, and what each part of the graph costs.
 type Outcome { offsets: List<List<Int>>, costs: List<Cost> }
 
+// A search, and the best outcome that it has had.
+type Attempt { search: Search, best: Outcome, order: List<Int>, rng: Rng }
+
 // Returns the offset of each field of each record. With an effort of 0 it makes no moves. Each step
 // of effort goes on from the last, and the best outcome is kept, so more effort is never worse.
 // If records were set aside, each access has one of the `anchors`, and each record has `hints`.
@@ -50,26 +53,49 @@ pub fn choose_offsets(
   hints: [List<Int?>] = [],
 ) -> List<List<Int>> {
   graph = conflicts.build(source, anchors)
+  var attempt = Attempt.new(source, graph, hints)
+  for _ in 0..effort {
+    if attempt.is_perfect() { break }
+    attempt.step()
+  }
+
+  attempt.best.offsets
+}
+
+fn Attempt.new(source: Program, graph: ConflictGraph, hints: [List<Int?>]) -> Attempt {
+  from source, graph, hints
+
   order = graph.coloring_order()
-  var search = color_greedily(source, graph, order, hints)
-  var best = search.finish()
+  search = color_greedily(source, graph, order, hints)
+  best = search.finish()
+  var attempt = Attempt { search, best, order, rng: random.new(0) }
 
   // That order ignores calls, and moves seldom change which of two large groups has first choice.
-  if best.costs.any(cost => cost.0 != Loss {}) {
-    by_calls = order.sorted_by(group => -graph.groups[group].demands.sum(demand => demand.calls))
-    other = color_greedily(source, graph, by_calls, hints)
-    best.keep_better(other.finish(), graph)
-    search.keep_better(other)
+  // A part that has lost nothing keeps its order, whatever the others need.
+  if attempt.best.costs.any(cost => cost.0 != Loss {}) {
+    by_calls = order.sorted_by(group => {
+      if attempt.best.costs[graph.part_of_group(group)].0 == Loss {} { return 0 }
+      -graph.groups[group].demands.sum(demand => demand.calls)
+    })
+
+    attempt.consider(color_greedily(source, graph, by_calls, hints))
   }
 
-  var rng = random.new(0)
-  for _ in 0..effort {
-    if best.costs.all(cost => cost == (Loss {}, 0)) { break }
-    search.improve(order, edit rng)
-    best.keep_better(search.finish(), graph)
-  }
+  attempt
+}
 
-  best.offsets
+fn Attempt.is_perfect(self) -> Bool { @best.costs.all(cost => cost == (Loss {}, 0)) }
+
+// Spends one step of effort.
+fn Attempt.step(edit self) {
+  @search.improve(@order, edit @rng)
+  @best.keep_better(@search.finish(), @search.graph)
+}
+
+// Takes the parts in which another coloring of the same graph does better.
+fn Attempt.consider(edit self, take other: Search) {
+  @best.keep_better(other.finish(), @search.graph)
+  @search.keep_better(other)
 }
 
 fn Outcome.keep_better(edit self, take other: Outcome, graph: ConflictGraph) {
