@@ -39,6 +39,7 @@ The owner has settled these, and README.md gives them under Limits:
 - An ordered record's padding is waste, including any between the header and its first field.
 - With `--keep`, a record that can keep its offsets does, even if moving would let it agree with an ordered one.
 - Fewer calls through tables always count for more than less waste, within the allowances. With `--keep`, an earlier direct access that stays at its offset counts for more than either, even if its field has a new size.
+- Agreeing with ordered records is given up where it costs more calls through tables than their accesses make.
 - Two fields that only share a name needn't share an offset, and two accesses to one name may be direct at different offsets.
 - A header is aligned as a field of its size would be, and a record's address to the strictest of its header and its fields.
 - A function with no fields has no accesses, and isn't printed.

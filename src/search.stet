@@ -37,11 +37,18 @@ type Search {
 // A loss, and then the wasted bytes.
 type Cost = (Loss, i128)
 
-// The offset of each field of each record, and what each part of the graph costs.
-type Outcome { offsets: List<List<Int>>, costs: List<Cost> }
+// The offsets and the waste of each record, and what each part of the graph costs.
+type Outcome { offsets: List<List<Int>>, waste: List<Int>, costs: List<Cost> }
 
 // A search, and the best outcome that it has had.
-type Attempt { search: Search, best: Outcome, order: List<Int>, rng: Rng }
+type Attempt {
+  source: read Program,
+  hints: [List<Int?>],
+  search: Search,
+  best: Outcome,
+  order: List<Int>,
+  rng: Rng,
+}
 
 // Returns the offset of each field of each record. With an effort of 0 it makes no moves. Each step
 // of effort goes on from the last, and the best outcome is kept, so more effort is never worse.
@@ -54,8 +61,27 @@ pub fn choose_offsets(
 ) -> List<List<Int>> {
   graph = conflicts.build(source, anchors)
   var attempt = Attempt.new(source, graph, hints)
+
+  // Agreeing with a kept or ordered record can cost far more calls than it saves, in groups too
+  // large for moves to mend. So a second attempt may lay the records out without those accesses.
+  var relaxed_graph: ConflictGraph? = none, relaxed: Attempt? = none
+  if attempt.may_gain_by_relaxing() {
+    relaxed_graph = conflicts.build(source, anchors, is_relaxed: true)
+  }
+
+  if relaxed_graph is some(fewer) {
+    second = Attempt.new(source, fewer, [])
+    attempt.learn_from(second)
+    relaxed = second
+  }
+
   for _ in 0..effort {
     if attempt.is_perfect() { break }
+    if edit relaxed is some(second) and attempt.may_gain_by_relaxing() {
+      second.step()
+      attempt.learn_from(second)
+    }
+
     attempt.step()
   }
 
@@ -68,7 +94,7 @@ fn Attempt.new(source: Program, graph: ConflictGraph, hints: [List<Int?>]) -> At
   order = graph.coloring_order()
   search = color_greedily(source, graph, order, hints)
   best = search.finish()
-  var attempt = Attempt { search, best, order, rng: random.new(0) }
+  var attempt = Attempt { source, hints, search, best, order, rng: random.new(0) }
 
   // That order ignores calls, and moves seldom change which of two large groups has first choice.
   // A part that has lost nothing keeps its order, whatever the others need.
@@ -98,9 +124,51 @@ fn Attempt.consider(edit self, take other: Search) {
   @search.keep_better(other)
 }
 
+// Whether some part has expendable accesses, and has lost more calls than they all make.
+fn Attempt.may_gain_by_relaxing(self) -> Bool {
+  var at_stake = Map<Size, Int>()
+  for i, group in @search.graph.groups {
+    for demand in group.demands {
+      if not demand.anchor.is_expendable() { continue }
+      at_stake.get_or_insert(@search.graph.part_of_group(i), 0) += demand.calls
+    }
+  }
+
+  at_stake.any((part, calls) => @best.costs[part].0.calls > calls)
+}
+
+// Considers a relaxed attempt's best outcome, and its coloring with as many expendable accesses as
+// still fit.
+fn Attempt.learn_from(edit self, relaxed: Attempt) {
+  graph = @search.graph
+  @best.keep_better(Outcome.new(graph, relaxed.best.offsets, relaxed.best.waste), graph)
+
+  var frames = new_frames(@source, @hints)
+  for record, edit frame in frames {
+    for field, pin in relaxed.search.frames[record].pins {
+      if pin is some(offset) { frame.pin(field, offset) }
+    }
+  }
+
+  anchored = @order.filter(group => graph.groups[group].has_anchors)
+  @consider(color_around_pins(frames, graph, anchored))
+}
+
+fn Outcome.new(
+  graph: ConflictGraph,
+  take offsets: List<List<Int>>,
+  take waste: List<Int>,
+) -> Outcome {
+  losses = graph.groups.map(group => loss_in(group, target => offsets[target.record][target.field]))
+  costs = costs_by_part(graph, losses, waste)
+  Outcome { offsets, waste, costs }
+}
+
 fn Outcome.keep_better(edit self, take other: Outcome, graph: ConflictGraph) {
   for record, part in graph.part_of_record {
-    if other.costs[part] < @costs[part] { swap(edit @offsets[record], edit other.offsets[record]) }
+    if other.costs[part] >= @costs[part] { continue }
+    swap(edit @offsets[record], edit other.offsets[record])
+    @waste[record] = other.waste[record]
   }
 
   for part, edit cost in @costs { cost = min(cost, other.costs[part]) }
@@ -136,9 +204,20 @@ fn color_greedily(
 ) -> Search {
   from source, graph, hints
 
-  var frames = List.filled_by(source.records.size, i => {
+  color_around_pins(new_frames(source, hints), graph, order)
+}
+
+fn new_frames(source: Program, hints: [List<Int?>]) -> List<Frame> {
+  from source, hints
+
+  List.filled_by(source.records.size, i => {
     Frame.new(source.records[i], source.header, if hints.is_empty() { [] } else { hints[i][..] })
   })
+}
+
+// Of the groups in `order`, only those with anchors may have pins already.
+fn color_around_pins(take frames: List<Frame>, graph: ConflictGraph, order: [Int]) -> Search {
+  from frames, graph
 
   restore(most_wanted_first(graph, order), edit frames)
   for group in order {
@@ -178,10 +257,7 @@ fn most_wanted_first(graph: ConflictGraph, groups: [Int]) -> List<Anchored> {
 fn Search.cost(self) -> (Loss, i128) { (total(@losses), total_waste(@waste)) }
 
 fn Search.finish(self) -> Outcome {
-  offsets = @frames.map(frame => frame.finish())
-  losses =
-    @graph.groups.map(group => loss_in(group, target => offsets[target.record][target.field]))
-  Outcome { offsets, costs: costs_by_part(@graph, losses, @waste) }
+  Outcome.new(@graph, @frames.map(frame => frame.finish()), @waste)
 }
 
 // Makes the moves for one step of effort.
