@@ -13,9 +13,6 @@ pub data Anchor {
 
 pub fn Anchor.allows(self, offset: Int) -> Bool { @required is none or @required == offset }
 
-// Whether a kept or ordered record holds the access to an offset that no old code relies on.
-pub fn Anchor.is_expendable(self) -> Bool { @required is not none and @earlier is none }
-
 // An access that several types reach, or that has an anchor. `members` are indexes into its group's
 // members.
 pub data Demand { members: List<Int>, calls: Int, anchor: Anchor = Anchor {} }
@@ -44,8 +41,8 @@ pub fn ConflictGraph.part_of_group(self, group: Int) -> Size {
 }
 
 // `anchors` has one for each access, or is empty if there's no earlier report or ordered record.
-// A relaxed graph leaves out the expendable accesses.
-pub fn build(source: Program, anchors: [Anchor] = [], is_relaxed: Bool = false) -> ConflictGraph {
+// `left_out` has the indexes of any accesses to ignore.
+pub fn build(source: Program, anchors: [Anchor] = [], left_out: Set<Int> = Set()) -> ConflictGraph {
   // Number the fields of all the records in one series.
   var first_field = List<Int>(), field_count = 0
   for record in source.records {
@@ -67,7 +64,7 @@ pub fn build(source: Program, anchors: [Anchor] = [], is_relaxed: Bool = false) 
   for i, access in source.accesses {
     anchor = if anchors.is_empty() { Anchor {} } else { anchors[i] }
     if access.targets.size < 2 and anchor == Anchor {} { continue }
-    if is_relaxed and anchor.is_expendable() { continue }
+    if left_out.has(i) { continue }
     root = linked.find(number(access.targets[0], first_field))
     index = group_of_root[root] else groups.size
     group_of_root[root] = index

@@ -1366,3 +1366,16 @@ test "one call on an ordered record doesn't send a million through a table" with
 
   expect_totals(points(each(100, 10_000), others: "C") + logged, loads: 4_000_003, tables: 2)
 }
+
+test "a cold access to an ordered record is given up, and a hot one isn't" with scenarios {
+  both = """
+    record C \{ x: 8, y: 8, id: 8 }
+    record D \{ x: 8, y: 8, z: 8 }
+    record Handle \{ id: 8 } ordered
+    record Depth \{ near: 8, z: 8 } ordered
+    function log \{ id } from \{ C, Handle }
+    function getz \{ z } from \{ D, Depth } calls 3000000
+    """
+
+  expect_totals(points(each(100, 10_000), others: "C, D") + both, loads: 7_000_003, tables: 2)
+}

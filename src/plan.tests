@@ -471,11 +471,18 @@ test "new functions on kept records add no more calls through tables than their 
 
 test "2,000 classes that need no table only use them for 100 calls on ordered records" {
   set_time_limit(120s)
+  has_hot_access = each(false, true)
   var tried = 0
   for seed in 0..12 {
     var rng = random.new(seed)
     classes = random_classes(2000, edit rng)
-    text = hierarchy(classes, edit rng)
+    var text = hierarchy(classes, edit rng)
+    if has_hot_access {
+      field = classes[0].fields[0]
+      text.add("record Hot \{ {field} } ordered\n")
+      text.add("function hot \{ {field.cut(':').0} } from \{ C0, Hot } calls 1000000\n")
+    }
+
     if calls_by_table(text, effort: 1) > 0 { continue }
     tried += 1
     (records, functions) = handles(100, classes, edit rng)

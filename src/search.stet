@@ -9,6 +9,7 @@ import ./coloring { pin_of, served_at }
 import ./conflicts { Anchor, Anchored, ConflictGraph, Demand, Group }
 import ./frame { Frame }
 import ./program { Number, Program, Target }
+import ./relax { Relaxation }
 
 // The limits for each step of effort. Work is counted in fields visited and not by a clock, so that
 // the answer is the same on every machine.
@@ -62,24 +63,20 @@ pub fn choose_offsets(
   graph = conflicts.build(source, anchors)
   var attempt = Attempt.new(source, graph, hints)
 
-  // Agreeing with a kept or ordered record can cost far more calls than it saves, in groups too
-  // large for moves to mend. So a second attempt may lay the records out without those accesses.
-  var relaxed_graph: ConflictGraph? = none, relaxed: Attempt? = none
-  if attempt.may_gain_by_relaxing() {
-    relaxed_graph = conflicts.build(source, anchors, is_relaxed: true)
-  }
-
-  if relaxed_graph is some(fewer) {
-    second = Attempt.new(source, fewer, [])
-    attempt.learn_from(second)
-    relaxed = second
-  }
+  // A relaxed attempt has no hints, and random numbers of its own. So if no anchors are left, it
+  // finds just the layouts that the program gets without the kept and ordered records.
+  relaxations =
+    relax.choices(source.accesses, anchors, graph).filter(one => attempt.may_gain_by(one))
+  relaxed_graphs = relaxations.map(one => conflicts.build(source, anchors, one.left_out))
+  var relaxed = relaxed_graphs.map(fewer => Attempt.new(source, fewer, []))
+  for other in relaxed { attempt.learn_from(other) }
 
   for _ in 0..effort {
     if attempt.is_perfect() { break }
-    if edit relaxed is some(second) and attempt.may_gain_by_relaxing() {
-      second.step()
-      attempt.learn_from(second)
+    for i, edit other in relaxed {
+      if other.is_perfect() or not attempt.may_gain_by(relaxations[i]) { continue }
+      other.step()
+      attempt.learn_from(other)
     }
 
     attempt.step()
@@ -124,21 +121,13 @@ fn Attempt.consider(edit self, take other: Search) {
   @search.keep_better(other)
 }
 
-// Whether some part has expendable accesses, and has lost more calls than they all make.
-fn Attempt.may_gain_by_relaxing(self) -> Bool {
-  var at_stake = Map<Size, Int>()
-  for i, group in @search.graph.groups {
-    for demand in group.demands {
-      if not demand.anchor.is_expendable() { continue }
-      at_stake.get_or_insert(@search.graph.part_of_group(i), 0) += demand.calls
-    }
-  }
-
-  at_stake.any((part, calls) => @best.costs[part].0.calls > calls)
+// Whether some part has lost more calls than the relaxation would give up in it.
+fn Attempt.may_gain_by(self, relaxation: Relaxation) -> Bool {
+  relaxation.calls_by_part.any((part, calls) => @best.costs[part].0.calls > calls)
 }
 
-// Considers a relaxed attempt's best outcome, and its coloring with as many expendable accesses as
-// still fit.
+// Considers a relaxed attempt's best outcome, and its coloring with as many of the accesses that it
+// left out as still fit.
 fn Attempt.learn_from(edit self, relaxed: Attempt) {
   graph = @search.graph
   @best.keep_better(Outcome.new(graph, relaxed.best.offsets, relaxed.best.waste), graph)
