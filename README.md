@@ -167,7 +167,7 @@ Ordered records are set aside in the same way, with or without `--keep`. The gro
 - The header is always at offset 0, and isn't waste. Any size is accepted, so `--header 1` prints lookups that a real machine couldn't make.
 - Waste is the unused bytes between a record's lowest byte and its highest, with its address always inside that range. Padding that an allocator adds outside the range isn't counted.
 - The search may miss the best layout, and may now and then do worse with a larger allowance.
-- Tables may have empty slots between their entries, since an access reads the same slot in each of its types. That adds a third to a half on large random programs. But if one record needs n slots, each small record that shares lookups with it may need up to n too.
+- Tables may have empty slots between their entries, since an access reads the same slot in each of its types. That adds a third to a half on large random programs in which just a few types reach each function. Tables are nearly all empty when many field names need lookups, each is read from many types, and each type has a different few of them. Most pairs of names then meet in some type and can't share a slot, so a type's few entries lie far apart. Give each type five fields from 300 names, and each name a function that all its types reach: 10,000 types get about 47,000 entries in 690,000 slots, and 100,000 get 490,000 in 20 million. And if one record needs n slots, each small record that shares lookups with it may need up to n too.
 - Very wide records may be slow. Eight types with 5,000 fields each take 6 to 12 s, or up to two minutes if one is ordered and the rest have to fit around it. Eight with 2,000 fields that nearly all differ in size take 20 s, and seconds more for each step of effort.
 - Very wide functions may take much memory: about 30 bytes for every pair of a field and a type in a function's lists.
 - A report from before accesses had sizes can still be kept, but doesn't settle the size of an access whose field's name has several in it. Such an access is only listed if its route differs, or if a type that now reaches it had the field at another size. So its new size can go unseen if other types reach it now.
