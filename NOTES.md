@@ -1,7 +1,7 @@
 # Notes
 
 ## Open questions about the spec
-What should happen to an `ordered` record whose padding is more than its allowed waste, such as `record A { tag: 1, x: 8 } ordered` at the default 25%? Its offsets can't move (rule 13), and it can't exceed its allowance (rule 3). For now it's a mistake in the input, and the message says how many bytes it wastes. The other choice is to exempt such records, which would change SPEC.md.
+None.
 
 The owner has settled these, and README.md gives them under Limits:
 - The header is at offset 0, and any size is accepted.
@@ -36,10 +36,9 @@ The owner has settled these, and README.md gives them under Limits:
 - A field lies wholly on one side of the address, even with `--header 0`.
 - An `align` is a power of two that divides the field's size.
 - A percentage of waste is rounded down to whole bytes.
-- An ordered record's padding is waste, including any between the header and its first field.
+- An ordered record's padding is waste, including any between the header and its first field. The owner has settled that too much of it is a mistake in the input.
 - With `--keep`, a record that can keep its offsets does, even if moving would let it agree with an ordered one.
 - Fewer calls through tables always count for more than less waste, within the allowances. With `--keep`, an earlier direct access that stays at its offset counts for more than either, even if its field has a new size.
-- Agreeing with ordered records is given up where it costs more calls through tables than their accesses make.
 - Two fields that only share a name needn't share an offset, and two accesses to one name may be direct at different offsets.
 - A header is aligned as a field of its size would be, and a record's address to the strictest of its header and its fields.
 - A function with no fields has no accesses, and isn't printed.

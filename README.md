@@ -57,7 +57,7 @@ With more room, as in `tmp/offsets examples/shapes.txt --waste 50%`, all three a
 |-|-|-|
 | `--waste LIMIT` | `25%` | The unused bytes that a record may have, as a number or as a percentage of its fields' bytes |
 | `--header BYTES` | `8` | The size of the table pointer at offset 0 of every record. Use 0 if the table travels beside the record, as in a fat pointer |
-| `--effort N` | `1` | How long to search for fewer lookups, and then less waste. Each 1 typically takes up to half a second, and 0 keeps the greedy coloring. More is never worse |
+| `--effort N` | `1` | How long to search for fewer lookups, and then less waste. Each 1 typically takes up to half a second, or up to three times that with ordered records or `--keep`, and 0 keeps the greedy coloring. More is never worse |
 | `--keep FILE` | | An earlier report, to change as little of as possible |
 
 With no file, or `-`, it reads standard input. It exits with 1 for a mistake in the input, 2 for a wrong option, a file that can't be read or a report that can't be kept, and 3 if output was lost. If its reader goes away, as with `| head`, it ends quietly with 141.
@@ -79,7 +79,7 @@ Its first field starts at the header's end, and each later one at the end of the
       +16   8  size
       +24   1  flag
 
-The other records are laid out to agree with the ordered ones where they can, and an access whose offsets still differ uses a table.
+The other records are laid out to agree with the ordered ones where they can, and an access whose offsets still differ uses a table. Calls count as they do elsewhere, so a seldom called access to an ordered record may use a table to keep a busier one direct.
 
 The padding is waste, and no record may exceed its allowance. So `record A { tag: 1, x: 8 } ordered` is a mistake in the input: `A wastes 7 bytes in this order, but its allowed waste is 2`. Write `ordered waste 7`, or raise `--waste`.
 
@@ -156,11 +156,13 @@ Each type has one table, which only has to be stored from its first entry to its
 3. A local search colors a few groups again, around each lookup or gap (src/search.stet).
 4. Accesses whose offsets still differ get table slots (src/routes.stet).
 
+Step 2 is tried in two orders if the first needs a table. Records that accesses link, however indirectly, make one part of the program, and each part takes the order that suits it.
+
 A program with 100,000 types and 200,000 functions takes about 4 s and 290 MB.
 
-With `--keep`, the report is read back (src/earlier.stet), and the records that keep their offsets are set aside (src/keep.stet). In the others, the fields of earlier direct accesses are pinned before step 2. Where packing can't fill the gaps between those, an earlier record may show how (src/hints.stet). Last, the plan is compared with the report (src/changes.stet). The same large program then takes 3 to 6 s and up to 530 MB, depending on how many of its records have changed.
+With `--keep`, the report is read back (src/earlier.stet), and the records that keep their offsets are set aside (src/keep.stet). In the others, the fields of earlier direct accesses are pinned before step 2. Where packing can't fill the gaps between those, an earlier record may show how (src/hints.stet). Last, the plan is compared with the report (src/changes.stet). The same large program then takes 3 to 6 s and up to 540 MB, depending on how many of its records have changed.
 
-Ordered records are set aside in the same way, with or without `--keep`. The groups that have to agree with them are colored first, and they too may show how to fill gaps. With a tenth of its records ordered, the large program takes about 4 s and 340 MB.
+Ordered records are set aside in the same way, with or without `--keep`. The groups that have to agree with them are colored first, and they too may show how to fill gaps. If a part then sends more calls through tables than its accesses to ordered or kept records make, steps 1 to 3 are also run without those accesses, and without just the coldest of them (src/relax.stet). Each part takes its best result. With ordered records, the large program takes 4 to 10 s and up to 580 MB.
 
 ## Limits
 
@@ -210,7 +212,9 @@ With `--keep`, all that holds whatever is in the kept report. This is proved too
 - That two runs give the same layouts, though the compiler does check that the search reads no clock, file or outside randomness.
 - What `--waste` and `--effort` do to the result, including that more effort is never worse, and the exit codes.
 - That it needs few tables, and gives them to the least called accesses. It's a heuristic, so it can miss the best layout, and more allowed waste now and then gives more lookups. It matches an exhaustive search on 1,800 small programs, 1,500 of them with fields of mixed sizes.
-- That other records agree with ordered ones where they can. The search matches an exhaustive one on 1,000 small programs with ordered records, with and without `--keep`. In a longer run it missed the best plan for 12 of 10,000 without, and 2 with. In tests, a record that has an ordered one's fields, or one more, needs no table to share a function with it. But agreeing with an ordered record for one call can send a much busier access through a table (see REVIEWS.md).
+- That other records agree with ordered ones where they can. The search matches an exhaustive one on 1,000 small programs with ordered records, with and without `--keep`. In a longer run it missed the best plan for 12 of 10,000 without, and 2 with. In tests, a record that has an ordered one's fields, or one more, needs no table to share a function with it.
+- That adding ordered records to a program that had none, with functions of their own, sends no more extra calls through tables than those functions' accesses make. Tests add them to drawn class hierarchies. If the program already had ordered records, a cold access to a new one can still, now and then, cost a busier one.
+- That at `--effort 0` without `--keep`, programs that share no record take no more loads together than apart. With more effort they share the search's time, so they may.
 - Reading a kept report, which ones are refused, and printing the `changed:` lines.
 - That a report settles each access's size, and that the right size is read back from it. Tests compare each edited program with the one before.
 - That keeping an input's own report changes nothing, and which lookups keep their slots. Tests edit drawn programs again and again, and hold each report to the one before.
