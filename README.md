@@ -213,7 +213,7 @@ With `--keep`, all that holds whatever is in the kept report. This is proved too
 - What `--waste` and `--effort` do to the result, including that more effort is never worse, and the exit codes.
 - That it needs few tables, and gives them to the least called accesses. It's a heuristic, so it can miss the best layout, and more allowed waste now and then gives more lookups. It matches an exhaustive search on 1,800 small programs, 1,500 of them with fields of mixed sizes.
 - That other records agree with ordered ones where they can. The search matches an exhaustive one on 1,000 small programs with ordered records, with and without `--keep`. In a longer run it missed the best plan for 12 of 10,000 without, and 2 with. In tests, a record that has an ordered one's fields, or one more, needs no table to share a function with it.
-- That adding ordered records to a program that had none, with functions of their own, sends no more extra calls through tables than those functions' accesses make. Tests add them to drawn class hierarchies. If the program already had ordered records, a cold access to a new one can still, now and then, cost a busier one.
+- That adding ordered records to a program that had none, with functions of their own, sends no more extra calls through tables than those functions' accesses make. Tests add them to drawn class hierarchies at `--effort 0`, and at the default effort to ones of 2,000 types that needed no table. If the program already had ordered records, a cold access to a new one can still, now and then, cost a busier one.
 - That at `--effort 0` without `--keep`, programs that share no record take no more loads together than apart. With more effort they share the search's time, so they may.
 - Reading a kept report, which ones are refused, and printing the `changed:` lines.
 - That a report settles each access's size, and that the right size is read back from it. Tests compare each edited program with the one before.

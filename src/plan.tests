@@ -382,8 +382,13 @@ test "at effort 0, programs that share no record cost no more together than apar
   rng.shuffle(edit programs)
   apart = programs.map(one => cost_of(make(one, effort: 0), one))
   whole = joined(programs)
-  (calls, waste) = cost_of(make(whole, effort: 0), whole)
-  expect calls == apart.sum(cost => cost.0) and waste <= apart.sum(cost => cost.1)
+  together = cost_of(make(whole, effort: 0), whole)
+  expect together <= (apart.sum(cost => cost.0), apart.sum(cost => cost.1))
+
+  // One program may gain by a relaxed attempt that only another's ordered records called for.
+  if not whole.records.any(record => record.is_ordered) {
+    expect together.0 == apart.sum(cost => cost.0)
+  }
 }
 
 // `heirs` has the class itself, and all that descend from it.
