@@ -48,6 +48,35 @@ test "prints the layouts, the accesses and the totals" with scenarios {
   })
 }
 
+test "a byte-order mark, last commas and a function with no fields leave no trace" with scenarios {
+  input = """
+    \u{feff}function get \{ 名前, abc, } from \{ τ', } calls 1000
+    function idle \{ } from \{ τ' } calls 5
+    record τ' \{ 名前: 8, abc: 3, } ordered waste 50%
+    """
+
+  expected = """
+    record τ': 19 bytes, address aligned to 8, waste 0 of 5 allowed
+        0   8  (header)
+       +8   8  名前
+      +16   3  abc
+
+    function get: 1 type, 1,000 calls
+      名前  direct +8    1 load
+      abc   direct +16   1 load
+
+    accesses: 2 direct, 0 by table, 0 unreached
+    loads:    2,000 in all calls, against 2,000 if every access were direct
+    records:  19 bytes in 1 type, 0 wasted
+    tables:   0, with 0 entries in 0 slots
+
+    """
+
+  with_tool(() => {
+    expect run_command("-", input) == CommandResult { stdout: expected }
+  })
+}
+
 test "a table only takes slots from its first entry to its last" with scenarios {
   var input = "record Hub \{ a: 8, b: 8, c: 8, d: 8, e: 8 }\n"
   for name in ["a", "b", "c", "d", "e"] {
@@ -476,6 +505,39 @@ test "a report that can't be kept ends with 2, and is named" with scenarios {
   })
 }
 
+test "a report with no records suits any header" with scenarios {
+  old_report = """
+    accesses: 0 direct, 0 by table, 0 unreached
+    loads:    0 in all calls, against 0 if every access were direct
+    records:  0 bytes in 0 types, 0 wasted
+    tables:   0, with 0 entries in 0 slots
+
+    """
+
+  input = """
+    record A \{ x: 8 }
+    function f \{ x } from \{ A }
+    """
+
+  expected = """
+    record A: 12 bytes, address aligned to 8, waste 0 of 2 allowed
+       -8   8  x
+        0   4  (header)
+
+    function f: 1 type, 1 call
+      x  direct -8    1 load
+
+    accesses: 1 direct, 0 by table, 0 unreached
+    loads:    1 in all calls, against 1 if every access were direct
+    records:  12 bytes in 1 type, 0 wasted
+    tables:   0, with 0 entries in 0 slots
+    changed:  nothing
+
+    """
+
+  expect_kept(old_report, input, expected, "--header 4")
+}
+
 test "records keep their offsets in any order, and a new one agrees with them" with scenarios {
   input = """
     record Caption \{ text: 8, color: 8, x: 8 }
@@ -862,6 +924,102 @@ test "a lookup whose entries were all there keeps its slot, and one that clashes
   expect_kept(old_report, input, expected)
 }
 
+test "of two lookups that need a new entry in one slot, the first by name keeps it" with scenarios {
+  old_report = """
+    record A: 16 bytes, address aligned to 8, waste 0 of 2 allowed
+        0   8  (header)
+       +8   8  y
+      table[0] = +8  y
+
+    record B: 24 bytes, address aligned to 8, waste 0 of 4 allowed
+        0   8  (header)
+       +8   8  p
+      +16   8  y
+      table[0] = +16  y
+
+    record C: 16 bytes, address aligned to 8, waste 0 of 2 allowed
+        0   8  (header)
+       +8   8  x
+      table[0] = +8  x
+
+    record D: 24 bytes, address aligned to 8, waste 0 of 4 allowed
+        0   8  (header)
+       +8   8  p
+      +16   8  x
+      table[0] = +16  x
+
+    function gety: 2 types, 50 calls
+      y  table[0]     3 loads
+
+    function getx: 2 types, 1 call
+      x  table[0]     3 loads
+
+    accesses: 0 direct, 2 by table, 0 unreached
+    loads:    153 in all calls, against 51 if every access were direct
+    records:  80 bytes in 4 types, 0 wasted
+    tables:   4, with 4 entries in 4 slots
+
+    """
+
+  input = """
+    record A \{ y: 8 } ordered
+    record B \{ p: 8, y: 8 } ordered
+    record C \{ x: 8 } ordered
+    record D \{ p: 8, x: 8 } ordered
+    record New \{ y: 8, x: 8 } ordered
+    function gety \{ y } from \{ A, B, New } calls 50
+    function getx \{ x } from \{ C, D, New }
+    """
+
+  expected = """
+    record A: 16 bytes, address aligned to 8, waste 0 of 2 allowed
+        0   8  (header)
+       +8   8  y
+      table[1] = +8  y
+
+    record B: 24 bytes, address aligned to 8, waste 0 of 4 allowed
+        0   8  (header)
+       +8   8  p
+      +16   8  y
+      table[1] = +16  y
+
+    record C: 16 bytes, address aligned to 8, waste 0 of 2 allowed
+        0   8  (header)
+       +8   8  x
+      table[0] = +8  x
+
+    record D: 24 bytes, address aligned to 8, waste 0 of 4 allowed
+        0   8  (header)
+       +8   8  p
+      +16   8  x
+      table[0] = +16  x
+
+    record New: 24 bytes, address aligned to 8, waste 0 of 4 allowed
+        0   8  (header)
+       +8   8  y
+      +16   8  x
+      table[0] = +16  x
+      table[1] = +8  y
+
+    function gety: 3 types, 50 calls
+      y  table[1]     3 loads
+
+    function getx: 3 types, 1 call
+      x  table[0]     3 loads
+
+    accesses: 0 direct, 2 by table, 0 unreached
+    loads:    153 in all calls, against 51 if every access were direct
+    records:  104 bytes in 5 types, 0 wasted
+    tables:   5, with 6 entries in 6 slots
+    changed:  table of A
+    changed:  table of B
+    changed:  y in gety, was table[0]
+
+    """
+
+  expect_kept(old_report, input, expected)
+}
+
 const one_size_report = """
   record A: 16 bytes, address aligned to 8, waste 0 of 2 allowed
       0   8  (header)
@@ -1055,6 +1213,16 @@ test "a report with a size of 0 isn't whole" with scenarios {
   })
 }
 
+test "a size with a sign isn't whole, and that's reported before the input's mistake"
+    with scenarios {
+  message = `"old.report" isn't a whole report: line 11 is cut short or out of place`
+  with_tool(() => {
+    write_file("old.report", two_sizes_report.replace("size 8", "size +8"))
+    expect run_command("--keep old.report", `record A { id: 8 } function f { id } from { Missing }`)
+      == CommandResult { exit_code: 2, stderr: "offsets: {message}\n" }
+  })
+}
+
 const stat_report = """
   record Stat: 25 bytes, address aligned to 8, waste 1 of 4 allowed
       0   8  (header)
@@ -1180,6 +1348,39 @@ test "with no header, an ordered record starts at 0" with scenarios {
     loads:    2 in all calls, against 2 if every access were direct
     records:  64 bytes in 1 type, 8 wasted
     tables:   0, with 0 entries in 0 slots
+
+    """
+
+  with_tool(() => {
+    expect run_command("--header 0", input) == CommandResult { stdout: expected }
+  })
+}
+
+test "with no header, a lookup in ordered records takes two loads" with scenarios {
+  input = """
+    record A \{ x: 8, y: 8 } ordered
+    record B \{ y: 8, x: 8 } ordered
+    function f \{ x } from \{ A, B } calls 10
+    """
+
+  expected = """
+    record A: 16 bytes, address aligned to 8, waste 0 of 4 allowed
+        0   8  x
+       +8   8  y
+      table[0] = 0  x
+
+    record B: 16 bytes, address aligned to 8, waste 0 of 4 allowed
+        0   8  y
+       +8   8  x
+      table[0] = +8  x
+
+    function f: 2 types, 10 calls
+      x  table[0]     2 loads
+
+    accesses: 0 direct, 1 by table, 0 unreached
+    loads:    20 in all calls, against 10 if every access were direct
+    records:  32 bytes in 2 types, 0 wasted
+    tables:   2, with 2 entries in 2 slots
 
     """
 
@@ -1315,6 +1516,15 @@ test "an ordered record that can't afford its padding is a mistake" with scenari
   })
 }
 
+test "padding between the header and the first field is waste too" with scenarios {
+  stderr =
+    "offsets: line 1, column 19: A wastes 4 bytes in this order, but its allowed waste is 2\n"
+  with_tool(() => {
+    expect run_command("--header 4", `record A { x: 8 } ordered`)
+      == CommandResult { exit_code: 1, stderr }
+  })
+}
+
 test "the help shows `ordered`" with scenarios {
   with_tool(() => { expect run_command("--help").stdout.contains("} ordered") })
 }
@@ -1343,28 +1553,29 @@ fn expect_totals(input: Str, loads: Int, tables: Int) {
   })
 }
 
-test "an unrelated program doesn't send a hot access through a table" with scenarios {
-  unrelated = """
-    record U \{ a: 8 }
-    record V \{ b: 8 }
-    record W \{ c: 8 }
-    record All \{ a: 8, b: 8, c: 8 }
-    function fa \{ a } from \{ U, All }
-    function fb \{ b } from \{ V, All }
-    function fc \{ c } from \{ W, All } calls 2000000
-    """
+const unrelated = """
+  record U \{ a: 8 }
+  record V \{ b: 8 }
+  record W \{ c: 8 }
+  record All \{ a: 8, b: 8, c: 8 }
+  function fa \{ a } from \{ U, All }
+  function fb \{ b } from \{ V, All }
+  function fc \{ c } from \{ W, All } calls 2000000
+  """
 
+test "an unrelated program doesn't send a hot access through a table" with scenarios {
   expect_totals(points(each(300, 10_000)) + unrelated, loads: 6_000_004, tables: 2)
 }
 
-test "one call on an ordered record doesn't send a million through a table" with scenarios {
-  logged = """
-    record C \{ x: 8, y: 8, id: 8 }
-    record Handle \{ id: 8 } {each("ordered", "")}
-    function log \{ id } from \{ C, Handle }
-    """
+const logged = """
+  record C \{ x: 8, y: 8, id: 8 }
+  record Handle \{ id: 8 } ordered
+  function log \{ id } from \{ C, Handle }
+  """
 
-  expect_totals(points(each(100, 10_000), others: "C") + logged, loads: 4_000_003, tables: 2)
+test "one call on an ordered record doesn't send a million through a table" with scenarios {
+  added = logged.replace("ordered", each("ordered", ""))
+  expect_totals(points(each(100, 10_000), others: "C") + added, loads: 4_000_003, tables: 2)
 }
 
 test "a cold access to an ordered record is given up, and a hot one isn't" with scenarios {
@@ -1378,4 +1589,148 @@ test "a cold access to an ordered record is given up, and a hot one isn't" with 
     """
 
   expect_totals(points(each(100, 10_000), others: "C, D") + both, loads: 7_000_003, tables: 2)
+}
+
+// Several layouts are as good as this one. It's spelled out so that a change of choice is noticed.
+test "the greedy start gives up one call on an ordered record" with scenarios {
+  input = points(1, others: "C") + logged
+  expected = """
+    record P1: 24 bytes, address aligned to 8, waste 0 of 4 allowed
+       -8   8  y
+        0   8  (header)
+       +8   8  x
+
+    record X: 16 bytes, address aligned to 8, waste 0 of 2 allowed
+        0   8  (header)
+       +8   8  x
+
+    record Y: 16 bytes, address aligned to 8, waste 0 of 2 allowed
+       -8   8  y
+        0   8  (header)
+
+    record A: 32 bytes, address aligned to 8, waste 0 of 6 allowed
+       -8   8  y
+        0   8  (header)
+       +8   8  x
+      +16   8  speed
+
+    record B: 32 bytes, address aligned to 8, waste 0 of 6 allowed
+       -8   8  y
+        0   8  (header)
+       +8   8  x
+      +16   8  speed
+
+    record C: 32 bytes, address aligned to 8, waste 0 of 6 allowed
+       -8   8  y
+        0   8  (header)
+       +8   8  x
+      +16   8  id
+      table[0] = +16  id
+
+    record Handle: 16 bytes, address aligned to 8, waste 0 of 2 allowed
+        0   8  (header)
+       +8   8  id
+      table[0] = +8  id
+
+    function getx: 5 types, 1,000,000 calls
+      x  direct +8    1 load
+
+    function gety: 5 types, 1,000,000 calls
+      y  direct -8    1 load
+
+    function step: 2 types, 2,000,000 calls
+      speed  direct +16   1 load
+
+    function log: 2 types, 1 call
+      id  table[0]     3 loads
+
+    accesses: 3 direct, 1 by table, 0 unreached
+    loads:    4,000,003 in all calls, against 4,000,001 if every access were direct
+    records:  168 bytes in 7 types, 0 wasted
+    tables:   2, with 2 entries in 2 slots
+
+    """
+
+  with_tool(() => {
+    expect run_command("--effort 0", input) == CommandResult { stdout: expected }
+  })
+}
+
+// Several layouts are as good as this one. It's spelled out so that a change of choice is noticed.
+test "the greedy start lets each unrelated program take its own order" with scenarios {
+  input = points(1) + unrelated
+  expected = """
+    record P1: 24 bytes, address aligned to 8, waste 0 of 4 allowed
+       -8   8  y
+        0   8  (header)
+       +8   8  x
+
+    record X: 16 bytes, address aligned to 8, waste 0 of 2 allowed
+        0   8  (header)
+       +8   8  x
+
+    record Y: 16 bytes, address aligned to 8, waste 0 of 2 allowed
+       -8   8  y
+        0   8  (header)
+
+    record A: 32 bytes, address aligned to 8, waste 0 of 6 allowed
+       -8   8  y
+        0   8  (header)
+       +8   8  x
+      +16   8  speed
+
+    record B: 32 bytes, address aligned to 8, waste 0 of 6 allowed
+       -8   8  y
+        0   8  (header)
+       +8   8  x
+      +16   8  speed
+
+    record U: 16 bytes, address aligned to 8, waste 0 of 2 allowed
+       -8   8  a
+        0   8  (header)
+
+    record V: 16 bytes, address aligned to 8, waste 0 of 2 allowed
+        0   8  (header)
+       +8   8  b
+      table[0] = +8  b
+
+    record W: 16 bytes, address aligned to 8, waste 0 of 2 allowed
+        0   8  (header)
+       +8   8  c
+
+    record All: 32 bytes, address aligned to 8, waste 0 of 6 allowed
+       -8   8  a
+        0   8  (header)
+       +8   8  c
+      +16   8  b
+      table[0] = +16  b
+
+    function getx: 4 types, 1,000,000 calls
+      x  direct +8    1 load
+
+    function gety: 4 types, 1,000,000 calls
+      y  direct -8    1 load
+
+    function step: 2 types, 2,000,000 calls
+      speed  direct +16   1 load
+
+    function fa: 2 types, 1 call
+      a  direct -8    1 load
+
+    function fb: 2 types, 1 call
+      b  table[0]     3 loads
+
+    function fc: 2 types, 2,000,000 calls
+      c  direct +8    1 load
+
+    accesses: 5 direct, 1 by table, 0 unreached
+    loads:    6,000,004 in all calls, against 6,000,002 if every access were direct
+    records:  200 bytes in 9 types, 0 wasted
+    tables:   2, with 2 entries in 2 slots
+
+    """
+
+  with_tool(() => {
+    expect run_command("--effort 0", input) == CommandResult { stdout: expected }
+  })
 }
