@@ -24,12 +24,12 @@ pub fn color(group: Group, edit frames: [Frame], vary: fn(edit List<Int>)) {
     open.retain(demand => is_open(group, group.demands[demand], frames))
   }
 
-  var costs = List.filled(group.members.size, Cost.unknown)
+  var fits = List.filled(group.members.size, Fit.unknown)
   for _ in 0..max_rounds {
     if open.is_empty() { return }
     var offsets = candidates(group, open, frames)
     vary(edit offsets)
-    best = best_trial(group, open, frames, offsets, edit costs) else return
+    best = best_trial(group, open, frames, offsets, edit fits) else return
     for demand in best.served {
       pin_loose(group, group.demands[demand], best.offset, edit frames)
     }
@@ -53,8 +53,8 @@ fn serve_alone(group: Group, demand: Demand, edit frames: [Frame]) {
     demands: [Demand { members: List.filled_by(demand.members.size, i => i), calls: 1 }],
   }
 
-  var costs = List.filled(demand.members.size, Cost.unknown)
-  best = best_trial(alone, [0], frames, candidates(alone, [0], frames), edit costs) else return
+  var fits = List.filled(demand.members.size, Fit.unknown)
+  best = best_trial(alone, [0], frames, candidates(alone, [0], frames), edit fits) else return
   pin_loose(group, demand, best.offset, edit frames)
 }
 
@@ -109,20 +109,20 @@ pub fn pin_of(target: Target, frames: [Frame]) -> Int? { frames[target.record].p
 type Trial { offset: Int, served: List<Int>, lost_calls: Int, gap_growth: i128 }
 
 // What is known about pinning one member at the offset that's being tried.
-type Cost = unknown | refused | grows(Int) | counted
+type Fit = unknown | refused | grows(Int) | counted
 
-// Returns none if no offset serves any of the open demands. `costs` is scratch space.
+// Returns none if no offset serves any of the open demands. `fits` is scratch space.
 fn best_trial(
   group: Group,
   open: [Int],
   frames: [Frame],
   offsets: [Int],
-  edit costs: [Cost],
+  edit fits: [Fit],
 ) -> Trial? {
   var best: Trial? = none
   for offset in offsets {
     most_lost = best?.lost_calls else Int.max_value()
-    trial = try_offset(group, open, frames, offset, most_lost, edit costs) else continue
+    trial = try_offset(group, open, frames, offset, most_lost, edit fits) else continue
     if best is some(so_far)
         and (so_far.lost_calls, so_far.gap_growth) <= (trial.lost_calls, trial.gap_growth) {
       continue
@@ -141,32 +141,32 @@ fn try_offset(
   frames: [Frame],
   offset: Int,
   most_lost: Int,
-  edit costs: [Cost],
+  edit fits: [Fit],
 ) -> Trial? {
-  costs.fill(:unknown)
+  fits.fill(:unknown)
   if group.has_anchors {
     for member, target in group.members {
       pin = pin_of(target, frames) else continue
-      costs[member] = if pin == offset { :grows(0) } else { :refused }
+      fits[member] = if pin == offset { :grows(0) } else { :refused }
     }
   }
 
   var trial = Trial { offset, served: [], lost_calls: 0, gap_growth: 0 }
   for index in open {
     demand = group.demands[index]
-    var fits = true
+    var all_fit = true
     for member in demand.members {
-      if costs[member] is :unknown {
+      if fits[member] is :unknown {
         target = group.members[member]
         growth = frames[target.record].cost_to_pin(target.field, offset)
-        costs[member] = if growth is some(bytes) { :grows(bytes) } else { :refused }
+        fits[member] = if growth is some(bytes) { :grows(bytes) } else { :refused }
       }
 
-      fits = costs[member] is not :refused
-      if not fits { break }
+      all_fit = fits[member] is not :refused
+      if not all_fit { break }
     }
 
-    if not fits or not demand.anchor.allows(offset) {
+    if not all_fit or not demand.anchor.allows(offset) {
       trial.lost_calls += demand.calls
       if trial.lost_calls > most_lost { return none }
       continue
@@ -174,7 +174,7 @@ fn try_offset(
 
     trial.served.push(index)
     for member in demand.members {
-      if replace(edit costs[member], :counted) is :grows(bytes) { trial.gap_growth += bytes }
+      if replace(edit fits[member], :counted) is :grows(bytes) { trial.gap_growth += bytes }
     }
   }
 

@@ -6,7 +6,8 @@
 // Between moves, every frame can be finished within its record's allowed waste.
 import random { Rng }
 import ./coloring { pin_of, served_at }
-import ./conflicts { Anchor, Anchored, ConflictGraph, Demand, Group }
+import ./conflicts { Anchor, Anchored, ConflictGraph, Group }
+import ./cost { Cost, Ledger, Loss, loss_in, loss_of, total_loss, total_waste }
 import ./frame { Frame }
 import ./program { Number, Program, Target }
 import ./relax { Relaxation }
@@ -20,26 +21,17 @@ const max_sweeps = 1000
 const large_group = 32
 const max_neighbors = 8
 
-// What some accesses cost. `moved` counts those that were direct in an earlier report and aren't at
-// that offset now, which matters more than any number of `calls` through tables.
-type Loss { moved: Int = 0, calls: Int = 0 }
-
-Loss is Ordered
-
 type Search {
   graph: read ConflictGraph,
   frames: List<Frame>,
-  waste: List<Int>,    // For each record.
-  losses: List<Loss>,  // For each group.
+  ledger: Ledger,
   work_left: Int,
   turn: Int = 0,  // How far the current sweep has got.
 }
 
-// A loss, and then the wasted bytes.
-type Cost = (Loss, i128)
-
-// The offsets and the waste of each record, and what each part of the graph costs.
-type Outcome { offsets: List<List<Int>>, waste: List<Int>, costs: List<Cost> }
+// The offsets of each finished record. These may cost less than the pins that they came from,
+// since loose fields can be packed at one offset too.
+type Outcome { offsets: List<List<Int>>, ledger: Ledger }
 
 // A search, and the best outcome that it has had.
 type Attempt {
@@ -95,9 +87,10 @@ fn Attempt.new(source: Program, graph: ConflictGraph, hints: [List<Int?>]) -> At
 
   // That order ignores calls, and moves seldom change which of two large groups has first choice.
   // A part that has lost nothing keeps its order, whatever the others need.
-  if attempt.best.costs.any(cost => cost.0 != Loss {}) {
+  costs = attempt.best.ledger.by_part(graph)
+  if costs.any(part => part.loss != Loss {}) {
     by_calls = order.sorted_by(group => {
-      if attempt.best.costs[graph.part_of_group(group)].0 == Loss {} { return 0 }
+      if costs[graph.part_of_group(group)].loss == Loss {} { return 0 }
       -graph.groups[group].demands.sum(demand => demand.calls)
     })
 
@@ -107,7 +100,7 @@ fn Attempt.new(source: Program, graph: ConflictGraph, hints: [List<Int?>]) -> At
   attempt
 }
 
-fn Attempt.is_perfect(self) -> Bool { @best.costs.all(cost => cost == (Loss {}, 0)) }
+fn Attempt.is_perfect(self) -> Bool { @best.ledger.total() == Cost {} }
 
 // Spends one step of effort.
 fn Attempt.step(edit self) {
@@ -118,19 +111,22 @@ fn Attempt.step(edit self) {
 // Takes the parts in which another coloring of the same graph does better.
 fn Attempt.consider(edit self, take other: Search) {
   @best.keep_better(other.finish(), @search.graph)
-  @search.keep_better(other)
+  for record in @search.ledger.take_cheaper_parts(other.ledger, @search.graph) {
+    swap(edit @search.frames[record], edit other.frames[record])
+  }
 }
 
 // Whether some part has lost more calls than the relaxation would give up in it.
 fn Attempt.may_gain_by(self, relaxation: Relaxation) -> Bool {
-  relaxation.calls_by_part.any((part, calls) => @best.costs[part].0.calls > calls)
+  costs = @best.ledger.by_part(@search.graph)
+  relaxation.calls_by_part.any((part, calls) => costs[part].loss.calls > calls)
 }
 
 // Considers a relaxed attempt's best outcome, and its coloring with as many of the accesses that it
 // left out as still fit.
 fn Attempt.learn_from(edit self, relaxed: Attempt) {
   graph = @search.graph
-  @best.keep_better(Outcome.new(graph, relaxed.best.offsets, relaxed.best.waste), graph)
+  @best.keep_better(Outcome.new(graph, relaxed.best.offsets, relaxed.best.ledger.waste), graph)
 
   var frames = new_frames(@source, @hints)
   for record, edit frame in frames {
@@ -149,40 +145,13 @@ fn Outcome.new(
   take waste: List<Int>,
 ) -> Outcome {
   losses = graph.groups.map(group => loss_in(group, target => offsets[target.record][target.field]))
-  costs = costs_by_part(graph, losses, waste)
-  Outcome { offsets, waste, costs }
+  Outcome { offsets, ledger: Ledger { losses, waste } }
 }
 
 fn Outcome.keep_better(edit self, take other: Outcome, graph: ConflictGraph) {
-  for record, part in graph.part_of_record {
-    if other.costs[part] >= @costs[part] { continue }
+  for record in @ledger.take_cheaper_parts(other.ledger, graph) {
     swap(edit @offsets[record], edit other.offsets[record])
-    @waste[record] = other.waste[record]
   }
-
-  for part, edit cost in @costs { cost = min(cost, other.costs[part]) }
-}
-
-fn Search.keep_better(edit self, take other: Search) {
-  own_costs = costs_by_part(@graph, @losses, @waste)
-  other_costs = costs_by_part(@graph, other.losses, other.waste)
-  for record, part in @graph.part_of_record {
-    if other_costs[part] >= own_costs[part] { continue }
-    swap(edit @frames[record], edit other.frames[record])
-    @waste[record] = other.waste[record]
-  }
-
-  for group, loss in other.losses {
-    part = @graph.part_of_group(group)
-    if other_costs[part] < own_costs[part] { @losses[group] = loss }
-  }
-}
-
-fn costs_by_part(graph: ConflictGraph, losses: [Loss], waste: [Int]) -> List<Cost> {
-  var costs = List<Cost>.filled(graph.part_of_record.size, (Loss {}, 0))
-  for group, loss in losses { costs[graph.part_of_group(group)].0.add(loss) }
-  for record, part in graph.part_of_record { costs[part].1 += waste[record] }
-  costs
 }
 
 fn color_greedily(
@@ -215,7 +184,7 @@ fn color_around_pins(take frames: List<Frame>, graph: ConflictGraph, order: [Int
 
   waste = frames.map(frame => frame.waste())
   losses = graph.groups.map(group => loss_by_pins(group, frames))
-  Search { graph, frames, waste, losses, work_left: 0 }
+  Search { graph, frames, ledger: Ledger { losses, waste }, work_left: 0 }
 }
 
 // Serves each demand at its earlier offset, unless one before it is in the way.
@@ -241,19 +210,15 @@ fn most_wanted_first(graph: ConflictGraph, groups: [Int]) -> List<Anchored> {
   ranked.map(((_, one)) => one)
 }
 
-// Returns the loss and the wasted bytes, which are what moves try to lower. The finished
-// records may need fewer lookups, since loose fields can be packed at one offset too.
-fn Search.cost(self) -> (Loss, i128) { (total(@losses), total_waste(@waste)) }
-
 fn Search.finish(self) -> Outcome {
-  Outcome.new(@graph, @frames.map(frame => frame.finish()), @waste)
+  Outcome.new(@graph, @frames.map(frame => frame.finish()), @ledger.waste)
 }
 
 // Makes the moves for one step of effort.
 fn Search.improve(edit self, order: [Int], edit rng: Rng) {
   @work_left = max_work
   for _ in 0..max_sweeps {
-    if @work_left <= 0 or @cost() == (Loss {}, 0) { return }
+    if @work_left <= 0 or @ledger.total() == Cost {} { return }
     @sweep(order, edit rng)
   }
 }
@@ -281,8 +246,8 @@ fn Search.may_join(self, group: Int, edit rng: Rng) -> Bool {
 // Returns one of the group's records that has a part in its loss, or else one that wastes space.
 fn Search.find_trouble(self, index: Int, edit rng: Rng) -> Int? {
   group = @graph.groups[index]
-  if @losses[index] == Loss {} {
-    return rng.choice(group.members.filter(member => @waste[member.record] > 0))?.record
+  if @ledger.losses[index] == Loss {} {
+    return rng.choice(group.members.filter(member => @ledger.waste[member.record] > 0))?.record
   }
 
   lost =
@@ -374,12 +339,12 @@ fn color_at_random(group: Group, edit frames: [Frame], edit rng: Rng) {
 // before waste, and a tie is accepted so that the search can drift.
 fn Search.accept(edit self, groups: [Int], records: [Int]) -> Bool {
   losses = groups.map(group => loss_by_pins(@graph.groups[group], @frames))
-  loss_before = total(groups.map(group => @losses[group]))
-  if total(losses) > loss_before { return false }
+  loss_before = total_loss(groups.map(group => @ledger.losses[group]))
+  if total_loss(losses) > loss_before { return false }
 
   waste = records.map(record => @frames[record].waste())
-  if total(losses) == loss_before
-      and total_waste(waste) > records.sum(record => i128(@waste[record])) {
+  if total_loss(losses) == loss_before
+      and total_waste(waste) > records.sum(record => i128(@ledger.waste[record])) {
     return false
   }
 
@@ -388,42 +353,11 @@ fn Search.accept(edit self, groups: [Int], records: [Int]) -> Bool {
     if waste[i] > @frames[record].allowed_waste { return false }
   }
 
-  for i, group in groups { @losses[group] = losses[i] }
-  for i, record in records { @waste[record] = waste[i] }
+  for i, group in groups { @ledger.losses[group] = losses[i] }
+  for i, record in records { @ledger.waste[record] = waste[i] }
   true
 }
 
 fn loss_by_pins(group: Group, frames: [Frame]) -> Loss {
   loss_in(group, target => pin_of(target, frames))
-}
-
-fn loss_in(group: Group, offset_of: fn(Target) -> Int?) -> Loss {
-  var loss = Loss {}
-  for demand in group.demands {
-    loss.add(loss_of(demand, group.agreed_offset(demand, offset_of)))
-  }
-
-  loss
-}
-
-// `direct_at` is none if the demand's access needs a table.
-fn loss_of(demand: Demand, direct_at: Int?) -> Loss {
-  Loss {
-    moved: Int(demand.anchor.earlier is some(offset) and direct_at != offset),
-    calls: if direct_at is none { demand.calls } else { 0 },
-  }
-}
-
-fn total(losses: [Loss]) -> Loss {
-  var sum = Loss {}
-  for loss in losses { sum.add(loss) }
-  sum
-}
-
-// An earlier report can ask for offsets so far out that an Int wouldn't hold this.
-fn total_waste(waste: [Int]) -> i128 { waste.sum(bytes => i128(bytes)) }
-
-fn Loss.add(edit self, other: Loss) {
-  @moved += other.moved
-  @calls += other.calls
 }

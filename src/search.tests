@@ -213,9 +213,11 @@ test "a move that saves a lookup is refused if a record would then waste too muc
   for edit frame in frames { frame.pin(0, 6) }
   expect frames.map(frame => frame.waste()) == [3, 5]
 
-  var search = Search { graph, frames, waste: [0, 0], losses: [Loss { calls: 1 }], work_left: 0 }
+  ledger = Ledger { losses: [Loss { calls: 1 }], waste: [0, 0] }
+  var search = Search { graph, frames, ledger, work_left: 0 }
   expect search.accept([0], [0, 1]) == (allowed == 3)
-  expect search.cost() == if allowed == 3 { (Loss {}, 8) } else { (Loss { calls: 1 }, 0) }
+  expect search.ledger.total()
+    == if allowed == 3 { Cost { waste: 8 } } else { Cost { loss: Loss { calls: 1 } } }
 }
 
 test "a sweep that runs out of work goes on from there, so every group gets a turn" {
@@ -233,7 +235,7 @@ test "a sweep that runs out of work goes on from there, so every group gets a tu
     // A sweep is charged for the 10 records and 5 groups, which leaves enough to start one turn.
     search.work_left = 16
     search.sweep(graph.coloring_order(), edit rng)
-    expect search.cost() == (Loss { calls: 5 - done }, 0)
+    expect search.ledger.total() == Cost { loss: Loss { calls: 5 - done } }
   }
 }
 
