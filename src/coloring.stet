@@ -2,7 +2,7 @@
 //
 // A field is only pinned where its record can still be finished within its allowed waste. So any
 // group can be left out, wholly or in part, and its accesses then fall back to tables.
-import ./conflicts { Demand, Group }
+import ./conflicts { Anchored, Demand, Group }
 import ./frame { Frame }
 import ./program { Target }
 
@@ -56,6 +56,14 @@ fn serve_alone(group: Group, demand: Demand, edit frames: [Frame]) {
   var fits = List.filled(demand.members.size, Fit.unknown)
   best = best_trial(alone, [0], frames, candidates(alone, [0], frames), edit fits) else return
   pin_loose(group, demand, best.offset, edit frames)
+}
+
+// Serves each demand at its earlier offset, unless one before it is in the way.
+pub fn restore(anchored: [Anchored], edit frames: [Frame]) {
+  for one in anchored {
+    offset = one.demand.anchor.earlier else continue
+    serve_at(one.group, one.demand, offset, edit frames)
+  }
 }
 
 // Pins the demand's loose fields at this offset, if that serves it.

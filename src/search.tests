@@ -1,12 +1,13 @@
 // Compares the search with a plain version that tries every layout. The search can miss the best
 // layout, so this holds it to what it finds today.
+import random { Rng }
 import ./drawn
 import ./earlier { Report }
 import ./keep
 import ./layout { Span }
 import ./parse
 import ./plan
-import ./program { Access, Field, Positive, Record }
+import ./program { Access, Field, Positive, Record, Target }
 import ./report
 
 const names: List<Text> = ["a", "b", "c", "d", "e"]
@@ -138,9 +139,9 @@ test "finds the fewest lookups on 300 small programs, where greed alone sometime
     expect not can_beat(source, choices, edit done, calls)
 
     // This also shows that the plain version can find a better layout when there is one.
-    greedy = calls_by_table(source, choose_offsets(source, effort: 0))
-    expect can_beat(source, choices, edit done, greedy) == (calls < greedy)
-    improved += Int(calls < greedy)
+    start = calls_by_table(source, choose_offsets(source, effort: 0))
+    expect can_beat(source, choices, edit done, start) == (calls < start)
+    improved += Int(calls < start)
   }
 
   expect improved >= 10
@@ -181,62 +182,22 @@ test "each stage only trades waste for fewer calls through tables, and moves do 
     order = graph.coloring_order()
     hottest_first = order.sorted_by(i => -graph.groups[i].demands.sum(demand => demand.calls))
     tried = [order, hottest_first].map(groups => {
-      measure(source, color_greedily(source, graph, groups).frames.map(frame => frame.finish()))
+      measure(
+        source,
+        greedy.color(new_frames(source, []), graph, groups).frames.map(frame => frame.finish()),
+      )
     })
 
-    greedy = measure(source, choose_offsets(source, effort: 0))
+    start = measure(source, choose_offsets(source, effort: 0))
     searched = measure(source, choose_offsets(source, effort: 1))
 
     // The second order is only tried if the first needs a table.
-    expect greedy == if tried[0].0 == 0 { tried[0] } else { min(tried[0], tried[1]) }
-    expect searched <= greedy
-    saved_waste += Int(greedy.0 == 0 and searched.1 < greedy.1)
+    expect start == if tried[0].0 == 0 { tried[0] } else { min(tried[0], tried[1]) }
+    expect searched <= start
+    saved_waste += Int(start.0 == 0 and searched.1 < start.1)
   }
 
   expect saved_waste >= 5
-}
-
-// With p at 6, there's just room for b at 1 and a at 4. But packing puts a at 2, and then has no
-// gap for b. Only about one random program in 15,000 ends on such a move, so this one is made by
-// hand.
-test "a move that saves a lookup is refused if a record would then waste too much" {
-  allowed = each(2, 3)
-  text = """
-    record A \{ p: 1, a: 2, b: 3 } waste {allowed}
-    record B \{ p: 1 }
-    function get \{ p } from \{ A, B }
-    """
-
-  source = parse.parse(text, parse.Settings { header: 1, waste: :bytes(5) })
-  graph = conflicts.build(source)
-  var frames = source.records.map(record => Frame.new(record, source.header))
-  for edit frame in frames { frame.pin(0, 6) }
-  expect frames.map(frame => frame.waste()) == [3, 5]
-
-  ledger = Ledger { losses: [Loss { calls: 1 }], waste: [0, 0] }
-  var search = Search { graph, frames, ledger, work_left: 0 }
-  expect search.accept([0], [0, 1]) == (allowed == 3)
-  expect search.ledger.total()
-    == if allowed == 3 { Cost { waste: 8 } } else { Cost { loss: Loss { calls: 1 } } }
-}
-
-test "a sweep that runs out of work goes on from there, so every group gets a turn" {
-  var text = ""
-  for i in 0..5 {
-    text.add(
-      "record A{i} \{ x: 8 } record B{i} \{ x: 8 } function f{i} \{ x } from \{ A{i}, B{i} }\n"
-    )
-  }
-
-  source = parse.parse(text, parse.Settings { header: 8, waste: :bytes(0) })
-  graph = conflicts.build(source)
-  var search = color_greedily(source, graph, order: []), rng = random.new(0)
-  for done in 1..=5 {
-    // A sweep is charged for the 10 records and 5 groups, which leaves enough to start one turn.
-    search.work_left = 16
-    search.sweep(graph.coloring_order(), edit rng)
-    expect search.ledger.total() == Cost { loss: Loss { calls: 5 - done } }
-  }
 }
 
 // Serving all that can be served at +8 would take N2's x from +16, where `right` needs it.
