@@ -13,6 +13,9 @@ import ./relax { Relaxation }
 // A search, and the best outcome that it has had, which needn't be that of its latest draft.
 type Attempt { source: read Program, hints: [List<Int?>], search: LocalSearch, best: Outcome }
 
+// An attempt at the program without the accesses that a relaxation leaves out.
+type Relaxed { relaxation: Relaxation, attempt: Attempt }
+
 // Returns the offset of each field of each record. With an effort of 0 it makes no moves. Each step
 // of effort goes on from the last, and the best outcome is kept, so more effort is never worse.
 // If records were set aside, each access has one of the `anchors`, and each record has `hints`.
@@ -23,27 +26,32 @@ pub fn choose_offsets(
   hints: [List<Int?>] = [],
 ) -> List<List<Int>> {
   var attempt = Attempt.new(source, conflicts.build(source, anchors), hints)
-
-  // A relaxed attempt has no hints, and random numbers of its own. So if no anchors are left, it
-  // finds just the layouts that the program gets without the kept and ordered records.
-  relaxations = relax.choices(source.accesses, anchors, attempt.search.graph)
-    .filter(one => attempt.may_gain_by(one))
-  var relaxed =
-    relaxations.map(one => Attempt.new(source, conflicts.build(source, anchors, one.left_out), []))
-  for other in relaxed { attempt.learn_from(other) }
+  var relaxed = relax.choices(source.accesses, anchors, attempt.search.graph)
+    .filter(relaxation => attempt.may_gain_by(relaxation))
+    .map(relaxation => Relaxed.new(source, anchors, relaxation))
+  for other in relaxed { attempt.learn_from(other.attempt) }
 
   for _ in 0..effort {
     if attempt.is_perfect() { break }
-    for i, edit other in relaxed {
-      if other.is_perfect() or not attempt.may_gain_by(relaxations[i]) { continue }
-      other.step()
-      attempt.learn_from(other)
+    for edit other in relaxed {
+      if other.attempt.is_perfect() or not attempt.may_gain_by(other.relaxation) { continue }
+      other.attempt.step()
+      attempt.learn_from(other.attempt)
     }
 
     attempt.step()
   }
 
   attempt.best.offsets
+}
+
+// It has no hints, and random numbers of its own. So if no anchors are left, it finds just the
+// layouts that the program gets without the kept and ordered records.
+fn Relaxed.new(source: Program, anchors: [Anchor], take relaxation: Relaxation) -> Relaxed {
+  from source
+
+  graph = conflicts.build(source, anchors, relaxation.left_out)
+  Relaxed { relaxation, attempt: Attempt.new(source, graph, []) }
 }
 
 fn Attempt.new(source: Program, take graph: ConflictGraph, hints: [List<Int?>]) -> Attempt {
