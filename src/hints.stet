@@ -16,8 +16,9 @@ type Models = Map<List<(Str, Positive)>, Set<List<Int>>>
 // Returns a hint for each field of each record. A record is modeled on an earlier one with the same
 // fields, if that suits its direct accesses. Otherwise a field's hint is where it was, or else
 // where an earlier direct access wants it.
-pub fn suggest(fresh: Program, anchors: [Anchor], before: Report) -> List<List<Int?>> {
+pub fn suggest(fresh: Program, anchors: [Anchor], kept: read Report?) -> List<List<Int?>> {
   var hints = fresh.records.map(record => List<Int?>.filled(record.fields.size, none))
+  before = kept else return hints
   for i, access in fresh.accesses {
     offset = anchors[i].earlier else continue
     for target in access.targets { hints[target.record][target.field] = offset }

@@ -1,4 +1,5 @@
 // The whole answer for a program: its layouts, and how each access finds its field.
+import ./fixed
 import ./keep
 import ./search
 import ./earlier { Report }
@@ -33,12 +34,10 @@ pub fn make(program: Program, effort: Number, kept: read Report? = none) -> Plan
   }
 
   // Nothing is proved about how the offsets are chosen, so each layout is checked.
-  offsets = match kept {
-    some(before) => keep.choose_offsets(program, before, effort)
-    none if program.records.any(record => record.is_ordered) => {
-      keep.choose_offsets(program, Report {}, effort)
-    }
-    none => search.choose_offsets(program, effort)
+  offsets = if kept is not none or program.records.any(record => record.is_ordered) {
+    fixed.choose_offsets(program, effort, kept)
+  } else {
+    search.choose_offsets(program, effort)
   }
 
   var layouts = List<Layout>()

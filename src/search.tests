@@ -3,7 +3,7 @@
 import random { Rng }
 import ./drawn
 import ./earlier { Report }
-import ./keep
+import ./fixed
 import ./layout { Span }
 import ./parse
 import ./plan
@@ -292,13 +292,13 @@ test "finds the best way to grow 1,000 small programs, and more effort is never 
     text = report_before(source, seed)
     before = earlier.read(text, header: 8)
     choices = source.records.map(record => choices_since(before, record))
-    found = keep.choose_offsets(source, before, effort: 1)
+    found = fixed.choose_offsets(source, effort: 1, before)
     for record, offsets in found { expect choices[record].has(offsets) }
 
     var done = List<List<Int>>()
     cost = cost_of_growth(source, before, found)
     if can_grow_for_less(source, before, choices, edit done, cost) { missed.push(seed) }
-    expect cost <= cost_of_growth(source, before, keep.choose_offsets(source, before, effort: 0))
+    expect cost <= cost_of_growth(source, before, fixed.choose_offsets(source, effort: 0, before))
     with_moves += Int(cost.0 > 0)
   }
 
