@@ -24,6 +24,10 @@ fn place_at(offset: Int, size: Int) -> Place {
 // depend on how many there are.
 type Shape { size: Int, align: Int, loose_count: Int }
 
+// A suggested offset for one field. A record's hints are another way to finish it than packing.
+// They're in the order of its fields, and the first has its way if two clash.
+pub data Hint { field: Size, offset: Int }
+
 pub type Frame {
   pub readonly fields: [Field],
   pub readonly allowed_waste: Int,
@@ -32,12 +36,10 @@ pub type Frame {
   shape_of: List<Int>,  // For each field.
   loose_bytes: Int,
   sides: [Side; 2],
-  hints: [Int?],
+  hints: [Hint],
 }
 
-// `hints` may suggest an offset for each field, as another way to finish the record than packing
-// it.
-pub fn Frame.new(record: Record, header: Number, hints: [Int?] = []) -> Frame {
+pub fn Frame.new(record: Record, header: Number, hints: [Hint] = []) -> Frame {
   fields = record.fields[..]
   order = List.filled_by(fields.size, i => i).sorted_by(i => (-fields[i].align, -fields[i].size))
   var shapes = List<Shape>(), shape_of = List.filled(fields.size, 0)
@@ -127,8 +129,8 @@ fn Frame.has_room(self, field: Int, place: Place) -> Bool {
 
 // Packing is greedy, so it may not find the way that fields once filled the gaps between others.
 fn Frame.with_hints_pinned(take self) -> Frame {
-  for field, hint in @hints {
-    offset = hint else continue
+  for hint in @hints {
+    Hint { field, offset } = hint
     place = place_at(offset, @fields[field].size)
     if @pins[field] is none and @has_room(field, place) { @pin(field, offset) }
   }

@@ -93,7 +93,7 @@ test "a pin is allowed if the hints finish the record, and they're followed unle
   record = record_of([4, 12, 8], 0)
   expect Frame.new(record, 8).cost_to_pin(0, 20) is none
 
-  hints: List<Int?> = [none, 8, none]
+  hints = [Hint { field: 1, offset: 8 }]
   var frame = Frame.new(record, 8, hints)
   expect frame.cost_to_pin(0, 20) == 12
   frame.pin(0, 20)

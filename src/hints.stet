@@ -2,8 +2,9 @@
 // gaps between the fields that have to stay put, though an earlier or ordered record shows a way.
 import ./conflicts { Anchor }
 import ./earlier { Report }
+import ./frame { Hint }
 import ./layout
-import ./program { Number, Positive, Program, Record }
+import ./program { Field, Number, Positive, Program, Record }
 
 // How many layouts of the same fields are remembered. A record may try them all, so with no limit
 // the time could grow with the square of the number of types.
@@ -13,24 +14,41 @@ const max_models = 256
 // names.
 type Models = Map<List<(Str, Positive)>, Set<List<Int>>>
 
-// Returns a hint for each field of each record. A record is modeled on an earlier one with the same
-// fields, if that suits its direct accesses. Otherwise a field's hint is where it was, or else
-// where an earlier direct access wants it.
-pub fn suggest(fresh: Program, anchors: [Anchor], kept: read Report?) -> List<List<Int?>> {
-  var hints = fresh.records.map(record => List<Int?>.filled(record.fields.size, none))
-  before = kept else return hints
+// The hints for a program's records.
+pub type Hints { by_record: Map<Size, List<Hint>> = Map() }
+
+pub const no_hints = Hints {}
+
+pub fn Hints.for_record(self, record: Size) -> [Hint] { @by_record.get(record) else [] }
+
+// A record is modeled on an earlier one with the same fields, if that suits its direct accesses.
+// Otherwise a field's hint is where it was, or else where an earlier direct access wants it.
+pub fn suggest(fresh: Program, anchors: [Anchor], kept: read Report?) -> Hints {
+  before = kept else return no_hints
+  var wanted = fresh.records.map(record => List<Int?>.filled(record.fields.size, none))
   for i, access in fresh.accesses {
     offset = anchors[i].earlier else continue
-    for target in access.targets { hints[target.record][target.field] = offset }
+    for target in access.targets { wanted[target.record][target.field] = offset }
   }
 
   models = models_in(before)
+  var hints = no_hints
   for i, record in fresh.records {
-    model = find_model(record, fresh.header, hints[i], models)
-    for at, field in record.fields {
+    model = find_model(record, fresh.header, wanted[i], models)
+    hints.by_record[i] = hints_by(record, (at, field) => {
       own = before.place_of(record.name, field.name)?.offset
-      hints[i][at] = model.map(offsets => offsets[at]) else own else hints[i][at]
-    }
+      model.map(offsets => offsets[at]) else own else wanted[i][at]
+    })
+  }
+
+  hints
+}
+
+// `offset_of` is given each field, with its index.
+fn hints_by(record: Record, offset_of: fn(Size, Field) -> Int?) -> List<Hint> {
+  var hints = List<Hint>()
+  for at, field in record.fields {
+    if offset_of(at, field) is some(offset) { hints.push(Hint { field: at, offset }) }
   }
 
   hints
@@ -64,12 +82,7 @@ fn find_model(record: Record, header: Number, wanted: [Int?], models: Models) ->
 
 // Gives each fresh record the offsets that its fields have in the ordered record that it shares the
 // most calls with, unless it already has other hints. Anchors refer to `all_records`.
-pub fn follow_ordered(
-  edit hints: [List<Int?>],
-  fresh: Program,
-  anchors: [Anchor],
-  all_records: [Record],
-) {
+pub fn follow_ordered(edit hints: Hints, fresh: Program, anchors: [Anchor], all_records: [Record]) {
   var shared_calls = Map<Size, Map<Size, Int>>()
   for i, access in fresh.accesses {
     ordered = anchors[i].ordered else continue
@@ -85,8 +98,9 @@ pub fn follow_ordered(
       structs[leader] = by_field(all_records[leader], fresh.header)
     }
 
-    followed = fresh.records[i].fields.map(field => structs[leader].get((field.name, field.size)))
-    if is_part_of(hints[i], followed) { hints[i] = followed }
+    followed =
+      hints_by(fresh.records[i], (_, field) => structs[leader].get((field.name, field.size)))
+    if is_part_of(hints.for_record(i), followed) { hints.by_record[i] = followed }
   }
 }
 
@@ -102,10 +116,7 @@ fn by_field(ordered: Record, header: Number) -> OffsetsByField {
   offsets
 }
 
-fn is_part_of(hints: [Int?], others: [Int?]) -> Bool {
-  for i, hint in hints {
-    if hint is not none and hint != others[i] { return false }
-  }
-
-  true
+// Both are in the order of the fields.
+fn is_part_of(hints: [Hint], others: [Hint]) -> Bool {
+  hints.all(hint => others.get(others.partition_point(other => other.field < hint.field)) == hint)
 }

@@ -3,6 +3,7 @@ import random { Rng }
 import ./changes
 import ./parse
 import ./plan
+import ./program { Access }
 import ./report
 
 // A record has the fields whose numbers are in `fields`. A field's size goes with its number, and
@@ -138,7 +139,7 @@ fn for_each_step(seed: Int, check: fn(Step)) {
   }
 }
 
-fn Step.types_of(self, access: program.Access) -> List<Str> {
+fn Step.types_of(self, access: Access) -> List<Str> {
   access.targets.map(target => @source.records[target.record].name)
 }
 
@@ -150,12 +151,12 @@ fn bytes_read(source: Program, function: Str) -> Int {
   source.records[target.record].fields[target.field].size
 }
 
-fn Step.reads_another_size(self, access: program.Access) -> Bool {
+fn Step.reads_another_size(self, access: Access) -> Bool {
   bytes_read(@old_source, access.function) != bytes_read(@source, access.function)
 }
 
 // Whether a type that now reaches the access had its field at another size.
-fn Step.has_resized_type(self, access: program.Access) -> Bool {
+fn Step.has_resized_type(self, access: Access) -> Bool {
   @types_of(access).any(name => {
     size = @after.records[name].fields[access.field].size
     @before.records.get(name)?.fields.get(access.field) is some(had) and had.size != size

@@ -6,24 +6,25 @@ import ./cost { Cost, Loss }
 import ./draft { Draft, Outcome }
 import ./frame { Frame }
 import ./greedy
+import ./hints { Hints, no_hints }
 import ./moves { LocalSearch }
 import ./program { Number, Program }
 import ./relax { Relaxation }
 
 // A search, and the best outcome that it has had, which needn't be that of its latest draft.
-type Attempt { source: read Program, hints: [List<Int?>], search: LocalSearch, best: Outcome }
+type Attempt { source: read Program, hints: read Hints, search: LocalSearch, best: Outcome }
 
 // An attempt at the program without the accesses that a relaxation leaves out.
 type Relaxed { relaxation: Relaxation, attempt: Attempt }
 
 // Returns the offset of each field of each record. With an effort of 0 it makes no moves. Each step
 // of effort goes on from the last, and the best outcome is kept, so more effort is never worse.
-// If records were set aside, each access has one of the `anchors`, and each record has `hints`.
+// If records were set aside, each access has one of the `anchors`.
 pub fn choose_offsets(
   source: Program,
   effort: Number,
   anchors: [Anchor] = [],
-  hints: [List<Int?>] = [],
+  hints: Hints = no_hints,
 ) -> List<List<Int>> {
   var attempt = Attempt.new(source, conflicts.build(source, anchors), hints)
   var relaxed = relax.choices(source.accesses, anchors, attempt.search.graph)
@@ -51,10 +52,10 @@ fn Relaxed.new(source: Program, anchors: [Anchor], take relaxation: Relaxation) 
   from source
 
   graph = conflicts.build(source, anchors, relaxation.left_out)
-  Relaxed { relaxation, attempt: Attempt.new(source, graph, []) }
+  Relaxed { relaxation, attempt: Attempt.new(source, graph, no_hints) }
 }
 
-fn Attempt.new(source: Program, take graph: ConflictGraph, hints: [List<Int?>]) -> Attempt {
+fn Attempt.new(source: Program, take graph: ConflictGraph, hints: Hints) -> Attempt {
   from source, hints
 
   order = graph.coloring_order()
@@ -127,10 +128,10 @@ fn Attempt.learn_from(edit self, relaxed: Attempt) {
   @consider_draft(greedy.color(frames, @search.graph, anchored))
 }
 
-fn new_frames(source: Program, hints: [List<Int?>]) -> List<Frame> {
+fn new_frames(source: Program, hints: Hints) -> List<Frame> {
   from source, hints
 
   List.filled_by(source.records.size, i => {
-    Frame.new(source.records[i], source.header, if hints.is_empty() { [] } else { hints[i][..] })
+    Frame.new(source.records[i], source.header, hints.for_record(i))
   })
 }

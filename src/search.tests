@@ -184,7 +184,8 @@ test "each stage only trades waste for fewer calls through tables, and moves do 
     tried = [order, hottest_first].map(groups => {
       measure(
         source,
-        greedy.color(new_frames(source, []), graph, groups).frames.map(frame => frame.finish()),
+        greedy.color(new_frames(source, no_hints), graph, groups).frames
+          .map(frame => frame.finish()),
       )
     })
 
