@@ -16,13 +16,10 @@ const max_rounds = 4
 
 // Pins the group's loose fields. If no offset suits every demand, this takes the one that serves
 // the most calls, and tries again for the demands that it didn't touch.
-// Only a group with anchors may have pins already, and the others are spared looking for them.
 // `vary` may add to the offsets and reorder them. Of two that are equally good, the earlier wins.
 pub fn color(group: Group, edit frames: [Frame], vary: fn(edit List<Int>)) {
   var open = List.filled_by(group.demands.size, i => i)
-  if group.has_anchors {
-    open.retain(demand => is_open(group, group.demands[demand], frames))
-  }
+  open.retain(demand => is_open(group, group.demands[demand], frames))
 
   var fits = List.filled(group.members.size, Fit.unknown)
   for _ in 0..max_rounds {
@@ -61,7 +58,7 @@ fn serve_alone(group: Group, demand: Demand, edit frames: [Frame]) {
 // Serves each demand at its earlier offset, unless one before it is in the way.
 pub fn restore(anchored: [Anchored], edit frames: [Frame]) {
   for one in anchored {
-    offset = one.demand.anchor.earlier else continue
+    offset = one.demand.earlier_offset() else continue
     serve_at(one.group, one.demand, offset, edit frames)
   }
 }
@@ -72,11 +69,8 @@ pub fn serve_at(group: Group, demand: Demand, offset: Int, edit frames: [Frame])
 }
 
 fn can_serve_at(group: Group, demand: Demand, offset: Int, frames: [Frame]) -> Bool {
-  demand.anchor.allows(offset) and demand.members.all(member => {
-    target = group.members[member]
-    if pin_of(target, frames) is some(pin) { return pin == offset }
-    frames[target.record].cost_to_pin(target.field, offset) is not none
-  })
+  demand.allows(offset)
+    and demand.members.all(member => fit_at(group.members[member], offset, frames) is not :refused)
 }
 
 fn pin_loose(group: Group, demand: Demand, offset: Int, edit frames: [Frame]) {
@@ -94,7 +88,7 @@ fn is_open(group: Group, demand: Demand, frames: [Frame]) -> Bool {
 
 // Returns the offset that an anchor or a pin holds the demand to, or none if it's free.
 fn only_offset(group: Group, demand: Demand, frames: [Frame]) -> Int? {
-  if demand.anchor.required is some(offset) { return offset }
+  if demand.required_offset() is some(offset) { return offset }
   for member in demand.members {
     if pin_of(group.members[member], frames) is some(offset) { return offset }
   }
@@ -152,29 +146,17 @@ fn try_offset(
   edit fits: [Fit],
 ) -> Trial? {
   fits.fill(:unknown)
-  if group.has_anchors {
-    for member, target in group.members {
-      pin = pin_of(target, frames) else continue
-      fits[member] = if pin == offset { :grows(0) } else { :refused }
-    }
-  }
-
   var trial = Trial { offset, served: [], lost_calls: 0, gap_growth: 0 }
   for index in open {
     demand = group.demands[index]
     var all_fit = true
     for member in demand.members {
-      if fits[member] is :unknown {
-        target = group.members[member]
-        growth = frames[target.record].cost_to_pin(target.field, offset)
-        fits[member] = if growth is some(bytes) { :grows(bytes) } else { :refused }
-      }
-
+      if fits[member] is :unknown { fits[member] = fit_at(group.members[member], offset, frames) }
       all_fit = fits[member] is not :refused
       if not all_fit { break }
     }
 
-    if not all_fit or not demand.anchor.allows(offset) {
+    if not all_fit or not demand.allows(offset) {
       trial.lost_calls += demand.calls
       if trial.lost_calls > most_lost { return none }
       continue
@@ -189,13 +171,21 @@ fn try_offset(
   if trial.served.is_empty() { none } else { trial }
 }
 
+fn fit_at(target: Target, offset: Int, frames: [Frame]) -> Fit {
+  if pin_of(target, frames) is some(pin) {
+    return if pin == offset { :grows(0) } else { :refused }
+  }
+
+  :grows(frames[target.record].cost_to_pin(target.field, offset) else return :refused)
+}
+
 // Returns the offsets that are snug in some member's record, or that some demand is held to. Those
 // that suit the most come first.
 fn candidates(group: Group, open: [Int], frames: [Frame]) -> List<Int> {
   var votes = Map<Int, Int>(), is_free = List.filled(group.members.size, false), align = 1
   for index in open {
     demand = group.demands[index]
-    if group.has_anchors and only_offset(group, demand, frames) is some(offset) {
+    if only_offset(group, demand, frames) is some(offset) {
       votes.get_or_insert(offset, 0) += demand.members.size
       continue
     }

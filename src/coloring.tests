@@ -5,7 +5,7 @@ import ./parse
 // field named `below` is pinned just below the address first, as if by an earlier group.
 fn pins_after_coloring(text: Str) -> List<Int?> {
   source = parse.parse(text, parse.Settings { header: 4, waste: :bytes(0) })
-  [group] = conflicts.build(source).groups else panic("there should be one group")
+  [group] = conflicts.unanchored(source).groups else panic("there should be one group")
   var frames = source.records.map(record => Frame.new(record, source.header))
   for edit frame in frames {
     below = frame.fields.find_where(field => field.name == "below") else continue

@@ -4,28 +4,43 @@
 import graph { UnionFind }
 import ./program { Program, Target }
 
-// What an earlier report and the ordered records ask of an access.
-pub data Anchor {
-  required: Int? = none,  // Kept or ordered records have it here, so it's only direct here.
-  earlier: Int? = none,   // It was direct here, and has to be compiled again if it moves.
-  ordered: Size? = none,  // The first ordered record that reaches it, in the whole program.
-}
+// The offset that a fixed record or an earlier report wants an access at. If it `was_direct` there,
+// it has to be compiled again if it moves.
+pub data Anchor { offset: Int, held_by: Holder?, was_direct: Bool }
+  where held_by is not none or was_direct
 
-pub fn Anchor.allows(self, offset: Int) -> Bool { @required is none or @required == offset }
+// The kind of fixed record that has an access's field at its anchor, so that it's only direct
+// there. If both kinds do, it's `ordered`.
+pub type Holder = kept | ordered
 
 // An access that several types reach, or that has an anchor. `members` are indexes into its group's
 // members.
-pub data Demand { members: List<Int>, calls: Int, anchor: Anchor = Anchor {} }
+pub data Demand { members: List<Int>, calls: Int, anchor: Anchor? = none }
+
+// Returns the only offset at which the access can be direct, if a fixed record holds it to one.
+pub fn Demand.required_offset(self) -> Int? {
+  if @anchor is some(anchor) and anchor.held_by is not none { anchor.offset } else { none }
+}
+
+// Returns the offset at which the access was direct, if it still can be.
+pub fn Demand.earlier_offset(self) -> Int? {
+  if @anchor is some(anchor) and anchor.was_direct { anchor.offset } else { none }
+}
+
+pub fn Demand.allows(self, offset: Int) -> Bool {
+  required = @required_offset() else return true
+  offset == required
+}
 
 // Fields of one name, each in a different record, that are linked by the demands on them. Fields
 // that only share a name are in different groups.
-pub data Group { members: List<Target>, demands: List<Demand>, has_anchors: Bool = false }
+pub data Group { members: List<Target>, demands: List<Demand> }
 
 // Returns the offset at which the demand's access would be direct, given where each field is.
 pub fn Group.agreed_offset(self, demand: Demand, offset_of: fn(Target) -> Int?) -> Int? {
   offset = try offset_of(@members[demand.members[0]])
   agree = demand.members.all(member => offset_of(@members[member]) == offset)
-  if agree and demand.anchor.allows(offset) { offset } else { none }
+  if agree and demand.allows(offset) { offset } else { none }
 }
 
 // Records that groups link, however indirectly, make one part. How a part is laid out can't change
@@ -40,9 +55,8 @@ pub fn ConflictGraph.part_of_group(self, group: Int) -> Size {
   @part_of_record[@groups[group].members[0].record]
 }
 
-// `anchors` has one for each access, or is empty if there's no earlier report or ordered record.
-// `left_out` has the indexes of any accesses to ignore.
-pub fn build(source: Program, anchors: [Anchor] = [], left_out: Set<Int> = Set()) -> ConflictGraph {
+// `anchors` has an item for each access. `left_out` has the indexes of any accesses to ignore.
+pub fn build(source: Program, anchors: [Anchor?], left_out: Set<Int> = Set()) -> ConflictGraph {
   // Number the fields of all the records in one series.
   var first_field = List<Int>(), field_count = 0
   for record in source.records {
@@ -62,8 +76,8 @@ pub fn build(source: Program, anchors: [Anchor] = [], left_out: Set<Int> = Set()
   var group_of_root = List<Int?>.filled(field_count, none)
   var member_of_field = List<Int?>.filled(field_count, none)
   for i, access in source.accesses {
-    anchor = if anchors.is_empty() { Anchor {} } else { anchors[i] }
-    if access.targets.size < 2 and anchor == Anchor {} { continue }
+    anchor = anchors[i]
+    if access.targets.size < 2 and anchor is none { continue }
     if left_out.has(i) { continue }
     root = linked.find(number(access.targets[0], first_field))
     index = group_of_root[root] else groups.size
@@ -84,7 +98,6 @@ pub fn build(source: Program, anchors: [Anchor] = [], left_out: Set<Int> = Set()
     }
 
     group.demands.push(demand)
-    if anchor != Anchor {} { group.has_anchors = true }
   }
 
   part_of_record = find_parts(groups, source.records.size)
@@ -108,9 +121,8 @@ pub data Anchored { group: read Group, demand: read Demand }
 pub fn ConflictGraph.anchored_demands(self, groups: [Int]) -> List<Anchored> {
   var found = List<Anchored>()
   for group in groups {
-    if not @groups[group].has_anchors { continue }
     for demand in @groups[group].demands {
-      if demand.anchor != Anchor {} { found.push(Anchored { group: @groups[group], demand }) }
+      if demand.anchor is not none { found.push(Anchored { group: @groups[group], demand }) }
     }
   }
 
@@ -121,7 +133,7 @@ pub fn ConflictGraph.anchored_demands(self, groups: [Int]) -> List<Anchored> {
 // offsets nearest the address. Ties go breadth first, so that a chain is colored along its length.
 // But groups that have to agree with an ordered record come before all, since they have no choice.
 pub fn ConflictGraph.coloring_order(self) -> List<Int> {
-  is_free = @groups.map(group => group.demands.all(demand => demand.anchor.ordered is none))
+  is_free = @groups.map(group => group.demands.all(demand => demand.anchor?.held_by != :ordered))
   var order = List<Int>(), next = 0
   var is_queued = List.filled(@groups.size, false)
   var is_visited = List.filled(@groups_by_record.size, false)

@@ -22,7 +22,7 @@ fn Loss.add(edit self, other: Loss) {
 // `direct_at` is none if the demand's access needs a table.
 pub fn loss_of(demand: Demand, direct_at: Int?) -> Loss {
   Loss {
-    moved: Int(demand.anchor.earlier is some(offset) and direct_at != offset),
+    moved: Int(demand.earlier_offset() is some(offset) and direct_at != offset),
     calls: if direct_at is none { demand.calls } else { 0 },
   }
 }

@@ -1,16 +1,21 @@
 // A record is fixed if it's ordered, or can keep its offsets from an earlier report. This sets the
 // fixed records aside, and has the search lay out the fresh ones to agree with them.
-import ./conflicts { Anchor }
+import ./conflicts { Anchor, Holder }
 import ./earlier { Report }
-import ./hints
+import ./hints { Leader, no_hints }
 import ./keep { keeps_if_sound }
 import ./layout
 import ./program { Access, Number, Program, Record, Target }
-import ./routes { Route }
 import ./search
 
 // `fresh` holds the record's index among those that are laid out afresh.
 type Fate = fixed(offsets: List<Int>) | fresh(index: Size)
+
+// What the fixed records do to an access.
+type Hold =
+  | free             // Only fresh records reach it.
+  | at(offset: Int)  // It's direct if the fresh ones have its field here too.
+  | settled          // No layout of the fresh ones could change what it costs.
 
 // Returns the offset of each field of each record.
 pub fn choose_offsets(source: Program, effort: Number, kept: read Report?) -> List<List<Int>> {
@@ -20,21 +25,15 @@ pub fn choose_offsets(source: Program, effort: Number, kept: read Report?) -> Li
   }
 
   fates = fates_of(source, kept)
-  var rest = Program { header: source.header, records: [], accesses: [] }
-  for i, record in source.records {
-    if fates[i] is :fresh(_) { rest.records.push(record) }
-  }
+  holds = source.accesses.map(access => hold_on(access, fates))
+  anchors =
+    List.filled_by(holds.size, i => anchor_of(source.accesses[i], holds[i], source.records, kept))
 
-  var anchors = List<Anchor>()
-  for access in source.accesses {
-    (narrowed, anchor) = narrow(access, kept?.route_of(access), source.records, fates) else continue
-    rest.accesses.push(narrowed)
-    anchors.push(anchor)
-  }
+  fresh = without_fixed(source, fates, holds)
+  var suggested = kept.map(before => hints.from_report(fresh, anchors, before)) else no_hints
+  for leader in find_leaders(source, fates, anchors) { suggested.follow(leader, fresh) }
 
-  var suggested = hints.suggest(rest, anchors, kept)
-  hints.follow_ordered(edit suggested, rest, anchors, source.records)
-  found = search.choose_offsets(rest, effort, anchors, suggested)
+  found = search.choose_offsets(fresh, effort, anchors, suggested)
   fates.map(fate => match fate {
     :fixed(offsets) => offsets
     :fresh(index) => found[index]
@@ -73,24 +72,81 @@ spec fn keeps_all_it_can(fates: [Fate], source: Program, kept: read Report?) -> 
   }
 }
 
-// Returns the access with just its fresh records, and an anchor that stands for the fixed ones.
-// Returns none if no layout of the fresh records could change what the access costs.
-fn narrow(access: Access, was: Route?, records: [Record], fates: [Fate]) -> (Access, Anchor)? {
-  var targets = List<Target>(), required: Int? = none
+fn hold_on(access: Access, fates: [Fate]) -> Hold {
+  var hold = Hold.free, has_fresh = false
   for target in access.targets {
     match fates[target.record] {
-      :fresh(index) => targets.push(Target { record: index, field: target.field })
+      :fresh(_) => has_fresh = true
       :fixed(offsets) => {
-        if required is some(offset) and offset != offsets[target.field] { return none }
-        required = offsets[target.field]
+        if hold is :at(offset) and offset != offsets[target.field] { return :settled }
+        hold = :at(offsets[target.field])
       }
     }
   }
 
-  if targets.is_empty() { return none }
-  narrowed = Access { function: access.function, field: access.field, calls: access.calls, targets }
-  ordered = access.targets.first_where(target => records[target.record].is_ordered)?.record
-  var anchor = Anchor { required, ordered }
-  if was is some(:direct(offset)) and anchor.allows(offset) { anchor.earlier = offset }
-  (narrowed, anchor)
+  if has_fresh { hold } else { :settled }
+}
+
+fn anchor_of(access: Access, hold: Hold, records: [Record], kept: read Report?) -> Anchor? {
+  match hold {
+    :free => {
+      some(:direct(offset)) = kept?.route_of(access) else return none
+      Anchor { offset, held_by: none, was_direct: true }
+    }
+    :at(offset) => {
+      held_by: Holder = if first_ordered(access, records) is none { :kept } else { :ordered }
+      Anchor { offset, held_by, was_direct: kept?.route_of(access) == :direct(offset) }
+    }
+    :settled => none
+  }
+}
+
+fn first_ordered(access: Access, records: [Record]) -> Size? {
+  access.targets.first_where(target => records[target.record].is_ordered)?.record
+}
+
+// Returns the program with just its fresh records. Every access keeps its index, but no record
+// reaches a settled one.
+fn without_fixed(source: Program, fates: [Fate], holds: [Hold]) -> Program {
+  var records = List<Record>()
+  for i, record in source.records {
+    if fates[i] is :fresh(_) { records.push(record) }
+  }
+
+  accesses = List.filled_by(holds.size, i => {
+    access = source.accesses[i]
+    targets = if holds[i] is :settled { [] } else { fresh_targets(access, fates) }
+    Access { function: access.function, field: access.field, calls: access.calls, targets }
+  })
+
+  Program { header: source.header, records, accesses }
+}
+
+// Returns the access's targets in fresh records, with the indexes that those have among themselves.
+fn fresh_targets(access: Access, fates: [Fate]) -> List<Target> {
+  access.targets.filter_map(target => {
+    :fresh(index) = fates[target.record] else return none
+    Target { record: index, field: target.field }
+  })
+}
+
+// A fresh record follows the ordered one that it shares the most calls with. An access's calls
+// count for the first ordered record that reaches it.
+fn find_leaders(source: Program, fates: [Fate], anchors: [Anchor?]) -> List<Leader> {
+  var shared_calls = Map<Size, Map<Size, Int>>()
+  for i, access in source.accesses {
+    if anchors[i] is none { continue }
+    ordered = first_ordered(access, source.records) else continue
+    for target in fresh_targets(access, fates) {
+      shared_calls.get_or_insert(target.record, Map()).get_or_insert(ordered, 0) += access.calls
+    }
+  }
+
+  var followers_of = Map<Size, List<Size>>()
+  for follower, calls in shared_calls {
+    ordered = calls.entry_list().max_by(entry => entry.value)?.key else panic("it shares an access")
+    followers_of.get_or_insert(ordered, []).push(follower)
+  }
+
+  followers_of.map((ordered, followers) => Leader { record: source.records[ordered], followers })
 }

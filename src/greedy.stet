@@ -4,8 +4,7 @@ import ./conflicts { Anchored, ConflictGraph }
 import ./draft { Draft }
 import ./frame { Frame }
 
-// Puts earlier direct accesses back where it can, and then colors the groups in this order. Of
-// those, only the ones with anchors may have pins already.
+// Puts earlier direct accesses back where it can, and then colors the groups in this order.
 pub fn color(take frames: List<Frame>, graph: ConflictGraph, order: [Int]) -> Draft {
   from frames
 
@@ -24,8 +23,8 @@ fn most_wanted_first(graph: ConflictGraph, groups: [Int]) -> List<Anchored> {
   for group in groups {
     anchored = graph.anchored_demands([group])
     var votes = Map<Int?, Int>()
-    for one in anchored { votes.increment(one.demand.anchor.earlier) }
-    for one in anchored { ranked.push((votes[one.demand.anchor.earlier], one)) }
+    for one in anchored { votes.increment(one.demand.earlier_offset()) }
+    for one in anchored { ranked.push((votes[one.demand.earlier_offset()], one)) }
   }
 
   ranked.sort_by(((votes, one)) => (-votes, -one.demand.calls))

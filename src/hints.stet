@@ -23,11 +23,10 @@ pub fn Hints.for_record(self, record: Size) -> [Hint] { @by_record.get(record) e
 
 // A record is modeled on an earlier one with the same fields, if that suits its direct accesses.
 // Otherwise a field's hint is where it was, or else where an earlier direct access wants it.
-pub fn suggest(fresh: Program, anchors: [Anchor], kept: read Report?) -> Hints {
-  before = kept else return no_hints
+pub fn from_report(fresh: Program, anchors: [Anchor?], before: Report) -> Hints {
   var wanted = fresh.records.map(record => List<Int?>.filled(record.fields.size, none))
   for i, access in fresh.accesses {
-    offset = anchors[i].earlier else continue
+    some(Anchor { offset, was_direct: true, .. }) = anchors[i] else continue
     for target in access.targets { wanted[target.record][target.field] = offset }
   }
 
@@ -80,27 +79,17 @@ fn find_model(record: Record, header: Number, wanted: [Int?], models: Models) ->
   none
 }
 
-// Gives each fresh record the offsets that its fields have in the ordered record that it shares the
-// most calls with, unless it already has other hints. Anchors refer to `all_records`.
-pub fn follow_ordered(edit hints: Hints, fresh: Program, anchors: [Anchor], all_records: [Record]) {
-  var shared_calls = Map<Size, Map<Size, Int>>()
-  for i, access in fresh.accesses {
-    ordered = anchors[i].ordered else continue
-    for target in access.targets {
-      shared_calls.get_or_insert(target.record, Map()).get_or_insert(ordered, 0) += access.calls
-    }
-  }
+// An ordered record, and the indexes of the fresh records that share more calls with it than with
+// any other.
+pub data Leader { record: read Record, followers: List<Size> }
 
-  var structs = Map<Size, OffsetsByField>()
-  for i, calls in shared_calls {
-    leader = calls.entry_list().max_by(entry => entry.value)?.key else panic("it shares an access")
-    if not structs.has(leader) {
-      structs[leader] = by_field(all_records[leader], fresh.header)
-    }
-
-    followed =
-      hints_by(fresh.records[i], (_, field) => structs[leader].get((field.name, field.size)))
-    if is_part_of(hints.for_record(i), followed) { hints.by_record[i] = followed }
+// Gives each follower the offsets that its fields have in the leader, unless it already has other
+// hints.
+pub fn Hints.follow(edit self, leader: Leader, fresh: Program) {
+  offsets = by_field(leader.record, fresh.header)
+  for i in leader.followers {
+    followed = hints_by(fresh.records[i], (_, field) => offsets.get((field.name, field.size)))
+    if is_part_of(@for_record(i), followed) { @by_record[i] = followed }
   }
 }
 

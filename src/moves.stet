@@ -140,7 +140,7 @@ fn serve_anchored_at_random(
   coloring.restore(anchored, edit frames)
   count = if rng.chance(0.5) { 0 } else { rng.between(1, anchored.size) }
   for one in anchored[..count] {
-    offset = one.demand.anchor.required else continue
+    offset = one.demand.required_offset() else continue
     coloring.serve_at(one.group, one.demand, offset, edit frames)
   }
 }

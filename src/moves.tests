@@ -13,7 +13,7 @@ test "a move that saves a lookup is refused if a record would then waste too muc
     """
 
   source = parse.parse(text, parse.Settings { header: 1, waste: :bytes(5) })
-  graph = conflicts.build(source)
+  graph = conflicts.unanchored(source)
   var frames = source.records.map(record => Frame.new(record, source.header))
   for edit frame in frames { frame.pin(0, 6) }
   expect frames.map(frame => frame.waste()) == [3, 5]
@@ -34,7 +34,7 @@ test "a sweep that runs out of work goes on from there, so every group gets a tu
   }
 
   source = parse.parse(text, parse.Settings { header: 8, waste: :bytes(0) })
-  graph = conflicts.build(source)
+  graph = conflicts.unanchored(source)
   uncolored = Draft.new(source.records.map(record => Frame.new(record, source.header)), graph)
   var search = LocalSearch.new(graph, graph.coloring_order(), uncolored)
   for done in 1..=5 {

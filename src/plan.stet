@@ -37,7 +37,7 @@ pub fn make(program: Program, effort: Number, kept: read Report? = none) -> Plan
   offsets = if kept is not none or program.records.any(record => record.is_ordered) {
     fixed.choose_offsets(program, effort, kept)
   } else {
-    search.choose_offsets(program, effort)
+    search.choose_offsets(program, effort, program.accesses.map(_ => none))
   }
 
   var layouts = List<Layout>()

@@ -10,11 +10,12 @@ pub data Relaxation { left_out: Set<Int> = Set(), calls_by_part: Map<Size, Int> 
 // One relaxation leaves out every access that a kept or ordered record holds to an offset, unless
 // old code relies on it. If some of those are far colder than the rest, another leaves out just
 // them.
-pub fn choices(accesses: [Access], anchors: [Anchor], graph: ConflictGraph) -> List<Relaxation> {
+pub fn choices(accesses: [Access], anchors: [Anchor?], graph: ConflictGraph) -> List<Relaxation> {
   var held_by_part = Map<Size, List<Int>>()
-  for i, anchor in anchors {
-    if anchor.required is none or anchor.earlier is not none { continue }
-    held_by_part.get_or_insert(graph.part_of_record[accesses[i].targets[0].record], []).push(i)
+  for i, access in accesses {
+    anchor = anchors[i] else continue
+    if anchor.was_direct { continue }
+    held_by_part.get_or_insert(graph.part_of_record[access.targets[0].record], []).push(i)
   }
 
   var whole = Relaxation {}, cold = Relaxation {}

@@ -19,11 +19,11 @@ type Relaxed { relaxation: Relaxation, attempt: Attempt }
 
 // Returns the offset of each field of each record. With an effort of 0 it makes no moves. Each step
 // of effort goes on from the last, and the best outcome is kept, so more effort is never worse.
-// If records were set aside, each access has one of the `anchors`.
+// `anchors` has an item for each access.
 pub fn choose_offsets(
   source: Program,
   effort: Number,
-  anchors: [Anchor] = [],
+  anchors: [Anchor?],
   hints: Hints = no_hints,
 ) -> List<List<Int>> {
   var attempt = Attempt.new(source, conflicts.build(source, anchors), hints)
@@ -48,7 +48,7 @@ pub fn choose_offsets(
 
 // It has no hints, and random numbers of its own. So if no anchors are left, it finds just the
 // layouts that the program gets without the kept and ordered records.
-fn Relaxed.new(source: Program, anchors: [Anchor], take relaxation: Relaxation) -> Relaxed {
+fn Relaxed.new(source: Program, anchors: [Anchor?], take relaxation: Relaxation) -> Relaxed {
   from source
 
   graph = conflicts.build(source, anchors, relaxation.left_out)
@@ -124,7 +124,10 @@ fn Attempt.learn_from(edit self, relaxed: Attempt) {
     }
   }
 
-  anchored = @search.order.filter(group => @search.graph.groups[group].has_anchors)
+  anchored = @search.order.filter(group => {
+    @search.graph.groups[group].demands.any(demand => demand.anchor is not none)
+  })
+
   @consider_draft(greedy.color(frames, @search.graph, anchored))
 }
 

@@ -131,7 +131,7 @@ test "finds the fewest lookups on 300 small programs, where greed alone sometime
   for seed in 0..300 {
     source = random_program(seed)
     choices = source.records.map(all_layouts)
-    found = choose_offsets(source, effort: 1)
+    found = fixed.choose_offsets(source, effort: 1, kept: none)
     for record, offsets in found { expect choices[record].has(offsets) }
 
     var done = List<List<Int>>()
@@ -139,7 +139,7 @@ test "finds the fewest lookups on 300 small programs, where greed alone sometime
     expect not can_beat(source, choices, edit done, calls)
 
     // This also shows that the plain version can find a better layout when there is one.
-    start = calls_by_table(source, choose_offsets(source, effort: 0))
+    start = calls_by_table(source, fixed.choose_offsets(source, effort: 0, kept: none))
     expect can_beat(source, choices, edit done, start) == (calls < start)
     improved += Int(calls < start)
   }
@@ -152,7 +152,7 @@ test "finds the fewest lookups on 1,500 small programs with fields of mixed size
   missed = List.filled_by(1500, seed => seed).filter(seed => {
     source = mixed_program(seed)
     choices = source.records.map(all_layouts)
-    found = choose_offsets(source, effort: 1)
+    found = fixed.choose_offsets(source, effort: 1, kept: none)
     for record, offsets in found { expect choices[record].has(offsets) }
 
     var done = List<List<Int>>()
@@ -178,7 +178,7 @@ test "each stage only trades waste for fewer calls through tables, and moves do 
     var source = random_program(seed)
     for edit record in source.records[..seed % 6] { record.allowed_waste = 8 }
 
-    graph = conflicts.build(source)
+    graph = conflicts.unanchored(source)
     order = graph.coloring_order()
     hottest_first = order.sorted_by(i => -graph.groups[i].demands.sum(demand => demand.calls))
     tried = [order, hottest_first].map(groups => {
@@ -189,8 +189,8 @@ test "each stage only trades waste for fewer calls through tables, and moves do 
       )
     })
 
-    start = measure(source, choose_offsets(source, effort: 0))
-    searched = measure(source, choose_offsets(source, effort: 1))
+    start = measure(source, fixed.choose_offsets(source, effort: 0, kept: none))
+    searched = measure(source, fixed.choose_offsets(source, effort: 1, kept: none))
 
     // The second order is only tried if the first needs a table.
     expect start == if tried[0].0 == 0 { tried[0] } else { min(tried[0], tried[1]) }
@@ -211,8 +211,8 @@ test "a cold link between two fresh records doesn't pull one away from its ancho
     """
 
   source = parse.parse(text, parse.Settings { header: 8, waste: :bytes(0) })
-  found =
-    choose_offsets(source, effort: 1, [Anchor { required: 8 }, Anchor { required: 16 }, Anchor {}])
+  left = Anchor { offset: 8, held_by: :kept, was_direct: false }
+  found = choose_offsets(source, effort: 1, [left, Anchor { ..left, offset: 16 }, none], no_hints)
   xs = found.map(offsets => offsets[0])
   expect if source.accesses[2].calls == 1 { xs == [8, 16] } else { xs == [8, 8] or xs == [16, 16] }
 }
