@@ -29,7 +29,9 @@ pub fn choose_offsets(source: Program, effort: Number, kept: read Report?) -> Li
   anchors =
     List.filled_by(holds.size, i => anchor_of(source.accesses[i], holds[i], source.records, kept))
 
-  fresh = without_fixed(source, fates, holds)
+  // A program with no fixed record isn't copied, as its accesses may take much memory.
+  has_fixed = fates.any(fate => fate is :fixed(_))
+  fresh = if has_fixed { without_fixed(source, fates, holds) } else { source }
   var suggested = kept.map(before => hints.from_report(fresh, anchors, before)) else no_hints
   for leader in find_leaders(source, fates, anchors) { suggested.follow(leader, fresh) }
 

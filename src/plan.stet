@@ -1,7 +1,6 @@
 // The whole answer for a program: its layouts, and how each access finds its field.
 import ./fixed
 import ./keep
-import ./search
 import ./earlier { Report }
 import ./layout { Layout }
 import ./program { Number, Program }
@@ -34,12 +33,7 @@ pub fn make(program: Program, effort: Number, kept: read Report? = none) -> Plan
   }
 
   // Nothing is proved about how the offsets are chosen, so each layout is checked.
-  offsets = if kept is not none or program.records.any(record => record.is_ordered) {
-    fixed.choose_offsets(program, effort, kept)
-  } else {
-    search.choose_offsets(program, effort, program.accesses.map(_ => none))
-  }
-
+  offsets = fixed.choose_offsets(program, effort, kept)
   var layouts = List<Layout>()
   for i, record in program.records {
     layouts.push(

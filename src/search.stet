@@ -24,7 +24,7 @@ pub fn choose_offsets(
   source: Program,
   effort: Number,
   anchors: [Anchor?],
-  hints: Hints = no_hints,
+  hints: Hints,
 ) -> List<List<Int>> {
   var attempt = Attempt.new(source, conflicts.build(source, anchors), hints)
   var relaxed = relax.choices(source.accesses, anchors, attempt.search.graph)
