@@ -1,5 +1,5 @@
 // What has to be rebuilt, when a plan takes the place of an earlier report's.
-import ./earlier { Report }
+import ./earlier { Compiled, Report }
 import ./layout { Layout }
 import ./plan { Plan }
 import ./program { Access, Program, Record, Target }
@@ -56,12 +56,12 @@ spec fn is_listing_for(
   records: [Record],
   before: Report,
 ) -> Bool {
-  was = before.routes.get((access.function, access.field)) else return listed is none
-  is_stale = was != route
+  was = before.accesses.get((access.function, access.field)) else return listed is none
+  is_stale = was.route != route
     or any target in access.targets { had_other_size(target, records, before) }
-    or (before.sizes.get((access.function, access.field)) is some(size)
+    or (was.bytes_read is some(size)
       and any target in access.targets { program.size_of(target, records) != size })
-  if is_stale { listed == was } else { listed is none }
+  if is_stale { listed == was.route } else { listed is none }
 }
 
 spec fn had_other_size(target: Target, records: [Record], before: Report) -> Bool {
@@ -95,16 +95,26 @@ fn rebuild_for(record: Record, placed: Layout, entries: Table, before: Report) -
 
 // Returns the access's earlier route, unless code that was compiled for it is still right.
 fn stale_route(access: Access, route: Route, records: [Record], before: Report) -> Route? {
-  was = try before.route_of(access)
-  size_read = before.size_of(access)
-  is_resized = access.targets.any(target => {
-    record = records[target.record]
-    field = record.fields[target.field]
-    (size_read is some(size) and size != field.size)
-      or (before.place_of(record.name, field.name) is some(place) and place.size != field.size)
+  was = try before.compiled(access)
+  is_stale = was.route != route or access.targets.any(target => {
+    reads_wrong_size(was, target, records) or was_resized(target, records, before)
   })
 
-  if was != route or is_resized { was } else { none }
+  if is_stale { was.route } else { none }
+}
+
+// Whether the old code would load too much of this field, or too little. This catches a new size
+// even in a type that's new, or that has only now come to reach the function.
+fn reads_wrong_size(was: Compiled, target: Target, records: [Record]) -> Bool {
+  was.bytes_read is some(size) and size != records[target.record].fields[target.field].size
+}
+
+// Whether this type had the field at another size. That's the only sign of a new size in an older
+// report, which may not settle how many bytes the access read.
+fn was_resized(target: Target, records: [Record], before: Report) -> Bool {
+  record = records[target.record]
+  field = record.fields[target.field]
+  before.place_of(record.name, field.name) is some(place) and place.size != field.size
 }
 
 // Code that takes this route finds the field, in a record that has its earlier table and offsets
@@ -163,10 +173,7 @@ pub proof fn old_code_reads_as_many_bytes(
 ) {
   require is_right(changed, source, chosen, before)
   require at < source.accesses.size, changed.accesses[at] is none
-  claim if before.route_of(source.accesses[at]) is not none
-      and before.size_of(source.accesses[at]) is some(compiled) {
-    every target in source.accesses[at].targets {
-      program.size_of(target, source.records) == compiled
-    }
+  claim if before.compiled(source.accesses[at])?.bytes_read is some(bytes) {
+    every target in source.accesses[at].targets { program.size_of(target, source.records) == bytes }
   }
 }

@@ -11,22 +11,18 @@ pub data Place { offset: Int, size: Positive }
 // One record type as it was. `fields` is by name, and `align` is for the record's address.
 pub data Version { fields: Map<Str, Place>, align: Positive, table: Table }
 
-// Records are found by name, and accesses by the names of their function and field.
-pub data Report {
-  records: Map<Str, Version> = Map(),
-  routes: Map<(Str, Str), Route> = Map(),
-  sizes: Map<(Str, Str), Positive> = Map(),
-}
-
-pub fn Report.route_of(self, access: Access) -> Route? {
-  @routes.get((access.function, access.field))
-}
-
-// Returns how many bytes the access read. That's none if it was unreached, or if the report is from
+// One access as it was compiled. `bytes_read` is none if it was unreached, or if the report is from
 // before accesses had sizes and its records don't settle this one.
-pub fn Report.size_of(self, access: Access) -> Positive? {
-  @sizes.get((access.function, access.field))
+pub data Compiled { route: Route, bytes_read: Positive? }
+
+// Records are found by name, and accesses by the names of their function and field.
+pub data Report { records: Map<Str, Version> = Map(), accesses: Map<(Str, Str), Compiled> = Map() }
+
+pub fn Report.compiled(self, access: Access) -> Compiled? {
+  @accesses.get((access.function, access.field))
 }
+
+pub fn Report.route_of(self, access: Access) -> Route? { @compiled(access)?.route }
 
 pub fn Report.place_of(self, record: Str, field: Str) -> Place? {
   (try @records.get(record)).fields.get(field)
@@ -100,7 +96,7 @@ fn read_record(edit lines: Lines, edit report: Report, header: Number) {
   name = label.strip_suffix(":") else fail lines.damaged()
   if report.records.has(name) { fail lines.damaged() }
 
-  var version = Version { fields: Map(), align: lines.positive(align), table: Table() }
+  var version = Version { fields: Map(), align: lines.positive(lines.count(align)), table: Table() }
   var bytes_left = i128(lines.count(size)), spans = List<Span>(), own_header = 0
   while lines.is_at_row() {
     match lines.next_words() {
@@ -110,9 +106,9 @@ fn read_record(edit lines: Lines, edit report: Report, header: Number) {
         }
       }
       [_, gap, "(unused)"] => bytes_left -= lines.count(gap)
-      ["0", bytes, "(header)"] if own_header == 0 => own_header = lines.positive(bytes)
+      ["0", bytes, "(header)"] if own_header == 0 => own_header = lines.positive(lines.count(bytes))
       [offset, bytes, field] => {
-        place = Place { offset: lines.offset(offset), size: lines.positive(bytes) }
+        place = Place { offset: lines.offset(offset), size: lines.positive(lines.count(bytes)) }
         if version.fields.put(field, place) is not none { fail lines.damaged() }
         spans.push(Span { start: place.offset, end: place.offset + place.size })
         bytes_left -= place.size
@@ -141,30 +137,39 @@ fn read_function(edit lines: Lines, edit report: Report, edit names: Set<Str>, s
   if not names.add(name) { fail lines.damaged() }
 
   while lines.is_at_row() {
-    words = lines.next_words()
-    route: Route = match words {
-      [_, "unreached", "0", "loads"] => :unreached
-      [_, "direct", offset, "1", "load"] => :direct(lines.offset(offset))
-      [_, "direct", offset, "1", "load,", "size", _] => :direct(lines.offset(offset))
-      [_, slot, "2" | "3", "loads"] => :lookup(lines.slot(slot))
-      [_, slot, "2" | "3", "loads,", "size", _] => :lookup(lines.slot(slot))
-      else => fail lines.damaged()
-    }
-
-    if report.routes.put((name, words[0]), route) is not none { fail lines.damaged() }
-    if route is :unreached { continue }
-    report.sizes[(name, words[0])] = match words {
-      [.., "size", digits] => lines.access_size(digits)
-      else => sizes.only_size(words[0]) else continue
-    }
+    (field, compiled) = read_access(edit lines, sizes)
+    if report.accesses.put((name, field), compiled) is not none { fail lines.damaged() }
   }
+}
+
+// Reads a row such as `id  direct +8  1 load, size 8`, and returns its field's name too.
+fn read_access(edit lines: Lines, sizes: SizesByName) -> (Str, Compiled) {
+  from lines
+
+  var words = lines.next_words(), stated_size: Positive? = none
+  if words is [.., noun, "size", size] and noun.strip_suffix(",") is some(bare_noun) {
+    stated_size = lines.positive(lines.digits(size))
+    words.truncate(words.size - 3)
+    words.push(bare_noun)
+  }
+
+  route: Route = match words {
+    [_, "unreached", "0", "loads"] if stated_size is none => :unreached
+    [_, "direct", offset, "1", "load"] => :direct(lines.offset(offset))
+    [_, slot, "2" | "3", "loads"] => :lookup(lines.slot(slot))
+    else => fail lines.damaged()
+  }
+
+  field = words[0]
+  bytes_read = if route is :unreached { none } else { stated_size else sizes.only_size(field) }
+  (field, Compiled { route, bytes_read })
 }
 
 // The totals show whether a record, an entry or an access has been lost.
 fn read_totals(edit lines: Lines, report: Report) {
   ["accesses:", direct, "direct,", lookups, "by", "table,", unreached, "unreached"] =
     lines.next_words() else fail lines.damaged()
-  if lines.count(direct) + lines.count(lookups) + lines.count(unreached) != report.routes.size {
+  if lines.count(direct) + lines.count(lookups) + lines.count(unreached) != report.accesses.size {
     fail not_whole("its totals count another number of accesses")
   }
 
@@ -206,24 +211,25 @@ fn Lines.next_words(edit self) -> List<Str> {
   line.words().list()
 }
 
+// Headings and totals have commas in and after their numbers, and offsets have a sign. This allows
+// both, and reads every number that `digits` doesn't.
 fn Lines.count(self, word: Str) -> Size {
   digits = if word.has(',') { word.replace(",", "").to_int() } else { word.to_int() }
   Size.of(digits else fail @damaged()) else fail @damaged()
 }
 
-fn Lines.positive(self, word: Str) -> Positive { Positive.of(@count(word)) else fail @damaged() }
+// A slot or an access's size is always printed as plain digits, and a report that has anything else
+// there isn't whole (NOTES.md).
+fn Lines.digits(self, word: Str) -> Number { program.parse_number(word) else fail @damaged() }
+
+fn Lines.positive(self, number: Int) -> Positive { Positive.of(number) else fail @damaged() }
 
 fn Lines.offset(self, word: Str) -> Int {
   if word.strip_prefix("-") is some(distance) { -@count(distance) } else { @count(word) }
 }
 
 fn Lines.slot(self, word: Str) -> Number {
-  digits = word.strip_prefix("table[")?.strip_suffix("]") else fail @damaged()
-  program.parse_number(digits) else fail @damaged()
-}
-
-fn Lines.access_size(self, digits: Str) -> Positive {
-  Positive.of(program.parse_number(digits) else fail @damaged()) else fail @damaged()
+  @digits(word.strip_prefix("table[")?.strip_suffix("]") else fail @damaged())
 }
 
 fn Lines.damaged(self) -> Unusable { not_whole("line {@next} is cut short or out of place") }

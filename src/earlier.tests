@@ -46,21 +46,27 @@ test "reads each record's fields, alignment and table, and each access's route" 
   expect cursor.fields.values()
     == [Place { offset: -16, size: 16 }, Place { offset: 1008, size: 8 }]
   expect cursor.table.map((slot, offset) => (Int(slot), offset)) == [(0, 1008)]
-  expect report.routes.map((names, _) => "{names.0} {names.1}")
+  expect report.accesses.map((names, _) => "{names.0} {names.1}")
     == ["show text", "paint color", "paint text", "idle text"]
-  expect report.routes.values() == [:lookup(0), :direct(-8), :direct(8), :unreached]
+  expect report.accesses.map((_, was) => was.route)
+    == [:lookup(0), :direct(-8), :direct(8), :unreached]
+}
+
+// Returns the function, the field and the size of each access whose size the report settles.
+fn sizes_in(text: Str) -> List<Text> {
+  read(text, header: 8).accesses
+    .filter_map(((function, field), was) => "{function} {field} {try was.bytes_read}")
 }
 
 test "an access's size is the one on its line, or else the only one that its name has" {
-  sizes_in = read(sample, header: 8).sizes.map((names, size) => "{names.0} {names.1} {size}")
-  expect sizes_in == ["show text 8", "paint color 8", "paint text 8"]
+  expect sizes_in(sample) == ["show text 8", "paint color 8", "paint text 8"]
 
   stated = sample.replace("3 loads", "3 loads, size 4294967295")
-  expect read(stated, header: 8).sizes.values() == [4294967295, 8, 8]
+  expect sizes_in(stated) == ["show text 4294967295", "paint color 8", "paint text 8"]
 
   unsettled =
     sample.replace("1000  (unused)", "1004  (unused)").replace("+1008     8", "+1012     4")
-  expect read(unsettled, header: 8).sizes.map((names, _) => names.1) == ["color"]
+  expect sizes_in(unsettled) == ["paint color 8"]
 }
 
 test "an access's size has to be a positive number" {
