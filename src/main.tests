@@ -1,6 +1,6 @@
 // These tests run the real main on a simulated machine.
 import random { Rng }
-import server/scenarios { CommandResult, run_command, start_command, write_file }
+import server/scenarios { CommandResult, run_command, start_command }
 
 // Each pair of these records shares a field, so they can only all agree if one has a gap.
 const triangle = """
@@ -12,8 +12,38 @@ const triangle = """
   function get_z \{ z } from \{ B, C }
   """
 
-fn with_tool(scene: fn()) {
-  scenarios.run(main, autostart: false, files: [("triangle", triangle)], scene)
+// Runs the command once, on a machine that has just these files.
+fn run_tool(arguments: Str, input: Str = "", files: [(Str, [u8])] = []) -> CommandResult {
+  var result = CommandResult {}
+  scenarios.run(main, autostart: false, files: files, () => {
+    result = run_command(arguments, input)
+  })
+
+  result
+}
+
+fn expect_report(input: Str, expected: Str, options: Str = "") {
+  expect run_tool(options, input) == CommandResult { stdout: expected }
+}
+
+fn expect_kept(old_report: Str, input: Str, expected: Str, options: Str = "") {
+  expect run_keeping(old_report, input, options) == CommandResult { stdout: expected }
+}
+
+fn run_keeping(old_report: Str, input: Str, options: Str = "") -> CommandResult {
+  run_tool("--keep old.report {options}", input, [("old.report", old_report)])
+}
+
+fn expect_mistake(input: Str, message: Str, options: Str = "") {
+  expect run_tool(options, input) == failure(1, message)
+}
+
+fn failure(exit_code: u8, message: Str) -> CommandResult {
+  CommandResult { exit_code, stderr: "offsets: {message}\n" }
+}
+
+fn run_on_triangle(options: Str) -> CommandResult {
+  run_tool("triangle {options}", files: [("triangle", triangle)])
 }
 
 test "prints the layouts, the accesses and the totals" with scenarios {
@@ -43,9 +73,7 @@ test "prints the layouts, the accesses and the totals" with scenarios {
 
     """
 
-  with_tool(() => {
-    expect run_command(each("", "-"), input) == CommandResult { stdout: expected }
-  })
+  expect_report(input, expected, each("", "-"))
 }
 
 test "a byte-order mark, last commas and a function with no fields leave no trace" with scenarios {
@@ -72,9 +100,7 @@ test "a byte-order mark, last commas and a function with no fields leave no trac
 
     """
 
-  with_tool(() => {
-    expect run_command("-", input) == CommandResult { stdout: expected }
-  })
+  expect_report(input, expected, "-")
 }
 
 test "a table only takes slots from its first entry to its last" with scenarios {
@@ -83,25 +109,19 @@ test "a table only takes slots from its first entry to its last" with scenarios 
     input.add("record {name} \{ {name}: 8 } function {name} \{ {name} } from \{ Hub, {name} }\n")
   }
 
-  with_tool(() => {
-    expect run_command("", input).stdout.ends_with("tables:   4, with 6 entries in 6 slots\n")
-  })
+  expect run_tool("", input).stdout.ends_with("tables:   4, with 6 entries in 6 slots\n")
 }
 
 test "--waste is the allowance of the records that don't give their own" with scenarios {
   input = `record A { x: 100 } record B { x: 100 } waste 7`
   (option, allowed) = each(("", 25), ("--waste 0", 0), ("--waste 12", 12), ("--waste 300%", 300))
-  with_tool(() => {
-    headings = run_command(option, input).stdout.lines().filter(line => line.starts_with("record "))
-    expect headings[0].ends_with(" of {allowed} allowed") and headings[1].ends_with(" of 7 allowed")
-  })
+  headings = run_tool(option, input).stdout.lines().filter(line => line.starts_with("record "))
+  expect headings[0].ends_with(" of {allowed} allowed") and headings[1].ends_with(" of 7 allowed")
 }
 
 test "--waste decides whether there's room to agree" with scenarios {
   (limit, lookups) = each(("7", 1), ("8", 0), ("49%", 1), ("50%", 0))
-  with_tool(() => {
-    expect run_command("triangle --waste {limit}").stdout.contains(", {lookups} by table")
-  })
+  expect run_on_triangle("--waste {limit}").stdout.contains(", {lookups} by table")
 }
 
 test "--header sets the header's size and alignment" with scenarios {
@@ -112,17 +132,13 @@ test "--header sets the header's size and alignment" with scenarios {
       +{header}  1  x
     """
 
-  with_tool(() => {
-    expect run_command("--header {header}", `record A { x: 1 }`).stdout.starts_with(expected)
-  })
+  expect run_tool("--header {header}", `record A { x: 1 }`).stdout.starts_with(expected)
 }
 
 test "--header 0 leaves out the header, and the load from it" with scenarios {
-  with_tool(() => {
-    output = run_command("triangle --header 0 --waste 0").stdout
-    expect not output.contains("(header)")
-    expect output.contains("  z  table[0]     2 loads\n")
-  })
+  output = run_on_triangle("--header 0 --waste 0").stdout
+  expect not output.contains("(header)")
+  expect output.contains("  z  table[0]     2 loads\n")
 }
 
 // All three can be direct, but the greedy coloring doesn't find out how.
@@ -135,32 +151,23 @@ test "--effort 0 keeps the greedy coloring" with scenarios {
     """
 
   (option, lookups) = each(("--effort 0", 1), ("--effort 1", 0), ("", 0))
-  with_tool(() => {
-    expect run_command(option, input).stdout.contains(", {lookups} by table")
-  })
+  expect run_tool(option, input).stdout.contains(", {lookups} by table")
 }
 
 test "each way of failing has its exit code" with scenarios {
-  with_tool(() => {
-    expect run_command("", input: "\nrecord A \{ x }")
-      == CommandResult { exit_code: 1, stderr: "offsets: line 2, column 14: expected `:`\n" }
+  expect_mistake("\nrecord A \{ x }", "line 2, column 14: expected `:`")
+  expect run_tool("binary", files: [("binary", [u8(0xff)])]) == failure(1, "the input isn't UTF-8")
+  expect run_tool("x") == failure(2, `"x": no such file or folder`)
+  for option in ["--waste lots", "--waste 5%%", "--waste -1", "--header -8", "--effort -1"] {
+    expect run_on_triangle(option).exit_code == 2
+  }
 
-    write_file("binary", [u8(0xff)])
-    expect run_command("binary")
-      == CommandResult { exit_code: 1, stderr: "offsets: the input isn't UTF-8\n" }
-    expect run_command("x")
-      == CommandResult { exit_code: 2, stderr: "offsets: \"x\": no such file or folder\n" }
-    for option in ["--waste lots", "--waste 5%%", "--waste -1", "--header -8", "--effort -1"] {
-      expect run_command("triangle {option}").exit_code == 2
-    }
-
-    expect run_command("--help").stdout.contains("usage")
-    expect run_command("--help").stdout.contains("25%")
-  })
+  expect run_tool("--help").stdout.contains("usage")
+  expect run_tool("--help").stdout.contains("25%")
 }
 
 test "a reader that goes away ends the tool with 141" with scenarios {
-  with_tool(() => {
+  scenarios.run(main, autostart: false, files: [("triangle", triangle)], () => {
     process = start_command("triangle")
     process.close_output()
     expect process.wait_for_exit(1m) == 141
@@ -184,9 +191,7 @@ test "a CR alone ends a comment" with scenarios {
 
     """
 
-  with_tool(() => {
-    expect run_command("", input) == CommandResult { stdout: expected }
-  })
+  expect_report(input, expected)
 }
 
 test "one file may mix its line ends" with scenarios {
@@ -213,18 +218,12 @@ test "one file may mix its line ends" with scenarios {
 
     """
 
-  with_tool(() => {
-    write_file("mixed.txt", input)
-    expect run_command("mixed.txt") == CommandResult { stdout: expected }
-  })
+  expect run_tool("mixed.txt", files: [("mixed.txt", input)]) == CommandResult { stdout: expected }
 }
 
 test "a message counts each kind of line end once" with scenarios {
   input = "# one\r\n# two\r\rrecord A \{ x: 8 }\nfunction f \{ y } from \{ A }\r"
-  stderr = "offsets: line 5, column 25: A has no field y, which f needs\n"
-  with_tool(() => {
-    expect run_command("", input) == CommandResult { exit_code: 1, stderr }
-  })
+  expect_mistake(input, "line 5, column 25: A has no field y, which f needs")
 }
 
 // Returns the triangle's lines, broken in more places, with comments and blank lines among them.
@@ -256,9 +255,7 @@ test "the same lines get the same answer, whichever ends they have" (seed: u32) 
   }
 
   unended = ["", "# the end", "record Last \{}"][rng.below(3)]
-  with_tool(() => {
-    expect run_command("--effort 0", mixed + unended) == run_command("--effort 0", plain + unended)
-  })
+  expect run_tool("--effort 0", mixed + unended) == run_tool("--effort 0", plain + unended)
 }
 
 test "an access to fields of different sizes is a mistake" with scenarios {
@@ -268,10 +265,7 @@ test "an access to fields of different sizes is a mistake" with scenarios {
     function f \{ id } from \{ A, B }
     """
 
-  stderr = "offsets: line 3, column 29: id has size 8 in B but 4 in A, and f reads both\n"
-  with_tool(() => {
-    expect run_command("", input) == CommandResult { exit_code: 1, stderr }
-  })
+  expect_mistake(input, "line 3, column 29: id has size 8 in B but 4 in A, and f reads both")
 }
 
 test "sizes are compared in the order of the `from` list" with scenarios {
@@ -283,10 +277,7 @@ test "sizes are compared in the order of the `from` list" with scenarios {
     record D \{ x: 8, tag: 2 }
     """
 
-  stderr = "offsets: line 1, column 36: tag has size 1 in B but 2 in D, and g reads both\n"
-  with_tool(() => {
-    expect run_command("", input) == CommandResult { exit_code: 1, stderr }
-  })
+  expect_mistake(input, "line 1, column 36: tag has size 1 in B but 2 in D, and g reads both")
 }
 
 test "a name may have two sizes if no function reads both" with scenarios {
@@ -325,9 +316,7 @@ test "a name may have two sizes if no function reads both" with scenarios {
 
     """
 
-  with_tool(() => {
-    expect run_command("", input) == CommandResult { stdout: expected }
-  })
+  expect_report(input, expected)
 }
 
 test "an access may read fields of different alignments" with scenarios {
@@ -356,9 +345,7 @@ test "an access may read fields of different alignments" with scenarios {
 
     """
 
-  with_tool(() => {
-    expect run_command("", input) == CommandResult { stdout: expected }
-  })
+  expect_report(input, expected)
 }
 
 // This is the report for examples/shapes.txt.
@@ -405,13 +392,6 @@ const shapes = """
   function paint \{ color } from \{ Point, Label } calls 100
   function show \{ text } from \{ Label, Cursor }
   """
-
-fn expect_kept(old_report: Str, input: Str, expected: Str, options: Str = "") {
-  with_tool(() => {
-    write_file("old.report", old_report)
-    expect run_command("--keep old.report {options}", input) == CommandResult { stdout: expected }
-  })
-}
 
 test "an input's own report changes nothing, whichever line ends it has" with scenarios {
   old_report = shapes_report.replace("\n", each("\n", "\r\n", "\r"))
@@ -494,15 +474,16 @@ test "a report that can't be kept ends with 2, and is named" with scenarios {
     ("old.report --header 4", `"old.report" was made for --header 8, and not 4`),
   )
 
-  with_tool(() => {
-    write_file("binary", [u8(0xff)])
-    write_file("empty", "")
-    write_file("cut.report", shapes_report.cut_text("function show").0)
-    write_file("overlap", shapes_report.replace("+24   1", "+23   1"))
-    write_file("old.report", shapes_report)
-    expect run_command("--keep {options}", input: each(shapes, "a mistake"))
-      == CommandResult { exit_code: 2, stderr: "offsets: {message}\n" }
-  })
+  overlap = shapes_report.replace("+24   1", "+23   1")
+  files: List<(Str, [u8])> = [
+    ("binary", [u8(0xff)]),
+    ("empty", ""),
+    ("cut.report", shapes_report.cut_text("function show").0),
+    ("overlap", overlap),
+    ("old.report", shapes_report),
+  ]
+
+  expect run_tool("--keep {options}", each(shapes, "a mistake"), files) == failure(2, message)
 }
 
 test "a report with no records suits any header" with scenarios {
@@ -538,6 +519,8 @@ test "a report with no records suits any header" with scenarios {
   expect_kept(old_report, input, expected, "--header 4")
 }
 
+// This is `shapes` backward, with Cursor's and Point's fields backward too. Caption and edit are
+// new, and show is now the busiest function.
 test "records keep their offsets in any order, and a new one agrees with them" with scenarios {
   input = """
     record Caption \{ text: 8, color: 8, x: 8 }
@@ -600,14 +583,10 @@ test "records keep their offsets in any order, and a new one agrees with them" w
 }
 
 test "a lookup whose offsets now agree becomes direct, and its entries go" with scenarios {
-  input = """
-    record Point \{ x: 8, color: 8 }
-    record Label \{ color: 8, text: 8, x: 8 }
-    record Cursor \{ x: 8, text: 8, blink: 1 }
-    function move \{ x } from \{ Point, Cursor, Label } calls 1000
-    function paint \{ color } from \{ Point, Label } calls 100
-    function show \{ text } from \{ Label, Cursor }
-    """
+  // Label gains an x, and reaches move.
+  input = shapes
+    .replace(`color: 8, text: 8`, `color: 8, text: 8, x: 8`)
+    .replace(`Point, Cursor`, `Point, Cursor, Label`)
 
   expected = """
     record Point: 24 bytes, address aligned to 8, waste 0 of 4 allowed
@@ -777,16 +756,7 @@ test "a record that can no longer afford its offsets is laid out afresh" with sc
 
     """
 
-  input = """
-    record Point \{ x: 8, color: 8 }
-    record Label \{ color: 8, text: 8 }
-    record Cursor \{ x: 8, text: 8, blink: 1 }
-    function move \{ x } from \{ Point, Cursor } calls 1000
-    function paint \{ color } from \{ Point, Label } calls 100
-    function show \{ text } from \{ Label, Cursor }
-    function flash \{ blink } from \{ Cursor }
-    """
-
+  input = shapes + "\nfunction flash \{ blink } from \{ Cursor }"
   expected = """
     record Point: 24 bytes, address aligned to 8, waste 0 of 4 allowed
        -8   8  color
@@ -1206,22 +1176,22 @@ test "a resized lookup is listed, and an unreached access has no size" with scen
 
 test "a report with a size of 0 isn't whole" with scenarios {
   message = `"old.report" isn't a whole report: line 11 is cut short or out of place`
-  with_tool(() => {
-    write_file("old.report", two_sizes_report.replace("size 8", "size 0"))
-    expect run_command("--keep old.report", two_sizes)
-      == CommandResult { exit_code: 2, stderr: "offsets: {message}\n" }
-  })
+  old_report = two_sizes_report.replace("size 8", "size 0")
+  expect run_keeping(old_report, two_sizes) == failure(2, message)
 }
 
 test "a size with a sign isn't whole, and that's reported before the input's mistake"
     with scenarios {
   message = `"old.report" isn't a whole report: line 11 is cut short or out of place`
-  with_tool(() => {
-    write_file("old.report", two_sizes_report.replace("size 8", "size +8"))
-    expect run_command("--keep old.report", `record A { id: 8 } function f { id } from { Missing }`)
-      == CommandResult { exit_code: 2, stderr: "offsets: {message}\n" }
-  })
+  old_report = two_sizes_report.replace("size 8", "size +8")
+  expect run_keeping(old_report, `record A { id: 8 } function f { id } from { Missing }`)
+    == failure(2, message)
 }
+
+const stat = """
+  record Stat \{ kind: 1, links: 2, mode: 4, size: 8, flag: 1 } ordered
+  function length \{ size, kind } from \{ Stat }
+  """
 
 const stat_report = """
   record Stat: 25 bytes, address aligned to 8, waste 1 of 4 allowed
@@ -1245,14 +1215,7 @@ const stat_report = """
   """
 
 test "an ordered record has its fields one after another" with scenarios {
-  input = """
-    record Stat \{ kind: 1, links: 2, mode: 4, size: 8, flag: 1 } ordered
-    function length \{ size, kind } from \{ Stat }
-    """
-
-  with_tool(() => {
-    expect run_command("", input) == CommandResult { stdout: stat_report }
-  })
+  expect_report(stat, stat_report)
 }
 
 test "another record is laid out to agree with an ordered one" with scenarios {
@@ -1285,9 +1248,7 @@ test "another record is laid out to agree with an ordered one" with scenarios {
 
     """
 
-  with_tool(() => {
-    expect run_command("", input) == CommandResult { stdout: expected }
-  })
+  expect_report(input, expected)
 }
 
 test "ordered records that differ need a table, however much they may waste" with scenarios {
@@ -1320,9 +1281,7 @@ test "ordered records that differ need a table, however much they may waste" wit
 
     """
 
-  with_tool(() => {
-    expect run_command("", input) == CommandResult { stdout: expected }
-  })
+  expect_report(input, expected)
 }
 
 test "with no header, an ordered record starts at 0" with scenarios {
@@ -1351,9 +1310,7 @@ test "with no header, an ordered record starts at 0" with scenarios {
 
     """
 
-  with_tool(() => {
-    expect run_command("--header 0", input) == CommandResult { stdout: expected }
-  })
+  expect_report(input, expected, "--header 0")
 }
 
 test "with no header, a lookup in ordered records takes two loads" with scenarios {
@@ -1384,9 +1341,7 @@ test "with no header, a lookup in ordered records takes two loads" with scenario
 
     """
 
-  with_tool(() => {
-    expect run_command("--header 0", input) == CommandResult { stdout: expected }
-  })
+  expect_report(input, expected, "--header 0")
 }
 
 test "`ordered` is still a name, and an ordered record may be empty" with scenarios {
@@ -1416,9 +1371,7 @@ test "`ordered` is still a name, and an ordered record may be empty" with scenar
 
     """
 
-  with_tool(() => {
-    expect run_command("--header 4", input) == CommandResult { stdout: expected }
-  })
+  expect_report(input, expected, "--header 4")
 }
 
 test "a record that becomes ordered loses its earlier offsets, and is listed" with scenarios {
@@ -1486,47 +1439,39 @@ test "a record that becomes ordered loses its earlier offsets, and is listed" wi
 }
 
 test "a record that has only lost the word `ordered` keeps its offsets" with scenarios {
-  input = """
-    record Stat \{ kind: 1, links: 2, mode: 4, size: 8, flag: 1 }
-    function length \{ size, kind } from \{ Stat }
-    """
-
-  expect_kept(stat_report, input, stat_report + "changed:  nothing\n")
+  expect_kept(stat_report, stat.replace(" ordered", ""), stat_report + "changed:  nothing\n")
 }
 
 test "`ordered` can't come after `waste`" with scenarios {
-  stderr = "offsets: line 1, column 29: expected `record` or `function`\n"
-  with_tool(() => {
-    expect run_command("", "record A \{ x: 8 } waste 50% ordered\n")
-      == CommandResult { exit_code: 1, stderr }
-  })
+  expect_mistake(
+    "record A \{ x: 8 } waste 50% ordered\n",
+    "line 1, column 29: expected `record` or `function`",
+  )
 }
 
 test "an ordered record that can't afford its padding is a mistake" with scenarios {
   input = `record A { tag: 1, x: 8 } ordered`
-  stderr =
-    "offsets: line 1, column 27: A wastes 7 bytes in this order, but its allowed waste is 2\n"
-  with_tool(() => {
-    expect run_command("", input) == CommandResult { exit_code: 1, stderr }
-    expect run_command("--waste 7", input + " waste 6").exit_code == 1
-    expect run_command("", input + " waste 7").stdout.contains("waste 7 of 7 allowed")
-    expect run_command("--waste 7", input).stdout.contains("waste 7 of 7 allowed")
-    expect run_command("--header 7", input).stdout.contains("waste 0 of 2 allowed")
-    expect run_command("--header 4", `record A { x: 8 } ordered`).stderr.contains("wastes 4 bytes")
-  })
+  expect_mistake(
+    input,
+    "line 1, column 27: A wastes 7 bytes in this order, but its allowed waste is 2",
+  )
+  expect run_tool("--waste 7", input + " waste 6").exit_code == 1
+  expect run_tool("", input + " waste 7").stdout.contains("waste 7 of 7 allowed")
+  expect run_tool("--waste 7", input).stdout.contains("waste 7 of 7 allowed")
+  expect run_tool("--header 7", input).stdout.contains("waste 0 of 2 allowed")
+  expect run_tool("--header 4", `record A { x: 8 } ordered`).stderr.contains("wastes 4 bytes")
 }
 
 test "padding between the header and the first field is waste too" with scenarios {
-  stderr =
-    "offsets: line 1, column 19: A wastes 4 bytes in this order, but its allowed waste is 2\n"
-  with_tool(() => {
-    expect run_command("--header 4", `record A { x: 8 } ordered`)
-      == CommandResult { exit_code: 1, stderr }
-  })
+  expect_mistake(
+    `record A { x: 8 } ordered`,
+    "line 1, column 19: A wastes 4 bytes in this order, but its allowed waste is 2",
+    "--header 4",
+  )
 }
 
 test "the help shows `ordered`" with scenarios {
-  with_tool(() => { expect run_command("--help").stdout.contains("} ordered") })
+  expect run_tool("--help").stdout.contains("} ordered")
 }
 
 // This needs no table, but only if x and y are next to the header, though speed has more calls.
@@ -1546,11 +1491,9 @@ fn points(count: Int, others: Str = "") -> Text {
 }
 
 fn expect_totals(input: Str, loads: Int, tables: Int) {
-  with_tool(() => {
-    totals = run_command("", input).stdout.lines().last_items(3).map(line => "{line}")
-    expect totals[0].cut_text(" in all").0 == "loads:    {loads.with_commas()}"
-    expect totals[2].cut_text(", with").0 == "tables:   {tables}"
-  })
+  totals = run_tool("", input).stdout.lines().last_items(3).map(line => "{line}")
+  expect totals[0].cut_text(" in all").0 == "loads:    {loads.with_commas()}"
+  expect totals[2].cut_text(", with").0 == "tables:   {tables}"
 }
 
 const unrelated = """
@@ -1651,9 +1594,7 @@ test "the greedy start gives up one call on an ordered record" with scenarios {
 
     """
 
-  with_tool(() => {
-    expect run_command("--effort 0", input) == CommandResult { stdout: expected }
-  })
+  expect_report(input, expected, "--effort 0")
 }
 
 // Several layouts are as good as this one. It's spelled out so that a change of choice is noticed.
@@ -1730,7 +1671,5 @@ test "the greedy start lets each unrelated program take its own order" with scen
 
     """
 
-  with_tool(() => {
-    expect run_command("--effort 0", input) == CommandResult { stdout: expected }
-  })
+  expect_report(input, expected, "--effort 0")
 }
