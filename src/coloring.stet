@@ -18,13 +18,16 @@ const max_rounds = 4
 // the most calls, and tries again for the demands that it didn't touch.
 // `vary` may add to the offsets and reorder them. Of two that are equally good, the earlier wins.
 pub fn color(group: Group, edit frames: [Frame], vary: fn(edit List<Int>)) {
+  is_held = has_held_demand(group, frames)
   var open = List.filled_by(group.demands.size, i => i)
-  open.retain(demand => is_open(group, group.demands[demand], frames))
+  if is_held {
+    open.retain(demand => is_open(group, group.demands[demand], frames))
+  }
 
   var fits = List.filled(group.members.size, Fit.unknown)
   for _ in 0..max_rounds {
     if open.is_empty() { return }
-    var offsets = candidates(group, open, frames)
+    var offsets = candidates(group, open, frames, is_held)
     vary(edit offsets)
     best = best_trial(group, open, frames, offsets, edit fits) else return
     for demand in best.served {
@@ -51,7 +54,8 @@ fn serve_alone(group: Group, demand: Demand, edit frames: [Frame]) {
   }
 
   var fits = List.filled(demand.members.size, Fit.unknown)
-  best = best_trial(alone, [0], frames, candidates(alone, [0], frames), edit fits) else return
+  offsets = candidates(alone, [0], frames, is_held: false)
+  best = best_trial(alone, [0], frames, offsets, edit fits) else return
   pin_loose(group, demand, best.offset, edit frames)
 }
 
@@ -69,8 +73,11 @@ pub fn serve_at(group: Group, demand: Demand, offset: Int, edit frames: [Frame])
 }
 
 fn can_serve_at(group: Group, demand: Demand, offset: Int, frames: [Frame]) -> Bool {
-  demand.allows(offset)
-    and demand.members.all(member => fit_at(group.members[member], offset, frames) is not :refused)
+  demand.allows(offset) and demand.members.all(member => {
+    target = group.members[member]
+    if pin_of(target, frames) is some(pin) { return pin == offset }
+    frames[target.record].cost_to_pin(target.field, offset) is not none
+  })
 }
 
 fn pin_loose(group: Group, demand: Demand, offset: Int, edit frames: [Frame]) {
@@ -84,6 +91,13 @@ fn pin_loose(group: Group, demand: Demand, offset: Int, edit frames: [Frame]) {
 fn is_open(group: Group, demand: Demand, frames: [Frame]) -> Bool {
   offset = only_offset(group, demand, frames) else return true
   served_at(group, demand, frames) is none and can_serve_at(group, demand, offset, frames)
+}
+
+// Whether an anchor or a pin holds any demand to an offset. Most groups have neither, and this is
+// far quicker than asking each demand if they share many members.
+fn has_held_demand(group: Group, frames: [Frame]) -> Bool {
+  group.demands.any(demand => demand.required_offset() is not none)
+    or group.members.any(member => pin_of(member, frames) is not none)
 }
 
 // Returns the offset that an anchor or a pin holds the demand to, or none if it's free.
@@ -171,7 +185,7 @@ fn try_offset(
   if trial.served.is_empty() { none } else { trial }
 }
 
-fn fit_at(target: Target, offset: Int, frames: [Frame]) -> Fit {
+inline fn fit_at(target: Target, offset: Int, frames: [Frame]) -> Fit {
   if pin_of(target, frames) is some(pin) {
     return if pin == offset { :grows(0) } else { :refused }
   }
@@ -181,18 +195,18 @@ fn fit_at(target: Target, offset: Int, frames: [Frame]) -> Fit {
 
 // Returns the offsets that are snug in some member's record, or that some demand is held to. Those
 // that suit the most come first.
-fn candidates(group: Group, open: [Int], frames: [Frame]) -> List<Int> {
+fn candidates(group: Group, open: [Int], frames: [Frame], is_held: Bool) -> List<Int> {
   var votes = Map<Int, Int>(), is_free = List.filled(group.members.size, false), align = 1
   for index in open {
     demand = group.demands[index]
-    if only_offset(group, demand, frames) is some(offset) {
+    if is_held and only_offset(group, demand, frames) is some(offset) {
       votes.get_or_insert(offset, 0) += demand.members.size
       continue
     }
 
     for member in demand.members {
+      if replace(edit is_free[member], true) { continue }
       target = group.members[member]
-      is_free[member] = true
       align = max(align, frames[target.record].fields[target.field].align)
     }
   }

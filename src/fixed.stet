@@ -33,7 +33,7 @@ pub fn choose_offsets(source: Program, effort: Number, kept: read Report?) -> Li
   has_fixed = fates.any(fate => fate is :fixed(_))
   fresh = if has_fixed { without_fixed(source, fates, holds) } else { source }
   var suggested = kept.map(before => hints.from_report(fresh, anchors, before)) else no_hints
-  for leader in find_leaders(source, fates, anchors) { suggested.follow(leader, fresh) }
+  for leader in find_leaders(source, fresh, anchors) { suggested.follow(leader, fresh) }
 
   found = search.choose_offsets(fresh, effort, anchors, suggested)
   fates.map(fate => match fate {
@@ -134,12 +134,12 @@ fn fresh_targets(access: Access, fates: [Fate]) -> List<Target> {
 
 // A fresh record follows the ordered one that it shares the most calls with. An access's calls
 // count for the first ordered record that reaches it.
-fn find_leaders(source: Program, fates: [Fate], anchors: [Anchor?]) -> List<Leader> {
+fn find_leaders(source: Program, fresh: Program, anchors: [Anchor?]) -> List<Leader> {
   var shared_calls = Map<Size, Map<Size, Int>>()
   for i, access in source.accesses {
     if anchors[i] is none { continue }
     ordered = first_ordered(access, source.records) else continue
-    for target in fresh_targets(access, fates) {
+    for target in fresh.accesses[i].targets {
       shared_calls.get_or_insert(target.record, Map()).get_or_insert(ordered, 0) += access.calls
     }
   }
