@@ -2,7 +2,7 @@
 import ./earlier { Compiled, Report }
 import ./layout { Layout }
 import ./plan { Plan }
-import ./program { Access, Program, Record, Target }
+import ./program { Access, Field, Program, Record, Target }
 import ./routes { Route, Table }
 
 // What has to be rebuilt for one record type. Rebuilding a record includes its table.
@@ -97,7 +97,9 @@ fn rebuild_for(record: Record, placed: Layout, entries: Table, before: Report) -
 fn stale_route(access: Access, route: Route, records: [Record], before: Report) -> Route? {
   was = try before.compiled(access)
   is_stale = was.route != route or access.targets.any(target => {
-    reads_wrong_size(was, target, records) or was_resized(target, records, before)
+    record = records[target.record]
+    field = record.fields[target.field]
+    reads_wrong_size(was, field) or was_resized(record, field, before)
   })
 
   if is_stale { was.route } else { none }
@@ -105,15 +107,13 @@ fn stale_route(access: Access, route: Route, records: [Record], before: Report) 
 
 // Whether the old code would load too much of this field, or too little. This catches a new size
 // even in a type that's new, or that has only now come to reach the function.
-fn reads_wrong_size(was: Compiled, target: Target, records: [Record]) -> Bool {
-  was.bytes_read is some(size) and size != records[target.record].fields[target.field].size
+fn reads_wrong_size(was: Compiled, field: Field) -> Bool {
+  was.bytes_read is some(size) and size != field.size
 }
 
 // Whether this type had the field at another size. That's the only sign of a new size in an older
 // report, which may not settle how many bytes the access read.
-fn was_resized(target: Target, records: [Record], before: Report) -> Bool {
-  record = records[target.record]
-  field = record.fields[target.field]
+fn was_resized(record: Record, field: Field, before: Report) -> Bool {
   before.place_of(record.name, field.name) is some(place) and place.size != field.size
 }
 
