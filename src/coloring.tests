@@ -1,10 +1,10 @@
 import random
-import ./parse
+import ./written { parsed }
 
 // Colors the program's one group, and returns where the first field of each record is pinned. A
 // field named `below` is pinned just below the address first, as if by an earlier group.
 fn pins_after_coloring(text: Str) -> List<Int?> {
-  source = parse.parse(text, parse.Settings { header: 4, waste: :bytes(0) })
+  source = parsed(text, header: 4)
   [group] = conflicts.unanchored(source).groups else panic("there should be one group")
   var frames = source.records.map(record => Frame.new(record, source.header))
   for edit frame in frames {

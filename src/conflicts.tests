@@ -1,13 +1,11 @@
-import ./parse
+import ./written { parsed }
 
 // Returns the graph of a program that has no fixed records and no earlier report.
 pub fn unanchored(source: Program) -> ConflictGraph {
   build(source, source.accesses.map(_ => none))
 }
 
-fn graph_of(text: Str) -> ConflictGraph {
-  unanchored(parse.parse(text, parse.Settings { header: 8, waste: :bytes(0) }))
-}
+fn graph_of(text: Str) -> ConflictGraph { unanchored(parsed(text)) }
 
 fn records_in(group: Group) -> List<Int> { group.members.map(member => Int(member.record)) }
 

@@ -1,10 +1,10 @@
 // Grows drawn programs an edit at a time, and holds each report to the one that it kept.
 import random { Rng }
 import ./changes
-import ./parse
 import ./plan
 import ./program { Access }
 import ./report
+import ./written { parsed }
 
 // A record has the fields whose numbers are in `fields`. A field's size goes with its number, and
 // is twice that if it's `doubled`.
@@ -97,10 +97,6 @@ fn Design.text(self, edit rng: Rng) -> Text {
 
   rng.shuffle(edit lines)
   lines.join("\n")
-}
-
-fn parsed(text: Str, header: Number) -> Program {
-  parse.parse(text, parse.Settings { header, waste: :bytes(0) })
 }
 
 // Returns what the command prints.

@@ -1,5 +1,5 @@
 import ./cost { Ledger }
-import ./parse
+import ./written { parsed }
 
 // With p at 6, there's just room for b at 1 and a at 4. But packing puts a at 2, and then has no
 // gap for b. Only about one random program in 15,000 ends on such a move, so this one is made by
@@ -12,7 +12,7 @@ test "a move that saves a lookup is refused if a record would then waste too muc
     function get \{ p } from \{ A, B }
     """
 
-  source = parse.parse(text, parse.Settings { header: 1, waste: :bytes(5) })
+  source = parsed(text, header: 1, waste: :bytes(5))
   graph = conflicts.unanchored(source)
   var frames = source.records.map(record => Frame.new(record, source.header))
   for edit frame in frames { frame.pin(0, 6) }
@@ -33,7 +33,7 @@ test "a sweep that runs out of work goes on from there, so every group gets a tu
     )
   }
 
-  source = parse.parse(text, parse.Settings { header: 8, waste: :bytes(0) })
+  source = parsed(text)
   graph = conflicts.unanchored(source)
   uncolored = Draft.new(source.records.map(record => Frame.new(record, source.header)), graph)
   var search = LocalSearch.new(graph, graph.coloring_order(), uncolored)

@@ -1,12 +1,10 @@
 import random { Rng }
 import ./drawn
-import ./parse
 import ./program { Access, Allowance, Target, max_number }
 import ./report
+import ./written { parsed }
 
-fn plan_of(text: Str, waste: Allowance) -> Plan {
-  make(parse.parse(text, parse.Settings { header: 8, waste }), effort: 1)
-}
+fn plan_of(text: Str, waste: Allowance) -> Plan { make(parsed(text, waste: waste), effort: 1) }
 
 fn lookups(chosen: Plan) -> Int { chosen.routing.routes.count(route => route is :lookup(_)) }
 fn waste_in(chosen: Plan) -> Int { chosen.layouts.sum(placed => placed.waste) }
@@ -79,7 +77,7 @@ test "a field that could go anywhere doesn't take the place that an ordered reco
     function cold \{ y } from \{ A, O }
     """
 
-  source = parse.parse(text, parse.Settings { header: 8, waste: :bytes(0) })
+  source = parsed(text)
   expect lookups(make(source, effort: 0)) == 0
 }
 
@@ -94,7 +92,7 @@ test "a record with an ordered one's fields agrees with it, though packing could
 
   read = rng.sample(List.filled_by(12, i => "f{i}"), 6)
   text.add("function g \{ {read.join(", ")} } from \{ A, B }")
-  source = parse.parse(text, parse.Settings { header: 8, waste: :bytes(0) })
+  source = parsed(text)
   expect lookups(make(source, effort: 0)) == 0
 }
 
@@ -129,7 +127,7 @@ test "with enough allowed waste, every access is direct" {
 
   firsts = List.filled_by(80, family => "R{family}_0").join(", ")
   text.add("function all \{ f0, f1, f2, f3, f4, f5 } from \{ {firsts} }")
-  source = parse.parse(text, parse.Settings { header: 8, waste: :bytes(10_000) })
+  source = parsed(text, waste: :bytes(10_000))
   expect lookups(make(source, effort: each(0, 1))) == 0
 }
 
@@ -225,7 +223,7 @@ fn lay_out_random_source(seed: Int, effort: Number) {
   largest = [4, 16, 64, 4096, max_number][rng.below(5)]
   header = [0, 8, rng.below(17), rng.between(0, largest)][rng.below(4)]
   text = random_source(edit rng, largest)
-  source = parse.parse(text, parse.Settings { header, waste: :bytes(0) })
+  source = parsed(text, header)
   chosen = make(source, effort)
   expect report.render(source, chosen).count("record R") == text.count("record R")
 }
@@ -245,7 +243,7 @@ test "an ordered record's offsets don't depend on the effort or the kept report"
   largest = [4, 16, 4096, max_number][rng.below(4)]
   header = [0, 8, rng.between(0, largest)][rng.below(3)]
   text = random_source(edit rng, largest)
-  unordered = parse.parse(text, parse.Settings { header, waste: :bytes(0) })
+  unordered = parsed(text, header)
   var printed = report.render(unordered, make(unordered, effort: 0))
 
   // Other records are ordered each time, so they gain the word, keep it and lose it.
@@ -283,7 +281,7 @@ test "a program gets a layout even where moves have to be refused for their wast
     function g3 \{ d } from \{ B, C, D, E }
     """
 
-  source = parse.parse(text, parse.Settings { header: 4, waste: :bytes(0) })
+  source = parsed(text, header: 4)
   for i, placed in make(source, effort: 1).layouts { expect placed.waste <= [1, 1, 0, 2, 2][i] }
 }
 
@@ -300,7 +298,7 @@ test "the search keeps accesses direct that only agree by how they were packed" 
     function g3 \{ a } from \{ A, D }
     """
 
-  source = parse.parse(text, parse.Settings { header: 8, waste: :bytes(0) })
+  source = parsed(text)
   expect lookups(make(source, effort: each(0, 1, 2))) == 0
 }
 
@@ -339,8 +337,7 @@ test "more effort never gives a worse plan" (seed: u32) {
   var rng = random.new(seed)
   for _ in 0..30 {
     text = similar_records(edit rng)
-    settings = parse.Settings { header: 4 * rng.below(3), waste: :bytes(rng.below(2)) }
-    source = parse.parse(text, settings)
+    source = parsed(text, header: 4 * rng.below(3), waste: :bytes(rng.below(2)))
     costs = List.filled_by(3, effort => cost_of(make(source, effort), source))
     expect costs == costs.sorted().reversed()
   }
@@ -367,15 +364,16 @@ fn joined(programs: [Program]) -> Program {
 
 test "at effort 0, programs that share no record cost no more together than apart" (seed: u32) {
   var rng = random.new(seed)
-  settings = parse.Settings { header: 4 * rng.below(3), waste: :bytes(rng.below(2)) }
+  header = 4 * rng.below(3)
+  waste = Allowance.bytes(rng.below(2))
   texts = List.filled_by(8, _ => {
     if rng.chance(0.5) { similar_records(edit rng) } else { random_source(edit rng, largest: 16) }
   })
 
-  var programs = texts.map(text => parse.parse(text, settings))
+  var programs = texts.map(text => parsed(text, header, waste))
   for edit one in programs[..4 * rng.below(2)] {
     for edit record in one.records {
-      if rng.chance(0.2) { drawn.make_ordered(edit record, settings.header) }
+      if rng.chance(0.2) { drawn.make_ordered(edit record, header) }
     }
   }
 
@@ -441,10 +439,10 @@ fn handles(count: Int, classes: [Class], edit rng: Rng) -> (Text, Text) {
   (records, functions)
 }
 
-const defaults = parse.Settings { header: 8, waste: :percent(25) }
+const default_waste = Allowance.percent(25)
 
 fn calls_by_table(text: Str, effort: Number, kept: read Report? = none) -> Int {
-  source = parse.parse(text, defaults)
+  source = parsed(text, waste: default_waste)
   cost_of(make(source, effort, kept), source).0
 }
 
@@ -467,7 +465,7 @@ test "new functions on kept records add no more calls through tables than their 
   text = hierarchy(classes, edit rng)
   count = rng.between(1, 15)
   (records, functions) = handles(count, classes, edit rng)
-  first = parse.parse(records, defaults)
+  first = parsed(records, waste: default_waste)
   printed = report.render(first, make(first, effort: 0))
   grown = text + records.replace(" ordered", "") + functions
   expect calls_by_table(grown, effort: 0, earlier.read(printed, header: 8))

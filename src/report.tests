@@ -3,7 +3,7 @@
 // comes from the drawn program, and never from the parser or the plan.
 import random { Rng }
 import ./drawn
-import ./parse
+import ./written { parsed }
 
 type FieldSize = Int where 1 <= it <= 16
 type Small = Int where 0 <= it <= 16
@@ -226,8 +226,7 @@ fn check_totals(paragraph: Str, records: [Printed], costs: [Cost]) {
 
 // Checks every line of the world's report, and returns its records.
 fn World.check_report(self) -> List<Printed> {
-  settings = parse.Settings { header: @header, waste: :bytes(@usual_waste) }
-  source = parse.parse(@source(), settings)
+  source = parsed(@source(), @header, :bytes(@usual_waste))
   paragraphs = render(source, plan.make(source, effort: 1)).split_text("\n\n").list()
   records = paragraphs[..5].map(read_record)
   for r, printed in records { @check_record(r, printed) }
@@ -298,7 +297,7 @@ test "the report is right for crowded programs, which have waste and empty slots
 }
 
 test "with no header, the bytes from the last field up to the address are shown as unused" {
-  source = parse.parse(`record A { x: 2 }`, parse.Settings { header: 0, waste: :bytes(4) })
+  source = parsed(`record A { x: 2 }`, header: 0, waste: :bytes(4))
   placed = layout.checked(source.records[0], 0, [-6]) else panic("this layout is sound")
   var out = ""
   add_layout(edit out, source.records[0], 0, placed)
@@ -307,7 +306,7 @@ test "with no header, the bytes from the last field up to the address are shown 
 
 test "a function's columns line up for names outside ASCII" {
   text = `function f { τ, ab } from {} function g { τ } from {}`
-  source = parse.parse(text, parse.Settings { header: 8, waste: :bytes(0) })
+  source = parsed(text)
   lines = render(source, plan.make(source, effort: 1)).lines().filter(line => line.starts_with(" "))
   expect lines
     == ["  τ   unreached    0 loads", "  ab  unreached    0 loads", "  τ  unreached    0 loads"]
@@ -315,7 +314,7 @@ test "a function's columns line up for names outside ASCII" {
 
 test "a function's columns line up for letters that take two columns" {
   text = `function f { 名前, abc } from {} function g { 名, abc } from {}`
-  source = parse.parse(text, parse.Settings { header: 8, waste: :bytes(0) })
+  source = parsed(text)
   lines = render(source, plan.make(source, effort: 1)).lines().filter(line => line.starts_with(" "))
   expect lines.map(line => line.cut_text("unreached").0)
     == ["  名前  ", "  abc   ", "  名   ", "  abc  "]

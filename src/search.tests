@@ -5,10 +5,10 @@ import ./drawn
 import ./earlier { Report }
 import ./fixed
 import ./layout { Span }
-import ./parse
 import ./plan
 import ./program { Access, Field, Positive, Record, Target }
 import ./report
+import ./written { parsed }
 
 const names: List<Text> = ["a", "b", "c", "d", "e"]
 
@@ -210,7 +210,7 @@ test "a cold link between two fresh records doesn't pull one away from its ancho
     function link \{ x } from \{ N1, N2 } calls {each(1, 11)}
     """
 
-  source = parse.parse(text, parse.Settings { header: 8, waste: :bytes(0) })
+  source = parsed(text)
   left = Anchor { offset: 8, held_by: :kept, was_direct: false }
   found = choose_offsets(source, effort: 1, [left, Anchor { ..left, offset: 16 }, none], no_hints)
   xs = found.map(offsets => offsets[0])
