@@ -42,15 +42,21 @@ test "one record's allowance is enough to hold the gap" {
   expect lookups(chosen) == 0 and chosen.layouts.map(placed => placed.waste) == [0, 0, 8]
 }
 
-test "a long chain of records needs no table and no waste, in any order" {
-  var lines = List<Text>(), rng = random.new(1)
+// Returns the lines of 200 records that each share a field with the next.
+fn long_chain(calls: Int) -> List<Text> {
+  var lines = List<Text>()
   for i in 0..200 {
     lines.push("record R{i} \{ f{i}: 8, f{i + 1}: 8 }")
     if i > 0 {
-      lines.push("function get{i} \{ f{i} } from \{ R{i - 1}, R{i} }")
+      lines.push("function get{i} \{ f{i} } from \{ R{i - 1}, R{i} } calls {calls}")
     }
   }
 
+  lines
+}
+
+test "a long chain of records needs no table and no waste, in any order" {
+  var lines = long_chain(calls: 1), rng = random.new(1)
   rng.shuffle(edit lines)
   expect lookups(plan_of(lines.join("\n"), :bytes(0))) == 0
 }
@@ -58,16 +64,9 @@ test "a long chain of records needs no table and no waste, in any order" {
 // Each link has two offsets to choose from, and no move could turn so long a chain around.
 test "a long chain agrees with an ordered record, wherever that joins it" {
   link = each(0, 1, 100, 101, 199)
-  var text = ""
-  for i in 0..200 {
-    text.add("record R{i} \{ f{i}: 8, f{i + 1}: 8 }\n")
-    if i > 0 {
-      text.add("function get{i} \{ f{i} } from \{ R{i - 1}, R{i} } calls 5\n")
-    }
-  }
-
-  text.add("record O \{ f{link}: 8 } ordered function join \{ f{link} } from \{ O, R{link} }")
-  expect lookups(plan_of(text, :bytes(0))) == 0
+  var lines = long_chain(calls: 5)
+  lines.push("record O \{ f{link}: 8 } ordered function join \{ f{link} } from \{ O, R{link} }")
+  expect lookups(plan_of(lines.join("\n"), :bytes(0))) == 0
 }
 
 test "a field that could go anywhere doesn't take the place that an ordered record needs" {
@@ -441,35 +440,44 @@ fn handles(count: Int, classes: [Class], edit rng: Rng) -> (Text, Text) {
 
 const default_waste = Allowance.percent(25)
 
-fn calls_by_table(text: Str, effort: Number, kept: read Report? = none) -> Int {
+// Plans the program, and returns how many of its calls go through tables.
+fn planned_table_calls(text: Str, effort: Number, kept: read Report? = none) -> Int {
   source = parsed(text, waste: default_waste)
   cost_of(make(source, effort, kept), source).0
 }
 
-test "functions on ordered records add no more calls through tables than their own" (seed: u32) {
-  set_time_limit(120s)
+// A hierarchy, and some `handles` to add to it. At effort 0, the whole may send as many calls
+// through tables as the hierarchy does alone, and one more for each handle's function.
+type Extension { base: Text, records: Text, functions: Text, allowed_calls: Int }
+
+fn random_extension(seed: Int) -> Extension {
   var rng = random.new(seed)
   classes = random_classes(rng.between(2, 300), edit rng)
-  text = hierarchy(classes, edit rng)
+  base = hierarchy(classes, edit rng)
   count = rng.between(1, 15)
   (records, functions) = handles(count, classes, edit rng)
-  expect calls_by_table(text + records + functions, effort: 0)
-    <= calls_by_table(text, effort: 0) + count
+  Extension {
+    base,
+    records,
+    functions,
+    allowed_calls: planned_table_calls(base, effort: 0) + count,
+  }
+}
+
+test "functions on ordered records add no more calls through tables than their own" (seed: u32) {
+  set_time_limit(120s)
+  Extension { base, records, functions, allowed_calls } = random_extension(seed)
+  expect planned_table_calls(base + records + functions, effort: 0) <= allowed_calls
 }
 
 // These records have no more choice than ordered ones.
 test "new functions on kept records add no more calls through tables than their own" (seed: u32) {
   set_time_limit(120s)
-  var rng = random.new(seed)
-  classes = random_classes(rng.between(2, 300), edit rng)
-  text = hierarchy(classes, edit rng)
-  count = rng.between(1, 15)
-  (records, functions) = handles(count, classes, edit rng)
+  Extension { base, records, functions, allowed_calls } = random_extension(seed)
   first = parsed(records, waste: default_waste)
   printed = report.render(first, make(first, effort: 0))
-  grown = text + records.replace(" ordered", "") + functions
-  expect calls_by_table(grown, effort: 0, earlier.read(printed, header: 8))
-    <= calls_by_table(text, effort: 0) + count
+  grown = base + records.replace(" ordered", "") + functions
+  expect planned_table_calls(grown, effort: 0, earlier.read(printed, header: 8)) <= allowed_calls
 }
 
 test "2,000 classes that need no table only use them for 100 calls on ordered records" {
@@ -486,10 +494,10 @@ test "2,000 classes that need no table only use them for 100 calls on ordered re
       text.add("function hot \{ {field.cut(':').0} } from \{ C0, Hot } calls 1000000\n")
     }
 
-    if calls_by_table(text, effort: 1) > 0 { continue }
+    if planned_table_calls(text, effort: 1) > 0 { continue }
     tried += 1
     (records, functions) = handles(100, classes, edit rng)
-    expect calls_by_table(text + records + functions, effort: 1) <= 100
+    expect planned_table_calls(text + records + functions, effort: 1) <= 100
   }
 
   expect tried >= 5
