@@ -3,7 +3,6 @@
 import random { Rng }
 import ./drawn
 import ./earlier { Report }
-import ./fixed
 import ./layout { Span }
 import ./plan
 import ./program { Access, Field, Positive, Record, Target }
@@ -94,8 +93,8 @@ fn can_share_record(a: Span, b: Span, longest: Int) -> Bool {
 }
 
 // Counts the calls whose offsets differ, among the records that have been laid out so far.
-fn calls_by_table(source: Program, offsets: [List<Int>]) -> Int {
-  source.accesses.sum(access => {
+fn calls_by_table(accesses: [Access], offsets: [List<Int>]) -> Int {
+  accesses.sum(access => {
     differs = access.targets.any(target => {
       first = access.targets[0]
       target.record < offsets.size
@@ -106,18 +105,52 @@ fn calls_by_table(source: Program, offsets: [List<Int>]) -> Int {
   })
 }
 
-// Whether some way to lay out the remaining records sends fewer calls than this through tables.
+fn waste_of(record: Record, starts: [Int]) -> Int {
+  end = List.filled_by(starts.size, i => starts[i] + record.fields[i].size).max() else 0
+  max(end, 8) - min(starts.min() else 0, 0) - 8 - record.fields.sum(field => Int(field.size))
+}
+
+// The earlier direct accesses that have moved, the calls through tables and the wasted bytes. This
+// is the tests' own version of cost.stet, and goes by the offsets alone.
+type Score { moved: Int, calls: Int, waste: Int }
+
+Score is Ordered
+
+// Scores the records that have been laid out so far.
+fn score(source: Program, offsets: [List<Int>], before: Report = Report {}) -> Score {
+  moved = source.accesses.count(access => {
+    before.route_of(access) is some(:direct(was)) and access.targets.any(target => {
+      target.record < offsets.size and offsets[target.record][target.field] != was
+    })
+  })
+
+  var waste = 0
+  for i, starts in offsets { waste += waste_of(source.records[i], starts) }
+  Score { moved, calls: calls_by_table(source.accesses, offsets), waste }
+}
+
+// The layouts that each record may have.
+type Choices = List<List<List<Int>>>
+
+// A record has no choice if its earlier offsets are still one of its layouts.
+fn choices_since(before: Report, record: Record) -> List<List<Int>> {
+  all = all_layouts(record)
+  had = record.fields.filter_map(field => before.place_of(record.name, field.name)?.offset)
+  if all.has(had) { [had] } else { all }
+}
+
+// Tries every way to lay out the records that aren't `done`. Laying out more never lowers a cost,
+// so it gives up on a start that isn't cheaper.
 fn can_beat(
-  source: Program,
-  choices: [List<List<Int>>],
+  choices: Choices,
   edit done: List<List<Int>>,
-  calls: Int,
+  is_cheaper: fn([List<Int>]) -> Bool,
 ) -> Bool {
-  if calls_by_table(source, done) >= calls { return false }
+  if not is_cheaper(done) { return false }
   if done.size == choices.size { return true }
   for choice in choices[done.size] {
     done.push(choice)
-    is_better = can_beat(source, choices, edit done, calls)
+    is_better = can_beat(choices, edit done, is_cheaper)
     _ = done.pop()
     if is_better { return true }
   }
@@ -125,23 +158,46 @@ fn can_beat(
   false
 }
 
+// Whether no layouts cost less than those that were found, which have to be among the choices.
+fn is_cheapest<T: Ordered>(
+  found: [List<Int>],
+  choices: Choices,
+  cost_of: fn([List<Int>]) -> T,
+) -> Bool {
+  for record, offsets in found { expect choices[record].has(offsets) }
+
+  var done = List<List<Int>>()
+  found_cost = cost_of(found)
+  not can_beat(choices, edit done, offsets => cost_of(offsets) < found_cost)
+}
+
+fn has_fewest_lookups(found: [List<Int>], source: Program) -> Bool {
+  choices = source.records.map(all_layouts)
+  is_cheapest(found, choices, offsets => calls_by_table(source.accesses, offsets))
+}
+
+fn is_best(found: [List<Int>], source: Program, before: Report = Report {}) -> Bool {
+  choices = source.records.map(record => choices_since(before, record))
+  is_cheapest(found, choices, offsets => score(source, offsets, before))
+}
+
+fn planned(source: Program, effort: Number, kept: read Report? = none) -> List<List<Int>> {
+  plan.make(source, effort, kept).layouts.map(placed => placed.offsets)
+}
+
 test "finds the fewest lookups on 300 small programs, where greed alone sometimes fails" {
   set_time_limit(120s)
   var improved = 0
   for seed in 0..300 {
     source = random_program(seed)
-    choices = source.records.map(all_layouts)
-    found = fixed.choose_offsets(source, effort: 1, kept: none)
-    for record, offsets in found { expect choices[record].has(offsets) }
-
-    var done = List<List<Int>>()
-    calls = calls_by_table(source, found)
-    expect not can_beat(source, choices, edit done, calls)
+    found = planned(source, effort: 1)
+    expect has_fewest_lookups(found, source)
 
     // This also shows that the plain version can find a better layout when there is one.
-    start = calls_by_table(source, fixed.choose_offsets(source, effort: 0, kept: none))
-    expect can_beat(source, choices, edit done, start) == (calls < start)
-    improved += Int(calls < start)
+    start = planned(source, effort: 0)
+    is_improved = score(source, found).calls < score(source, start).calls
+    expect has_fewest_lookups(start, source) != is_improved
+    improved += Int(is_improved)
   }
 
   expect improved >= 10
@@ -151,24 +207,10 @@ test "finds the fewest lookups on 1,500 small programs with fields of mixed size
   set_time_limit(120s)
   missed = List.filled_by(1500, seed => seed).filter(seed => {
     source = mixed_program(seed)
-    choices = source.records.map(all_layouts)
-    found = fixed.choose_offsets(source, effort: 1, kept: none)
-    for record, offsets in found { expect choices[record].has(offsets) }
-
-    var done = List<List<Int>>()
-    can_beat(source, choices, edit done, calls_by_table(source, found))
+    not has_fewest_lookups(planned(source, effort: 1), source)
   })
 
   expect missed == []
-}
-
-// Returns the calls that go through tables, and then the wasted bytes, from the offsets alone.
-fn measure(source: Program, offsets: [List<Int>]) -> (Int, Int) {
-  waste = offsets.sum(starts => {
-    max(starts.max() else 0, 0) - min(starts.min() else 0, 0) - 8 * starts.size
-  })
-
-  (calls_by_table(source, offsets), waste)
 }
 
 test "each stage only trades waste for fewer calls through tables, and moves do save waste" {
@@ -182,20 +224,20 @@ test "each stage only trades waste for fewer calls through tables, and moves do 
     order = graph.coloring_order()
     hottest_first = order.sorted_by(i => -graph.groups[i].demands.sum(demand => demand.calls))
     tried = [order, hottest_first].map(groups => {
-      measure(
+      score(
         source,
         greedy.color(new_frames(source, no_hints), graph, groups).frames
           .map(frame => frame.finish()),
       )
     })
 
-    start = measure(source, fixed.choose_offsets(source, effort: 0, kept: none))
-    searched = measure(source, fixed.choose_offsets(source, effort: 1, kept: none))
+    start = score(source, planned(source, effort: 0))
+    searched = score(source, planned(source, effort: 1))
 
     // The second order is only tried if the first needs a table.
-    expect start == if tried[0].0 == 0 { tried[0] } else { min(tried[0], tried[1]) }
+    expect start == if tried[0].calls == 0 { tried[0] } else { min(tried[0], tried[1]) }
     expect searched <= start
-    saved_waste += Int(start.0 == 0 and searched.1 < start.1)
+    saved_waste += Int(start.calls == 0 and searched.waste < start.waste)
   }
 
   expect saved_waste >= 5
@@ -240,51 +282,6 @@ fn report_before(source: Program, seed: Int) -> Text {
   report.render(before, plan.make(before, effort: 0))
 }
 
-// Returns the earlier direct accesses that have moved, the calls through tables and the wasted
-// bytes, among the records that have been laid out so far.
-fn cost_of_growth(source: Program, before: Report, offsets: [List<Int>]) -> (Int, Int, Int) {
-  moved = source.accesses.count(access => {
-    before.route_of(access) is some(:direct(was)) and access.targets.any(target => {
-      target.record < offsets.size and offsets[target.record][target.field] != was
-    })
-  })
-
-  var waste = 0
-  for r, starts in offsets {
-    fields = source.records[r].fields[..]
-    end = List.filled_by(fields.size, i => starts[i] + fields[i].size).max() else 0
-    waste += max(end, 8) - min(starts.min() else 0, 0) - 8 - fields.sum(field => Int(field.size))
-  }
-
-  (moved, calls_by_table(source, offsets), waste)
-}
-
-fn can_grow_for_less(
-  source: Program,
-  before: Report,
-  choices: [List<List<Int>>],
-  edit done: List<List<Int>>,
-  cost: (Int, Int, Int),
-) -> Bool {
-  if cost_of_growth(source, before, done) >= cost { return false }
-  if done.size == choices.size { return true }
-  for choice in choices[done.size] {
-    done.push(choice)
-    is_better = can_grow_for_less(source, before, choices, edit done, cost)
-    _ = done.pop()
-    if is_better { return true }
-  }
-
-  false
-}
-
-// A record has no choice if its earlier offsets are still one of its layouts.
-fn choices_since(before: Report, record: Record) -> List<List<Int>> {
-  all = all_layouts(record)
-  had = record.fields.filter_map(field => before.place_of(record.name, field.name)?.offset)
-  if all.has(had) { [had] } else { all }
-}
-
 test "finds the best way to grow 1,000 small programs, and more effort is never worse" {
   set_time_limit(120s)
   var missed = List<Int>(), with_moves = 0
@@ -292,15 +289,11 @@ test "finds the best way to grow 1,000 small programs, and more effort is never 
     source = with_names(if seed % 4 == 0 { random_program(seed) } else { mixed_program(seed) })
     text = report_before(source, seed)
     before = earlier.read(text, header: 8)
-    choices = source.records.map(record => choices_since(before, record))
-    found = fixed.choose_offsets(source, effort: 1, before)
-    for record, offsets in found { expect choices[record].has(offsets) }
-
-    var done = List<List<Int>>()
-    cost = cost_of_growth(source, before, found)
-    if can_grow_for_less(source, before, choices, edit done, cost) { missed.push(seed) }
-    expect cost <= cost_of_growth(source, before, fixed.choose_offsets(source, effort: 0, before))
-    with_moves += Int(cost.0 > 0)
+    found = planned(source, effort: 1, before)
+    if not is_best(found, source, before) { missed.push(seed) }
+    searched = score(source, found, before)
+    expect searched <= score(source, planned(source, effort: 0, before), before)
+    with_moves += Int(searched.moved > 0)
   }
 
   expect missed == []
@@ -316,21 +309,11 @@ fn partly_ordered_program(seed: Int) -> Program {
   source
 }
 
-// Whether no layouts cost less than the plan's. Those have to be among the records' choices.
-fn is_best(chosen: plan.Plan, source: Program, before: Report) -> Bool {
-  choices = source.records.map(record => choices_since(before, record))
-  found = chosen.layouts.map(placed => placed.offsets)
-  for record, offsets in found { expect choices[record].has(offsets) }
-
-  var done = List<List<Int>>()
-  not can_grow_for_less(source, before, choices, edit done, cost_of_growth(source, before, found))
-}
-
 test "finds the best way to agree with the ordered records of 1,000 small programs" {
   set_time_limit(120s)
   missed = List.filled_by(1000, seed => seed).filter(seed => {
     source = partly_ordered_program(seed)
-    not is_best(plan.make(source, effort: 1), source, Report {})
+    not is_best(planned(source, effort: 1), source)
   })
 
   expect missed == []
@@ -342,7 +325,7 @@ test "finds the best way to grow 1,000 small programs in which records have beco
     source = partly_ordered_program(seed)
     text = report_before(source, seed)
     before = earlier.read(text, header: 8)
-    not is_best(plan.make(source, effort: 1, before), source, before)
+    not is_best(planned(source, effort: 1, before), source, before)
   })
 
   expect missed == []
