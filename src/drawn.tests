@@ -32,3 +32,22 @@ pub fn make_ordered(edit record: Record, header: Int) {
   end = struct_offsets(record.fields, header)[record.fields.size - 1] + last.size
   record.allowed_waste = max(record.allowed_waste, end - header - record.field_bytes())
 }
+
+// Returns one program with the records and accesses of them all.
+pub fn joined(programs: [program.Program]) -> program.Program {
+  var whole = program.Program { header: programs[0].header, records: [], accesses: [] }
+  for one in programs {
+    for access in one.accesses {
+      targets = access.targets.map(target => program.Target {
+        ..target,
+        record: whole.records.size + target.record,
+      })
+
+      whole.accesses.push(program.Access { ..access, targets })
+    }
+
+    whole.records.extend(one.records)
+  }
+
+  whole
+}

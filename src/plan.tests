@@ -342,25 +342,6 @@ test "more effort never gives a worse plan" (seed: u32) {
   }
 }
 
-// Returns one program with the records and accesses of them all.
-fn joined(programs: [Program]) -> Program {
-  var whole = Program { header: programs[0].header, records: [], accesses: [] }
-  for one in programs {
-    for access in one.accesses {
-      targets = access.targets.map(target => Target {
-        ..target,
-        record: whole.records.size + target.record,
-      })
-
-      whole.accesses.push(Access { ..access, targets })
-    }
-
-    whole.records.extend(one.records)
-  }
-
-  whole
-}
-
 test "at effort 0, programs that share no record cost no more together than apart" (seed: u32) {
   var rng = random.new(seed)
   header = 4 * rng.below(3)
@@ -378,7 +359,7 @@ test "at effort 0, programs that share no record cost no more together than apar
 
   rng.shuffle(edit programs)
   apart = programs.map(one => cost_of(make(one, effort: 0), one))
-  whole = joined(programs)
+  whole = drawn.joined(programs)
   together = cost_of(make(whole, effort: 0), whole)
   expect together <= (apart.sum(cost => cost.0), apart.sum(cost => cost.1))
 

@@ -213,29 +213,61 @@ test "finds the fewest lookups on 1,500 small programs with fields of mixed size
   expect missed == []
 }
 
-test "each stage only trades waste for fewer calls through tables, and moves do save waste" {
-  set_time_limit(120s)
-  var saved_waste = 0
-  for seed in 0..200 {
-    var source = random_program(seed)
-    for edit record in source.records[..seed % 6] { record.allowed_waste = 8 }
+fn score_of_part(source: Program, offsets: [List<Int>], graph: ConflictGraph, part: Size) -> Score {
+  accesses = source.accesses.filter(access => {
+    access.targets.any(target => graph.part_of_record[target.record] == part)
+  })
 
+  var waste = 0
+  for i, record in source.records {
+    if graph.part_of_record[i] == part { waste += waste_of(record, offsets[i]) }
+  }
+
+  Score { moved: 0, calls: calls_by_table(accesses, offsets), waste }
+}
+
+// Up to five of its records may waste a field's worth.
+fn roomy_program(seed: Int) -> Program {
+  var source = random_program(seed)
+  for edit record in source.records[..seed % 6] { record.allowed_waste = 8 }
+  source
+}
+
+test "each part takes the better of the two greedy orders, unless the first needs no table" {
+  set_time_limit(120s)
+  program_count = each(1, 4)
+  var mixed = 0
+  for seed in 0..200 {
+    source = drawn.joined(List.filled_by(program_count, i => roomy_program(seed + 200 * i)))
     graph = conflicts.unanchored(source)
     order = graph.coloring_order()
     hottest_first = order.sorted_by(i => -graph.groups[i].demands.sum(demand => demand.calls))
     tried = [order, hottest_first].map(groups => {
-      score(
-        source,
-        greedy.color(new_frames(source, no_hints), graph, groups).frames
-          .map(frame => frame.finish()),
-      )
+      greedy.color(new_frames(source, no_hints), graph, groups).frames.map(frame => frame.finish())
     })
 
+    start = planned(source, effort: 0)
+    for part in Set.of(graph.part_of_record) {
+      first = score_of_part(source, tried[0], graph, part)
+      second = score_of_part(source, tried[1], graph, part)
+      expected = if first.calls == 0 { first } else { min(first, second) }
+      expect score_of_part(source, start, graph, part) == expected
+    }
+
+    mixed += Int(tried.all(offsets => score(source, start) < score(source, offsets)))
+  }
+
+  // Some of the joined programs do better than either order does as a whole.
+  expect program_count == 1 or mixed >= 5
+}
+
+test "moves only trade waste for fewer calls through tables, and do save waste" {
+  set_time_limit(120s)
+  var saved_waste = 0
+  for seed in 0..200 {
+    source = roomy_program(seed)
     start = score(source, planned(source, effort: 0))
     searched = score(source, planned(source, effort: 1))
-
-    // The second order is only tried if the first needs a table.
-    expect start == if tried[0].calls == 0 { tried[0] } else { min(tried[0], tried[1]) }
     expect searched <= start
     saved_waste += Int(start.calls == 0 and searched.waste < start.waste)
   }
