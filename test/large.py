@@ -1,8 +1,9 @@
 #!/usr/bin/env python3
 """Runs the built program on large inputs, and checks the printed layouts against the rules."""
 import random
+from dataclasses import replace
 
-from programs import check, program
+from programs import Program, checked_report, count_lookups, draw
 
 
 def families(count):
@@ -26,12 +27,14 @@ def families(count):
 
 
 random.seed(1)
-check("many records:", *program(50_000, 5_000, 8, 100_000), percent=25)
-check("wide records:", *program(8, 2_000, 1_000, 4_000), percent=0)
+checked_report("many records", draw(50_000, 5_000, 8, 100_000))
+checked_report("wide records", replace(draw(8, 2_000, 1_000, 4_000), percent=0))
 
 # This is too large for an effort of 1 to finish with, so each step up has something left to find.
-crowded = program(5_000, 500, 8, 10_000)
-greedy, usual, longer = (check(f"effort {n}:", *crowded, percent=25, effort=n) for n in range(3))
+crowded = draw(5_000, 500, 8, 10_000)
+greedy, usual, longer = (
+    count_lookups(checked_report(f"effort {n}", crowded, "--effort", str(n))) for n in range(3)
+)
 assert greedy > usual > longer, (greedy, usual, longer)
 
 # However the families are linked into one group, the time has to stay in proportion to their
@@ -45,4 +48,5 @@ for shape, links in {
     "tree": [[f"A{random.randint(1, i)}", f"C{i + 1}"] for i in range(1, count)],
 }.items():
     linked = functions + [(["tail"], types) for types in links]
-    assert check(f"{shape}:", records, linked, percent=0, hot=["low", "high"]) == len(links)
+    program = Program(records, linked, percent=0, hot=frozenset({"low", "high"}))
+    assert count_lookups(checked_report(shape, program)) == len(links)
