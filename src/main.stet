@@ -78,6 +78,8 @@ fn main() -> u8 {
   }
 
   options = cli.read<Options>("offsets") catch e { return cli.report(e) }
+
+  // The report borrows its names from the text, so that has to outlast the branch that reads it.
   var kept_text = "", kept: Report? = none
   if options.keep is some(file) {
     contents = io.read_text(file.path()) catch e { return report_error(2, "{e}") }
