@@ -93,10 +93,7 @@ pub fn accesses(scanner: Scanner, records: [Record], functions: [Function]) -> L
   record_indexes = index_by_name(records, record => record.name)
   field_indexes = records.map(record => index_by_name(record.fields, field => field.name))
   var found = List<Access>()
-  for done, function in functions {
-    invariant are_accesses_of(found, functions[..done], records)
-    invariant every earlier in functions[..done] { is_well_typed(earlier, records) }
-
+  for function in functions {
     types = find_types(scanner, function, proof_only(records), record_indexes)
     var own = List<Access>()
     for at, field in function.fields {
