@@ -65,7 +65,7 @@ Each row of a record gives an offset from its address, a size and a name. The *h
 | `table[0]` | `load(record + load(record)[0])` | 3, or 2 with `--header 0` |
 | `unreached` | Nothing, as no type reaches the function | 0 |
 
-An access through a table is a *lookup*, and `table[0]` is its *slot*. Each type has one table, which only has to be stored from its first entry to its last. Each lookup in turn takes the slot that lengthens its types' tables least.
+An access through a table is a *lookup*, and `table[0]` is its *slot*. Each type has one table, which only has to be stored from its first entry to its last.
 
 If a field's name has several sizes among the records, every direct or table access to it ends with its own, as in `id  direct +8    1 load, size 8`. Otherwise it reads the only size that the name has.
 
@@ -80,8 +80,8 @@ If a field's name has several sizes among the records, every direct or table acc
 - A record's `waste` takes the place of `--waste`.
 - `ordered` keeps the fields in the order written. It goes straight after the closing brace, before any `waste`, and is a valid name too.
 - `calls` is how often a function runs, and is 1 if it's left out. The search first keeps as many calls direct as it can, and then wastes as little as it can.
-- A field has to have one size in all the types that a function reads it from, since the function is compiled once. Its alignments may differ, and so may its sizes in types that no function reads it from together. The message, such as `id has size 8 in B but 4 in A, and f reads both`, compares the first type in the `from` list with the first whose size differs, and points at the latter.
-- A line ends at LF, at CR LF or at a CR alone, and one file may mix them. Each ends a comment, and counts as one line's end in a message.
+- A field has to have one size in all the types that a function reads it from, since the function is compiled once. Its alignments may differ, and so may its sizes in types that no function reads it from together.
+- A line ends at LF, at CR LF or at a CR alone, and one file may mix them.
 - Names have letters of any script, the digits 0 to 9, `_`, `.` and `'`. Numbers go up to 4,294,967,295.
 
 ## Options and exit codes
@@ -125,13 +125,13 @@ In the second file, Label has gained an `x` and reaches `move`, and Pixel is a n
 
 Records are matched by name, and accesses by the names of their function and field. Only those in both reports are listed, and the exit code is 0 either way.
 
-1. A record keeps all its offsets if it has the same field names and sizes, in any order, and the offsets still obey its alignments and allowed waste. It does so even if moving would let it agree with an ordered record. An ordered record gets its ordered offsets whatever it had, and one that has only lost the word keeps them like any other.
+1. A record keeps all its offsets if it has the same field names and sizes, in any order, and the offsets still obey its alignments and allowed waste. An ordered record gets its ordered offsets whatever it had.
 2. The others are laid out afresh. The search first keeps as many earlier direct accesses at their offsets as it can, however seldom they're called and even if their fields have new sizes. Then come fewer calls through tables, and then less waste.
 3. An access that still needs a table keeps its slot, unless another that kept that slot needs a different entry in one of its types. If the earlier tables had all its entries, it always keeps it.
 
 Every other rule stands. So a new type that can't afford an old offset sends that access through a table, a lookup whose offsets now agree becomes direct, and entries that nothing reads go. Old choices are kept even where they've become costly, so leaving out `--keep` may give a faster plan.
 
-The kept report may have any line ends, and may itself have been made with `--keep`. If it can't be read, isn't a whole report, has fields that overlap or was made for another `--header`, the tool names it, prints no report and exits with 2.
+If the kept report can't be read, isn't a whole report, has fields that overlap or was made for another `--header`, the tool names it, prints no report and exits with 2.
 
 ## Limits
 
@@ -149,25 +149,16 @@ NOTES.md has the finer rules.
 
 ## What's proved, checked and tested
 
-**Checked on every run.** A record's layout is *sound* if:
-- No field overlaps another or the header, or lies across the address.
-- Each field's offset is aligned.
-- The record doesn't exceed its allowed waste.
-- If the record is ordered, its fields are at just the offsets given above.
-
-It's proved that the check accepts just the sound layouts, and that every layout in a plan has passed it. It isn't proved that the planner always chooses sound ones, even for an ordered record. If it ever didn't, the program would panic and print no report.
+**Checked on every run.** Each layout has to be *sound*: its fields are aligned, none overlaps another or the header or lies across the address, its waste is within the allowance, and an ordered record has its ordered offsets. It's proved that the check accepts just the sound layouts, and that every layout in a plan has passed it. It isn't proved that the planner always chooses sound ones. If it ever didn't, the tool would panic and print no report.
 
 **Proved,** for any program, from its declarations as they were read to the plan that's handed to the printer:
 - No two records, or fields of one record, have the same name.
-- Each field of each function has one access. It covers just the types in the function's `from` list, and in each of them it means the field of that name.
-- An access reads a field of one size in every type that reaches it.
-- Looking up names fails just when a listed type isn't declared, or lacks one of the function's fields, or when one of those fields has different sizes in two of the function's types.
+- Each field of each function has one access. It reads the field of that name, at one size, in just the types of the function's `from` list.
+- Looking up names fails just when a listed type isn't declared or lacks a field, or a function would read a field at two sizes.
 - A direct access has its field's offset in every type that reaches it.
-- Any other access that a type reaches has a table entry for each such type, and the entry is the field's offset.
-- An access only uses a table if its field's offsets differ among those types.
-- A record's size and waste are exact.
-- A record's address alignment is the least that suits its header and all its fields. At any such address, every field is aligned in memory.
-- An ordered record has one sound layout if its padding is within its allowed waste, and none otherwise. So its offsets are the same in any two plans that give it the same header, and the same fields in the same order.
+- An access only uses a table if its field's offsets differ, and then each of its types has that offset as its entry.
+- A record's size and waste are exact. Its address alignment is the least that suits its header and fields, and at any such address every field is aligned in memory.
+- An ordered record has one sound layout if it can afford its padding, and none otherwise. So its offsets depend only on its fields and the header.
 - The plan is made for the header that `--header` gives. `--waste` is passed to the parser, and `--effort` to the planner.
 
 With `--keep`, all that holds whatever is in the kept report. This is proved too, from that report as it was read to the list of changes that's handed to the printer:
@@ -194,11 +185,8 @@ With `--keep`, all that holds whatever is in the kept report. This is proved too
 
 ## How it works
 
-1. The input is read (src/parse.stet, src/resolve.stet), and so is any kept report (src/earlier.stet).
-2. The ordered records, and those that keep their offsets (src/keep.stet), are set aside (src/fixed.stet). They leave *anchors*, which are offsets that accesses are wanted at, and hints on how to fill the gaps between those (src/hints.stet).
-3. Fields that accesses link are put in a group, and groups that share a record conflict (src/conflicts.stet).
-4. Each group in turn takes an offset, as its color (src/greedy.stet, src/coloring.stet). The other fields fill the gaps (src/frame.stet).
-5. Random moves color a few groups again, around each lookup or gap (src/moves.stet).
-6. The search may also try another order of the groups, and leave out accesses to the records that were set aside (src/relax.stet). Each unrelated part of the program takes its cheapest result (src/search.stet, src/cost.stet).
-7. Each layout is checked (src/layout.stet), and accesses whose offsets still differ get table slots (src/routes.stet).
-8. The plan is compared with any kept report (src/changes.stet), and printed (src/report.stet).
+1. Ordered records, and those that keep their offsets, are set aside (src/fixed.stet).
+2. Fields that accesses link are put in a group, and groups that share a record conflict (src/conflicts.stet).
+3. That graph is colored with offsets, first greedily (src/greedy.stet) and then by random moves (src/moves.stet). The other fields fill the gaps (src/frame.stet).
+4. There may be several attempts, and each unrelated part of the program takes its cheapest (src/search.stet).
+5. Each layout is checked (src/layout.stet), and accesses whose offsets still differ get table slots (src/routes.stet).
