@@ -133,7 +133,8 @@ fn fresh_targets(access: Access, fates: [Fate]) -> List<Target> {
 }
 
 // A fresh record follows the ordered one that it shares the most calls with. An access's calls
-// count for the first ordered record that reaches it.
+// count for the first ordered record that reaches it. `follower` is an index into `fresh`, and
+// `ordered` is one into `source`.
 fn find_leaders(source: Program, fresh: Program, anchors: [Anchor?]) -> List<Leader> {
   var shared_calls = Map<Size, Map<Size, Int>>()
   for i, access in source.accesses {
